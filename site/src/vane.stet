@@ -1,0 +1,143 @@
+// A vane is the row of barbs along one side of a shaft. This file has the rules that it keeps, and
+// knows nothing of where the barbs are drawn.
+import ./strain { breaking_hooks, grip, relief }
+
+// What lies between two neighboring barbs. A gap is a hook that has come apart, and can be mended.
+// Down grows no hooks, so a loose joint stays loose.
+pub type Joint = hooked | gap | loose
+
+// A run of barbs that are hooked together, from `start` up to but not including `end`.
+pub data Clump { start: Int, end: Int }
+
+pub fn Clump.has(self, barb: Int) -> Bool { @start <= barb < @end }
+
+// Barbs are numbered from the base of the feather, and `roots` says how far along the shaft each
+// one grows. Joint n lies between barbs n and n + 1, so there's no way to hook any but neighbors.
+pub type Vane {
+  pub readonly roots: List<Int>,
+  pub readonly joints: List<Joint>,
+  pub readonly is_ruffled: List<Bool>,
+}
+  claim @joints.size == @roots.size - 1 and @is_ruffled.size == @roots.size
+  claim every barb in 1..@roots.size { @roots[barb - 1] < @roots[barb] }
+
+// A vane of one barb, at the very base.
+pub fn Vane.new() -> Vane { Vane { roots: [0], joints: [], is_ruffled: [false] } }
+
+// Adds a barb `distance` beyond the last one.
+pub fn Vane.sprout(edit self, distance: Int, joint: Joint) {
+  require distance > 0
+  claim @roots == old @roots + [old @roots[@roots.size - 1] + distance]
+  claim @joints == old @joints + [joint]
+
+  @roots.push(@roots[@roots.size - 1] + distance)
+  @joints.push(joint)
+  @is_ruffled.push(false)
+}
+
+pub fn Vane.barb_count(self) -> Int { @roots.size }
+
+pub fn Vane.gap_count(self) -> Int { @joints.count(joint => joint == :gap) }
+
+pub fn Vane.clumps(self) -> List<Clump> {
+  // Each barb belongs to exactly one clump.
+  claim every barb in 0..@roots.size { result.count(clump => clump.has(barb)) == 1 }
+
+  // The clumps follow each other along the shaft, and none is empty.
+  claim every clump in result { 0 <= clump.start < clump.end <= @roots.size }
+  claim every i in 1..result.size { result[i - 1].end == result[i].start }
+
+  // A clump is hooked all the way through, and isn't hooked to the next.
+  claim every clump in result {
+    every joint in clump.start..clump.end - 1 { @joints[joint] == :hooked }
+  }
+
+  claim every clump in result {
+    clump.end == @roots.size or @joints[clump.end - 1] != :hooked
+  }
+
+  var clumps = List<Clump>(), start = 0
+  for barb, joint in @joints {
+    invariant 0 <= start <= barb and start == (clumps.last()?.end else 0)
+    invariant every clump in clumps { 0 <= clump.start < clump.end <= start }
+    invariant every i in 0..@roots.size {
+      clumps.count(clump => clump.has(i)) == if i < start { 1 } else { 0 }
+    }
+
+    invariant every i in start..barb { @joints[i] == :hooked }
+    invariant every clump in clumps {
+      every i in clump.start..clump.end - 1 { @joints[i] == :hooked }
+    }
+
+    if joint != :hooked {
+      clumps.push(Clump { start, end: barb + 1 })
+      start = barb + 1
+    }
+  }
+
+  clumps.push(Clump { start, end: @roots.size })
+  clumps
+}
+
+// Pulls a joint apart, if it's hooked.
+pub fn Vane.split(edit self, joint: Int) {
+  require 0 <= joint < @joints.size
+  claim @roots == old @roots and @is_ruffled == old @is_ruffled
+  claim every i, was in old @joints {
+    @joints[i] == if i == joint and was == :hooked { :gap } else { was }
+  }
+
+  if @joints[joint] == :hooked { @joints[joint] = :gap }
+}
+
+// Lays a barb flat, and closes any gap on either side of it.
+pub fn Vane.mend(edit self, barb: Int) {
+  require 0 <= barb < @roots.size
+  claim @roots == old @roots
+  claim every i, was in old @is_ruffled { @is_ruffled[i] == (was and i != barb) }
+  claim every i, was in old @joints {
+    @joints[i] == if barb - 1 <= i <= barb and was == :gap { :hooked } else { was }
+  }
+
+  @is_ruffled[barb] = false
+  if barb > 0 and @joints[barb - 1] == :gap { @joints[barb - 1] = :hooked }
+  if barb < @joints.size and @joints[barb] == :gap { @joints[barb] = :hooked }
+}
+
+// Stands a barb on end. Only some hooks give way, so a ruffled vane breaks into tufts.
+pub fn Vane.ruffle(edit self, barb: Int) {
+  require 0 <= barb < @roots.size
+  claim @roots == old @roots
+  claim every i, was in old @is_ruffled { @is_ruffled[i] == (was or i == barb) }
+  claim every i, was in old @joints {
+    @joints[i] == was or (i == barb and was == :hooked and @joints[i] == :gap)
+  }
+
+  @is_ruffled[barb] = true
+
+  // Roots are unevenly spaced, so this picks about one hook in five, with no pattern to be seen.
+  is_weak = @roots[barb] % 5 == 0
+  if is_weak and barb < @joints.size { @split(barb) }
+}
+
+// Puts a strain on each joint, and opens gaps where that's greatest.
+pub fn Vane.bend(edit self, strains: [Int]) {
+  require strains.size == @joints.size
+  claim @roots == old @roots and @is_ruffled == old @is_ruffled
+
+  // All that a bend does is to open hooks that can't bear their strain.
+  claim every i, was in old @joints {
+    @joints[i] == was or (was == :hooked and @joints[i] == :gap and strains[i] > grip)
+  }
+
+  // If such a hook still holds, there's an opening nearby where the strain is at least as great.
+  claim every i, joint in @joints {
+    if joint == :hooked and strains[i] > grip {
+      any near, other in @joints {
+        other != :hooked and (near - i).abs() <= relief and strains[near] >= strains[i]
+      }
+    }
+  }
+
+  for hook in breaking_hooks(strains) { @split(hook) }
+}
