@@ -1,0 +1,32 @@
+// Forty steps of ten units each.
+fn stroke_with(step_ms: F64, first_wait_ms: F64 = 0.0) -> Stroke {
+  var stroke = Stroke(Point {}, 0)
+  for i in 1..=40 {
+    stroke.extend(Point { x: F64(i) * 10 }, first_wait_ms + F64(i) * step_ms)
+  }
+
+  stroke
+}
+
+expect stroke_with(0).softness() == 0.0
+expect stroke_with(10).softness() == 0.0
+expect stroke_with(24).softness().is_near(0.5, 0.05)
+expect stroke_with(60).softness() == 1.0
+
+test "a slower stroke is never sleeker" (step_ms: u8, more_ms: u8) {
+  expect stroke_with(F64(step_ms) + F64(more_ms)).softness() >= stroke_with(F64(step_ms)).softness()
+}
+
+test "thinking before a quick stroke doesn't make it slow" {
+  expect stroke_with(8, first_wait_ms: 5000).softness() == 0.0
+}
+
+test "a stroke has to be 70 units long, and stops at 1,200" {
+  var stroke = Stroke(Point {}, 0)
+  stroke.extend(Point { x: 69 }, 10)
+  expect not stroke.is_long_enough()
+  stroke.extend(Point { x: 5000 }, 20)
+  stroke.extend(Point { y: 5000 }, 30)
+  expect stroke.is_long_enough()
+  expect stroke.path.map(point => point.x.round()) == [0.0, 69.0, 1200.0]
+}
