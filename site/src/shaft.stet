@@ -29,6 +29,12 @@ pub fn Shaft.heading_at(self, along: F64) -> F64 {
   mix(@headings[link], @headings[link + 1], position - F64(link))
 }
 
+// The same shaft, with each link turned by an angle that depends on how far along it is.
+pub fn Shaft.turned_by(self, turn: fn(F64) -> F64) -> Shaft {
+  headings = List.filled_by(link_count, i => @headings[i] + turn((F64(i) + 0.5) / link_count))
+  Shaft { base: @base, length: @length, headings }
+}
+
 // The ends of a shaft's links, worked out once so that many places can be looked up.
 pub data Spine { points: List<Point> }
 
