@@ -1,0 +1,53 @@
+// Helpers for page tests, which work in the table's units.
+import test_tabs { BrowserTab, TestColor, css, open_blank_tab, wait }
+import ./point { Point }
+
+pub fn open_studio() -> BrowserTab {
+  tab = open_blank_tab()
+  tab.set_frame_rate(10)
+  tab.visit("/")
+  tab
+}
+
+pub fn at(x: F64, y: F64) -> Point { Point { x, y } }
+
+fn pixel_of(tab: BrowserTab, point: Point) -> Point {
+  box = tab.bounding_box(css("canvas"))
+  at(box.width, box.height) / 2 + point * min(box.width / 800, box.height / 640)
+}
+
+pub fn point_at(tab: BrowserTab, point: Point) {
+  pixel = pixel_of(tab, point)
+  tab.point_at(css("canvas"), pixel.x, pixel.y)
+}
+
+// Presses at the first corner and moves through the rest, in steps of about 20 units.
+pub fn hold_along(tab: BrowserTab, corners: [Point], step_time: Duration = 0ms) {
+  point_at(tab, corners[0])
+  tab.pointer_down()
+  for i in 1..corners.size {
+    leg = corners[i] - corners[i - 1]
+    steps = (leg.length() / 20).ceil().to_int_clamped(1, 100)
+    for step in 1..=steps {
+      wait(step_time)
+      point_at(tab, corners[i - 1] + leg * (F64(step) / F64(steps)))
+    }
+  }
+}
+
+pub fn stroke(tab: BrowserTab, corners: [Point], step_time: Duration = 0ms) {
+  hold_along(tab, corners, step_time: step_time)
+  tab.pointer_up()
+}
+
+// It points east through the middle of the table, and has 200 barbs a side.
+pub fn draw_quill(tab: BrowserTab) { stroke(tab, [at(-260, 0), at(261.3, 0)]) }
+
+pub fn color_at(tab: BrowserTab, point: Point) -> TestColor {
+  pixel = pixel_of(tab, point)
+  tab.color_at(css("canvas"), pixel.x, pixel.y)
+}
+
+pub fn is_painted(tab: BrowserTab, point: Point) -> Bool { color_at(tab, point).a > 60 }
+
+pub fn totals(tab: BrowserTab) -> Text { tab.texts(css("#totals")).join("") }

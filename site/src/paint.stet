@@ -1,0 +1,84 @@
+// Paints a feather, one barb at a time.
+import browser
+import ./blend { mix, ramp, scatter }
+import ./color { Color }
+import ./feather { Feather, seed_for }
+import ./point { Point }
+import ./pose { Barb, Curve, Pose }
+import ./shaft { Spine }
+
+const ivory = Color(0xf6ecd9)
+
+pub fn paint_feather(pen: CanvasRenderingContext2D, feather: Feather, pose: Pose) {
+  // Hooked barbs are as wide as the space between them, so that they close into a sheet.
+  width = 1.72 * feather.shaft.length / F64(pose.barbs.size)
+  for barb in pose.barbs {
+    if barb.looseness < 0.25 { continue }
+    pen.global_alpha = 0.13 * barb.looseness
+    pen.fill_style = (ivory * 0.9).css()
+    fill_blade(pen, barb.curve, 4.5 * width)
+  }
+
+  for barb in pose.barbs {
+    pen.global_alpha = mix(1.0, 0.8, barb.looseness)
+    pen.fill_style = (ivory * light_on(feather, barb)).css()
+    fill_blade(pen, barb.curve, mix(1.05, 0.6, barb.looseness) * width)
+  }
+
+  pen.global_alpha = 1
+  paint_shaft(pen, feather, pose.spine)
+}
+
+// A barb's sheen depends on which way it points, so gaps and ruffles catch the light.
+fn light_on(feather: Feather, barb: Barb) -> F64 {
+  sheen = (2.0 * (barb.curve.tip - barb.curve.root).angle() - 1.2).cos()
+  grain = scatter(seed_for(feather.id, barb.side) + 6, barb.number)
+  0.92 + 0.1 * sheen + mix(0.05, 0.16, barb.looseness) * grain
+}
+
+// Fills a sliver along a curve, which tapers to a point at its tip.
+fn fill_blade(pen: CanvasRenderingContext2D, curve: Curve, width: F64) {
+  Curve { root, inner, outer, tip } = curve
+  near = across(root, outer) * (0.5 * width)
+  far = across(inner, tip) * (0.75 * width)
+  pen.begin_path()
+  pen.move_to(root.x + near.x, root.y + near.y)
+  curve_to(pen, inner + near, outer + far, tip)
+  curve_to(pen, outer - far, inner - near, root - near)
+  pen.fill()
+}
+
+fn curve_to(pen: CanvasRenderingContext2D, first: Point, second: Point, end: Point) {
+  pen.bezier_curve_to(first.x, first.y, second.x, second.y, end.x, end.y)
+}
+
+// A step of one unit, at right angles to the line between two points.
+fn across(from: Point, to: Point) -> Point {
+  Point { x: from.y - to.y, y: to.x - from.x } / max(from.distance_to(to), 0.001)
+}
+
+fn paint_shaft(pen: CanvasRenderingContext2D, feather: Feather, spine: Spine) {
+  radius = 0.16 * feather.shaft.length.sqrt()
+  pen.fill_style = (ivory * 0.55).css()
+  fill_taper(pen, spine, radius)
+  pen.fill_style = ivory.css()
+  fill_taper(pen, spine, 0.6 * radius)
+}
+
+// The shaft swells from its nib, and then thins all the way to the tip.
+fn fill_taper(pen: CanvasRenderingContext2D, spine: Spine, radius: F64) {
+  links = spine.points.size - 1
+  edges = List.filled_by(links, i => {
+    along = F64(i) / F64(links)
+    girth = mix(0.3, 1.0, ramp(0.0, 0.05, along)) * mix(1.0, 0.12, along)
+    across(spine.points[i], spine.points[i + 1]) * (radius * girth)
+  })
+
+  pen.begin_path()
+  for i, edge in edges { line_to(pen, spine.points[i] + edge) }
+  line_to(pen, spine.points[links])
+  for i, edge in reverse edges { line_to(pen, spine.points[i] - edge) }
+  pen.fill()
+}
+
+fn line_to(pen: CanvasRenderingContext2D, point: Point) { pen.line_to(point.x, point.y) }
