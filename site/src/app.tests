@@ -1,5 +1,5 @@
 import test_tabs { css, wait }
-import ./hand { at, draw_quill, hold_along, is_painted, open_studio, stroke, totals }
+import ./hand { at, color_at, draw_quill, hold_along, is_painted, open_studio, stroke, totals }
 
 with test_tabs
 
@@ -36,4 +36,16 @@ test "a second finger is ignored, and an interrupted stroke is dropped" {
   expect totals(tab) == "1 feather · 200 barbs"
   tab.cancel_touch()
   expect totals(tab) == "0 feathers · 0 barbs"
+}
+
+test "a plume drifts, unless the device asks for less motion" {
+  wants_stillness = each(false, true)
+  tab = open_studio()
+  tab.set_reduced_motion(wants_stillness)
+  stroke(tab, [at(-100, 0), at(100, 0)], step_time: 110ms)
+  wait(2s)
+  fringe = [at(20, -45), at(40, -45), at(60, 45), at(80, 45)]
+  before = fringe.map(point => color_at(tab, point))
+  wait(1s)
+  expect (fringe.map(point => color_at(tab, point)) == before) == wants_stillness
 }

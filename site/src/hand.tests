@@ -21,13 +21,15 @@ pub fn point_at(tab: BrowserTab, point: Point) {
   tab.point_at(css("canvas"), pixel.x, pixel.y)
 }
 
-// Presses at the first corner and moves through the rest, in steps of about 20 units.
+// Presses at the first corner and moves through the rest, in short steps if it takes its time over
+// them.
 pub fn hold_along(tab: BrowserTab, corners: [Point], step_time: Duration = 0ms) {
   point_at(tab, corners[0])
   tab.pointer_down()
   for i in 1..corners.size {
     leg = corners[i] - corners[i - 1]
-    steps = (leg.length() / 20).ceil().to_int_clamped(1, 100)
+    steps =
+      (leg.length() / if step_time == 0ms { 100.0 } else { 22.0 }).ceil().to_int_clamped(1, 100)
     for step in 1..=steps {
       wait(step_time)
       point_at(tab, corners[i - 1] + leg * (F64(step) / F64(steps)))

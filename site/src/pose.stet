@@ -1,5 +1,6 @@
 // Where a feather's shaft and barbs are at one moment.
 import ./blend { mix, ramp, scatter }
+import ./bounds { Bounds }
 import ./feather { Feather, Side, on_shaft, place_of, seed_for }
 import ./point { Point }
 import ./posture { Posture, postures_of }
@@ -18,6 +19,17 @@ pub fn Curve.at(self, out: F64) -> Point {
 
 pub data Barb { side: Side, number: Int, place: F64, looseness: F64, curve: Curve }
 pub data Pose { spine: Spine, barbs: List<Barb> }
+
+pub fn Pose.bounds(self) -> Bounds {
+  var bounds = Bounds(@spine.at(0))
+  for point in @spine.points { bounds.include(point) }
+  for barb in @barbs {
+    bounds.include(barb.curve.outer)
+    bounds.include(barb.curve.tip)
+  }
+
+  bounds
+}
 
 // What the air is doing to a feather. `drift` is a slow breeze and `flutter` a rush, each from 0
 // to 1. `lean` pushes the feather to its right, or to its left if it's negative.

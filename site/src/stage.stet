@@ -1,9 +1,9 @@
 // The canvas, with its pointer and its frames.
 import browser
 import ./camera { Camera }
-import ./paint { paint_feather }
 import ./point { Point }
-import ./pose { resting_pose }
+import ./pose { Air }
+import ./scene { Scene }
 import ./studio
 
 // Only the pointer that began a gesture can go on with it, so a resting palm does no harm.
@@ -31,14 +31,24 @@ fn lift(event: PointerEvent, is_canceled: Bool = false) {
 
 fn animate(canvas: HTMLCanvasElement) {
   pen = canvas.get_context("2d") else return
+  var scene = Scene()
+  var last_frame = await Window.next_frame()
   loop {
-    _ = await Window.next_frame()
+    now = await Window.next_frame()
+
+    // A hidden tab gets no frames, so a long gap counts as a short one.
+    seconds = min(now - last_frame, 100.0) / 1000.0
+    last_frame = now
     camera = Camera(Point { x: F64(canvas.client_width), y: F64(canvas.client_height) })
+    scene.advance(studio.shown, seconds, breeze(now), camera.scale * window.device_pixel_ratio)
     wipe(pen, camera)
-    for feather in studio.shown.feathers {
-      paint_feather(pen, feather.value, resting_pose(feather.value))
-    }
+    scene.draw(pen, studio.shown)
   }
+}
+
+fn breeze(now: F64) -> Air {
+  wants_stillness = Window.matches_media("(prefers-reduced-motion: reduce)")
+  Air { seconds: now / 1000.0, drift: if wants_stillness { 0.0 } else { 1.0 } }
 }
 
 // Clears the canvas, gives it a pixel for each of the screen's, and sets it to the table's units.
