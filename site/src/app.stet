@@ -1,3 +1,5 @@
+import widgets/tooltips
+import ./dock { Dock }
 import ./stage { Stage }
 import ./studio
 
@@ -13,5 +15,7 @@ view Page() {
       </hgroup>
     </header>
     <div class="stage"><Stage/></div>
+    <Dock/>
+    <tooltips.Tooltips/>
   </main>
 }

@@ -49,3 +49,13 @@ test "a plume drifts, unless the device asks for less motion" {
   wait(1s)
   expect (fringe.map(point => color_at(tab, point)) == before) == wants_stillness
 }
+
+test "a feather takes the dye that's chosen, which shades from its base to its tip" {
+  tab = open_studio()
+  tab.click("Ember")
+  draw_quill(tab)
+  wait(2s)
+  (low, high) = (color_at(tab, at(-90, 15)), color_at(tab, at(230, 12)))
+  expect low.r > 150 and low.g < 70 and low.b < 70
+  expect high.r > 190 and high.g > 130 and high.b < 90
+}

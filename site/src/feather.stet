@@ -1,5 +1,6 @@
 // A feather, and how one grows along a shaft.
 import ./blend { mix, ramp, scatter }
+import ./dye { Dye }
 import ./shaft { Shaft }
 import ./strain { grip }
 import ./vane { Joint, Vane }
@@ -27,15 +28,15 @@ pub table Kind | label: Str {
 }
 
 // `id` also seeds all that's irregular about the feather.
-pub data Feather { id: Int, softness: Softness, shaft: Shaft, left: Vane, right: Vane }
+pub data Feather { id: Int, dye: Dye, softness: Softness, shaft: Shaft, left: Vane, right: Vane }
 
-pub fn Feather.grow(id: Int, take shaft: Shaft, softness: Softness) -> Feather {
+pub fn Feather.grow(id: Int, take shaft: Shaft, softness: Softness, dye: Dye = :swan) -> Feather {
   claim result.barb_count() >= 200
 
   count = (shaft.length / barb_spacing).to_int_clamped(fewest_barbs_a_side, most_barbs_a_side)
   left = grow_vane(seed_for(id, :left), count, softness)
   right = grow_vane(seed_for(id, :right), count, softness)
-  var feather = Feather { id, softness, shaft, left, right }
+  var feather = Feather { id, dye, softness, shaft, left, right }
   feather.open_gaps()
   feather
 }

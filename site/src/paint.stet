@@ -9,24 +9,50 @@ import ./shaft { Spine }
 
 const ivory = Color(0xf6ecd9)
 
+// A barb's markings are looked up at this many points.
+const mark_samples = 24
+
 pub fn paint_feather(pen: CanvasRenderingContext2D, feather: Feather, pose: Pose) {
   // Hooked barbs are as wide as the space between them, so that they close into a sheet.
   width = 1.72 * feather.shaft.length / F64(pose.barbs.size)
   for barb in pose.barbs {
     if barb.looseness < 0.25 { continue }
     pen.global_alpha = 0.13 * barb.looseness
-    pen.fill_style = (ivory * 0.9).css()
+    pen.fill_style = (feather.dye.color_at(barb.place) * 0.9).css()
     fill_blade(pen, barb.curve, 4.5 * width)
   }
 
   for barb in pose.barbs {
     pen.global_alpha = mix(1.0, 0.8, barb.looseness)
-    pen.fill_style = (ivory * light_on(feather, barb)).css()
+    pen.fill_style = (feather.dye.color_at(barb.place) * light_on(feather, barb)).css()
     fill_blade(pen, barb.curve, mix(1.05, 0.6, barb.looseness) * width)
+    if feather.dye.marking != :plain { paint_marks(pen, feather, barb, width) }
   }
 
   pen.global_alpha = 1
   paint_shaft(pen, feather, pose.spine)
+}
+
+// Strokes each run of one color along the barb.
+fn paint_marks(pen: CanvasRenderingContext2D, feather: Feather, barb: Barb, width: F64) {
+  marks = List.filled_by(
+    mark_samples,
+    i => feather.dye.mark_at(barb.place, (F64(i) + 0.5) / mark_samples),
+  )
+  var start = 0
+  for end in 1..=mark_samples {
+    if end < mark_samples and marks[end] == marks[start] { continue }
+    if marks[start] is some(color) {
+      pen.line_width = width * mix(1.05, 0.5, max(barb.looseness, F64(start) / mark_samples))
+      pen.stroke_style = (color * light_on(feather, barb)).css()
+      pen.begin_path()
+      for i in start..end by 4 { line_to(pen, barb.curve.at(F64(i) / mark_samples)) }
+      line_to(pen, barb.curve.at(F64(end) / mark_samples))
+      pen.stroke()
+    }
+
+    start = end
+  }
 }
 
 // A barb's sheen depends on which way it points, so gaps and ruffles catch the light.
@@ -59,9 +85,10 @@ fn across(from: Point, to: Point) -> Point {
 
 fn paint_shaft(pen: CanvasRenderingContext2D, feather: Feather, spine: Spine) {
   radius = 0.16 * feather.shaft.length.sqrt()
-  pen.fill_style = (ivory * 0.55).css()
+  color = ivory.toward(feather.dye.color_at(0.3), 0.3)
+  pen.fill_style = (color * 0.55).css()
   fill_taper(pen, spine, radius)
-  pen.fill_style = ivory.css()
+  pen.fill_style = color.css()
   fill_taper(pen, spine, 0.6 * radius)
 }
 

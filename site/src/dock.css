@@ -1,0 +1,45 @@
+.dock {
+  display: grid;
+  justify-items: center;
+  gap: 0.5rem;
+  padding: 0 0.5rem 0.9rem;
+}
+
+.trays {
+  display: flex;
+  flex-wrap: wrap;
+  justify-content: center;
+  gap: 0.4rem 0.75rem;
+  max-width: 100%;
+}
+
+.tray {
+  display: flex;
+  align-items: center;
+  min-width: 0;
+  padding: 0.3rem;
+  border: 1px solid var(--hairline);
+  border-radius: 1rem;
+  background: rgb(255 255 255 / 0.04);
+}
+
+.dyes { padding-inline: 0.5rem; }
+
+.swatch {
+  flex: 0 1 auto;
+  width: 2.35rem;
+  min-width: 0;
+  padding: 3px;
+  border: 2px solid transparent;
+  border-radius: 50%;
+}
+
+.swatch svg {
+  display: block;
+  width: 100%;
+  height: auto;
+  border-radius: 50%;
+  background: linear-gradient(var(--tip), var(--middle), var(--base));
+}
+
+.swatch[aria-pressed="true"] { border-color: var(--gold); }

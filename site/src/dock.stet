@@ -1,0 +1,54 @@
+// The controls below the canvas.
+import colors
+import ./dye { Dye }
+import ./studio
+
+pub view Dock() {
+  <footer class="dock">
+    <div class="trays">
+      <div class="tray dyes" role="group" aria-label="Dyes">
+        for dye in Dye.all { <Swatch dye={dye}/> }
+      </div>
+    </div>
+  </footer>
+}
+
+view Swatch(dye: Dye) {
+  <button
+    class="plain swatch"
+    aria-label={dye.label}
+    aria-pressed={studio.dye == dye}
+    data-tip={dye.label}
+    on.click={studio.choose_dye(dye)}
+  >
+    <svg
+      viewBox="-10 -10 20 20"
+      aria-hidden="true"
+      style.--base="{css_color(dye.base)}"
+      style.--middle="{css_color(dye.middle)}"
+      style.--tip="{css_color(dye.tip)}"
+    >
+      match dye.marking {
+        :plain => {}
+        :bars => <path
+          d="M-10-7 0-4 10-7M-10 0 0 3 10 0"
+          fill="none"
+          stroke="{css_color(dye.ink)}"
+          stroke-width="2"
+        />
+        :eye => <circle r="4" fill="{css_color(dye.ink)}" stroke="#c07a2c" stroke-width="2.5"/>
+        :spots => <path
+          d="M-4-4h0M4-4h0M0 0h0M-4 4h0M4 4h0"
+          stroke="{css_color(dye.ink)}"
+          stroke-width="2.5"
+          stroke-linecap="round"
+        />
+        :dipped => <path d="M-10-10H10V1L0-3-10 1z" fill="{css_color(dye.ink)}"/>
+      }
+    </svg>
+  </button>
+}
+
+fn css_color(hex: Int) -> colors.Color {
+  colors.parse("#{hex.hex(6)}") else panic("a dye's color has six hex digits")
+}
