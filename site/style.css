@@ -18,25 +18,6 @@ body { background: var(--velvet); }
   background: radial-gradient(ellipse 75% 70% at 50% 48%, #33203a, #1e1324 60%, var(--velvet));
 }
 
-.studio > header { padding: 0.75rem 1.25rem 0; }
-
-h1 {
-  margin: 0;
-  color: var(--gold);
-  font-size: 1.6rem;
-  font-style: italic;
-  font-weight: 400;
-  line-height: 1.1;
-  white-space: nowrap;
-}
-
-#totals {
-  margin: 0;
-  font-size: 0.8rem;
-  font-variant-numeric: tabular-nums;
-  white-space: nowrap;
-}
-
 .stage { position: relative; }
 
 canvas {

@@ -1,19 +1,11 @@
 import widgets/tooltips
 import ./dock { Dock }
 import ./stage { Stage }
-import ./studio
+import ./top_bar { TopBar }
 
 view Page() {
   <main class="studio dark">
-    <header>
-      <hgroup>
-        <h1>"The Plume Brush"</h1>
-        <p id="totals">
-          "{studio.shown.feathers.size.with_noun("feather", "feathers")} · "
-          "{studio.shown.barb_count().with_commas()} barbs"
-        </p>
-      </hgroup>
-    </header>
+    <TopBar/>
     <div class="stage"><Stage/></div>
     <Dock/>
     <tooltips.Tooltips/>

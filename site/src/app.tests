@@ -1,5 +1,7 @@
 import test_tabs { css, wait }
-import ./hand { at, color_at, draw_quill, hold_along, is_painted, open_studio, stroke, totals }
+import ./hand {
+  at, color_at, draw_quill, hold_along, is_painted, open_samples, open_studio, stroke, totals,
+}
 
 with test_tabs
 
@@ -58,4 +60,23 @@ test "a feather takes the dye that's chosen, which shades from its base to its t
   (low, high) = (color_at(tab, at(-90, 15)), color_at(tab, at(230, 12)))
   expect low.r > 150 and low.g < 70 and low.b < 70
   expect high.r > 190 and high.g > 130 and high.b < 90
+}
+
+test "clearing and drawing are undone and redone a step at a time" {
+  tab = open_samples()
+  expect totals(tab) == "5 feathers · 1,848 barbs" and tab.is_disabled("Undo")
+  tab.click("Clear the table")
+  expect tab.is_disabled("Clear the table")
+  draw_quill(tab)
+
+  // A tap changes nothing, so it isn't a step.
+  stroke(tab, [at(0, 200)])
+  tab.click("Undo")
+  wait(1s)
+  expect totals(tab) == "0 feathers · 0 barbs" and not is_painted(tab, at(0, 0))
+  tab.click("Undo")
+  expect totals(tab) == "5 feathers · 1,848 barbs"
+  tab.click("Redo")
+  tab.click("Redo")
+  expect totals(tab) == "1 feather · 400 barbs" and tab.is_disabled("Redo")
 }

@@ -2,10 +2,16 @@
 import test_tabs { BrowserTab, TestColor, css, open_blank_tab, wait }
 import ./point { Point }
 
-pub fn open_studio() -> BrowserTab {
+pub fn open_samples() -> BrowserTab {
   tab = open_blank_tab()
   tab.set_frame_rate(10)
   tab.visit("/")
+  tab
+}
+
+pub fn open_studio() -> BrowserTab {
+  tab = open_samples()
+  tab.click("Clear the table")
   tab
 }
 

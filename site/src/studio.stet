@@ -1,15 +1,21 @@
 // The page's state: the design, and the gesture that's changing it.
+import extra/undo { History }
 import ./design { Design }
 import ./dye { Dye }
 import ./gesture { Gesture }
 import ./point { Point }
+import ./samples { sample_design }
 
 pub var dye = Dye.flamingo
-var design = Design {}
+var design = sample_design()
+var history = History<Design>.new(max_steps: 200)
 var gesture: Gesture? = none
 
 // The design as it looks now, with any gesture that's under way.
 pub live shown = @gesture?.design else @design
+pub live is_empty = @shown.feathers.is_empty()
+pub live can_undo = @history.can_undo()
+pub live can_redo = @history.can_redo()
 
 pub fn choose_dye(chosen: Dye) { @dye = chosen }
 
@@ -20,7 +26,34 @@ pub fn drag(to: Point, time: F64) {
 }
 
 pub fn release() {
-  if @gesture.take() is some(gesture) { @design = gesture.design }
+  if @gesture.take() is some(gesture) { keep(gesture.design) }
 }
 
 pub fn cancel() { @gesture = none }
+
+pub fn clear() { keep(Design {}) }
+
+// Makes a change one step of the history, unless nothing has changed.
+fn keep(changed: Design) {
+  if changed == @design { return }
+  @history.record(@design)
+  show(changed)
+}
+
+// A gesture that's under way began on the old design, so it can't go on.
+fn show(changed: Design) {
+  @gesture = none
+  @design = changed
+}
+
+// In the middle of a gesture, this takes back just that gesture.
+pub fn step_back() {
+  if @gesture.take() is not none { return }
+  var earlier = copy @design
+  if @history.undo(edit earlier) { show(earlier) }
+}
+
+pub fn step_forward() {
+  var later = copy @design
+  if @history.redo(edit later) { show(later) }
+}

@@ -1,0 +1,32 @@
+header {
+  display: grid;
+  grid-template: "title modes commands" / 1fr auto 1fr;
+  align-items: center;
+  gap: 0.4rem;
+  padding: 0.75rem 1.25rem 0;
+}
+
+hgroup { grid-area: title; }
+
+h1 {
+  margin: 0;
+  color: var(--gold);
+  font-size: 1.6rem;
+  font-style: italic;
+  font-weight: 400;
+  line-height: 1.1;
+  white-space: nowrap;
+}
+
+#totals {
+  margin: 0;
+  font-size: 0.8rem;
+  font-variant-numeric: tabular-nums;
+  white-space: nowrap;
+}
+
+.commands {
+  display: flex;
+  grid-area: commands;
+  justify-content: end;
+}
