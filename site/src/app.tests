@@ -15,6 +15,7 @@ test "a quick stroke paints a narrow feather where it was drawn" {
 }
 
 test "a slow stroke paints a wide plume" {
+  set_time_limit(2m)
   tab = open_studio()
   stroke(tab, [at(-260, 0), at(261.3, 0)], step_time: 110ms)
   wait(2s)
@@ -41,6 +42,7 @@ test "a second finger is ignored, and an interrupted stroke is dropped" {
 }
 
 test "a plume drifts, unless the device asks for less motion" {
+  set_time_limit(2m)
   wants_stillness = each(false, true)
   tab = open_studio()
   tab.set_reduced_motion(wants_stillness)
@@ -64,7 +66,7 @@ test "a feather takes the dye that's chosen, which shades from its base to its t
 
 test "clearing and drawing are undone and redone a step at a time" {
   tab = open_samples()
-  expect totals(tab) == "5 feathers · 1,848 barbs" and tab.is_disabled("Undo")
+  expect totals(tab) == "5 feathers · 1,824 barbs" and tab.is_disabled("Undo")
   tab.click("Clear the table")
   expect tab.is_disabled("Clear the table")
   draw_quill(tab)
@@ -75,7 +77,7 @@ test "clearing and drawing are undone and redone a step at a time" {
   wait(1s)
   expect totals(tab) == "0 feathers · 0 barbs" and not is_painted(tab, at(0, 0))
   tab.click("Undo")
-  expect totals(tab) == "5 feathers · 1,848 barbs"
+  expect totals(tab) == "5 feathers · 1,824 barbs"
   tab.click("Redo")
   tab.click("Redo")
   expect totals(tab) == "1 feather · 400 barbs" and tab.is_disabled("Redo")

@@ -31,7 +31,7 @@ pub fn Dye.mark_at(self, place: F64, out: F64) -> Color? {
   height = place + 0.15 * out
   is_inked = match @marking {
     :plain => false
-    :bars => place > 0.12 and (9.0 * (place + 0.11 * out)).floor_mod(1) < 0.36
+    :bars => is_in_bar(place + 0.11 * out)
     :spots => place > 0.1 and is_in_spot(height, out)
     :dipped => height + 0.2 * out > 0.92
     :eye => return eye_ring(((height - 0.79) / 0.19).hypot(out / 0.92), Color(@ink))
@@ -39,6 +39,8 @@ pub fn Dye.mark_at(self, place: F64, out: F64) -> Color? {
 
   if is_inked { Color(@ink) } else { none }
 }
+
+fn is_in_bar(height: F64) -> Bool { height > 0.2 and (9.0 * height).floor_mod(1) < 0.36 }
 
 fn is_in_spot(height: F64, out: F64) -> Bool {
   row = (3.0 * out).floor()

@@ -10,27 +10,71 @@ import ./shaft { Spine }
 const ivory = Color(0xf6ecd9)
 
 // A barb's markings are looked up at this many points.
-const mark_samples = 24
+const mark_samples = 32
 
-pub fn paint_feather(pen: CanvasRenderingContext2D, feather: Feather, pose: Pose) {
+// The pen's canvas holds nothing else, and `hair` is the width of one of its pixels.
+pub fn paint_feather(pen: CanvasRenderingContext2D, feather: Feather, pose: Pose, hair: F64) {
   // Hooked barbs are as wide as the space between them, so that they close into a sheet.
   width = 1.72 * feather.shaft.length / F64(pose.barbs.size)
   for barb in pose.barbs {
-    if barb.looseness < 0.25 { continue }
-    pen.global_alpha = 0.13 * barb.looseness
-    pen.fill_style = (feather.dye.color_at(barb.place) * 0.9).css()
-    fill_blade(pen, barb.curve, 4.5 * width)
+    if barb.looseness > 0.25 and barb.number % 3 == 0 { paint_haze(pen, feather, barb, width) }
   }
 
   for barb in pose.barbs {
-    pen.global_alpha = mix(1.0, 0.8, barb.looseness)
-    pen.fill_style = (feather.dye.color_at(barb.place) * light_on(feather, barb)).css()
-    fill_blade(pen, barb.curve, mix(1.05, 0.6, barb.looseness) * width)
+    color = (feather.dye.color_at(barb.place) * light_on(feather, barb)).css()
+    if barb.looseness < 0.95 { paint_blade(pen, barb, color, width) }
+    if barb.looseness > 0.25 { paint_wisp(pen, barb, color, width, hair) }
     if feather.dye.marking != :plain { paint_marks(pen, feather, barb, width) }
   }
 
-  pen.global_alpha = 1
+  shade_along(pen, feather, pose.spine)
   paint_shaft(pen, feather, pose.spine)
+}
+
+// The soft body of the down, behind its wisps.
+fn paint_haze(pen: CanvasRenderingContext2D, feather: Feather, barb: Barb, width: F64) {
+  pen.global_alpha = 0.17 * barb.looseness
+  pen.fill_style = (feather.dye.color_at(barb.place) * 0.9).css()
+  fill_blade(pen, barb.curve, 5.5 * width)
+}
+
+fn paint_blade(pen: CanvasRenderingContext2D, barb: Barb, color: Str, width: F64) {
+  pen.global_alpha = ramp(0.95, 0.3, barb.looseness)
+  pen.fill_style = color
+  fill_blade(pen, barb.curve, mix(1.05, 0.6, barb.looseness) * width)
+}
+
+// A downy barb is a few fine strands, which fray apart toward its tip. Lines of a single pixel are
+// several times quicker to paint than wider ones.
+fn paint_wisp(pen: CanvasRenderingContext2D, barb: Barb, color: Str, width: F64, hair: F64) {
+  Curve { root, inner, outer, tip } = barb.curve
+  pen.global_alpha = min(0.42 / hair, 0.9) * ramp(0.25, 0.8, barb.looseness)
+  pen.stroke_style = color
+  pen.line_width = 0.99 * hair
+  for fray in [-1.0, -0.3, 0.3, 1.0] {
+    aside = across(inner, tip) * (fray * width)
+    pen.begin_path()
+    pen.move_to(root.x, root.y)
+    curve_to(
+      pen,
+      inner + aside * 0.3,
+      outer + aside * 0.8,
+      barb.curve.at(1.0 - 0.14 * fray * fray) + aside * 1.5,
+    )
+    pen.stroke()
+  }
+}
+
+// Darkens the vanes toward the shaft, which makes them look cupped.
+fn shade_along(pen: CanvasRenderingContext2D, feather: Feather, spine: Spine) {
+  pen.global_composite_operation = :source_atop
+  pen.global_alpha = 0.05
+  pen.fill_style = (feather.dye.color_at(0.6) * 0.3).css()
+  for share in [0.08, 0.16, 0.26, 0.38] {
+    fill_taper(pen, spine, share * feather.barb_length(:right, 0.5))
+  }
+
+  pen.global_composite_operation = :source_over
 }
 
 // Strokes each run of one color along the barb.
@@ -39,14 +83,15 @@ fn paint_marks(pen: CanvasRenderingContext2D, feather: Feather, barb: Barb, widt
     mark_samples,
     i => feather.dye.mark_at(barb.place, (F64(i) + 0.5) / mark_samples),
   )
+  pen.global_alpha = mix(1.0, 0.8, barb.looseness)
   var start = 0
   for end in 1..=mark_samples {
     if end < mark_samples and marks[end] == marks[start] { continue }
     if marks[start] is some(color) {
-      pen.line_width = width * mix(1.05, 0.5, max(barb.looseness, F64(start) / mark_samples))
+      pen.line_width = width * mix(1.2, 0.65, max(barb.looseness, F64(start) / mark_samples))
       pen.stroke_style = (color * light_on(feather, barb)).css()
       pen.begin_path()
-      for i in start..end by 4 { line_to(pen, barb.curve.at(F64(i) / mark_samples)) }
+      for i in start..end by 5 { line_to(pen, barb.curve.at(F64(i) / mark_samples)) }
       line_to(pen, barb.curve.at(F64(end) / mark_samples))
       pen.stroke()
     }
@@ -86,6 +131,7 @@ fn across(from: Point, to: Point) -> Point {
 fn paint_shaft(pen: CanvasRenderingContext2D, feather: Feather, spine: Spine) {
   radius = 0.16 * feather.shaft.length.sqrt()
   color = ivory.toward(feather.dye.color_at(0.3), 0.3)
+  pen.global_alpha = 1
   pen.fill_style = (color * 0.55).css()
   fill_taper(pen, spine, radius)
   pen.fill_style = color.css()

@@ -86,10 +86,10 @@ Turns is vector
 // A stiff barb sweeps toward the tip. A loose one reaches out, and then falls back.
 fn turns_of(posture: Posture, place: F64) -> Turns {
   stiff = Turns { first: 0.95, middle: 0.68, last: 0.42 }
-  loose = Turns { first: 0.62, middle: 1.0, last: 1.9 }
+  loose = Turns { first: 0.55, middle: 1.0, last: 2.3 }
 
   // The two vanes close in to meet at the tip.
-  spread = (1.0 - 0.2 * place) * (1.0 - place.powi(14))
+  spread = (1.0 - 0.2 * place) * (1.0 - place.pow(mix(14.0, 26.0, posture.looseness)))
   (stiff + (loose - stiff) * posture.looseness) * spread
     + Turns { first: 0.0, middle: 0.3, last: mix(1.0, 2.2, posture.looseness) } * posture.curl
     + posture.swing

@@ -32,7 +32,7 @@ fn vane_postures(feather: Feather, side: Side) -> List<Posture> {
       fray = scatter(seed + 4, barb)
       postures.push(Posture {
         swing: partings[barb] * (1.0 + down) + down * 0.16 * stray + ruffle * (0.3 + 0.2 * stray),
-        curl: partings[barb] + down * 0.55 * twist + ruffle * (0.35 + 0.5 * twist + 0.16 * fray),
+        curl: partings[barb] + down * 0.45 * twist + ruffle * (0.35 + 0.5 * twist + 0.16 * fray),
         phase: 3.0 * twist,
         looseness: max(down, 0.2 * ruffle),
       })

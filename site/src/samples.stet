@@ -19,11 +19,11 @@ data Sample {
 }
 
 const samples = [
-  Sample { dye: :swan, softness: 0.5, x: 110, length: 450, tilt: 0.2, curl: 0.25 },
-  Sample { dye: :flamingo, softness: 1, x: 200, length: 470, tilt: 0.42, curl: 1.1 },
-  Sample { dye: :pheasant, x: -200, length: 430, tilt: -0.6, curl: -0.3 },
-  Sample { dye: :jay, x: -115, length: 530, tilt: -0.27, curl: -0.1, crook: -0.85 },
-  Sample { dye: :peacock, softness: 0.2, x: -10, length: 530, tilt: -0.08, curl: 0.15 },
+  Sample { dye: :swan, softness: 0.5, x: 45, length: 470, tilt: 0.1, curl: 0.3 },
+  Sample { dye: :flamingo, softness: 1, x: 135, length: 440, tilt: 0.42, curl: 1.0 },
+  Sample { dye: :pheasant, x: -225, length: 410, tilt: -0.6, curl: -0.3 },
+  Sample { dye: :jay, x: -150, length: 530, tilt: -0.27, curl: -0.1, crook: -0.85 },
+  Sample { dye: :peacock, softness: 0.2, x: -55, length: 530, tilt: -0.08, curl: 0.15 },
 ]
 
 pub fn sample_design() -> Design {

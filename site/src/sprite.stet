@@ -44,7 +44,7 @@ pub fn Sprite.repaint(edit self, air: Air, density: F64) {
   corner = Point { x: (bounds.low.x * density).floor(), y: (bounds.low.y * density).floor() }
   wipe(@pen, bounds.size() * density)
   @pen.set_transform(density, 0, 0, density, -corner.x, -corner.y)
-  paint_feather(@pen, @motion.feather.value, pose)
+  paint_feather(@pen, @motion.feather.value, pose, 1.0 / density)
   @corner = corner / density
   @density = density
   @urgency = 0.0
