@@ -1,0 +1,66 @@
+import ./shaft { Shaft }
+
+fn at(x: F64, y: F64) -> Point { Point { x, y } }
+
+// It points east, so its left vane is above the shaft, where y is negative.
+fn eastward(softness: F64) -> Feather {
+  Feather.grow(1, Shaft.through([at(0, 0), at(521, 0)]), softness)
+}
+
+test "stroking backward ruffles a feather, and stroking toward the tip makes it as it was" {
+  grown = eastward(each(0.0, 0.5, 1.0))
+  var feather = copy grown
+  preen(edit feather, at(521, 0), at(0, 0))
+  expect feather.gap_count() > 10
+  expect not feather.left.is_ruffled.has(false) and not feather.right.is_ruffled.has(false)
+  preen(edit feather, at(0, 0), at(521, 0))
+  expect feather == grown
+}
+
+test "only the barbs under the finger are ruffled" {
+  var feather = eastward(0)
+  preen(edit feather, at(350, -40), at(300, -40))
+  expect feather.right == eastward(0).right
+  expect feather.left.is_ruffled[95]
+  expect not feather.left.is_ruffled[..60].has(true)
+    and not feather.left.is_ruffled[130..].has(true)
+}
+
+test "a stroke across a feather, beside it or on the spot does nothing" {
+  var feather = eastward(0)
+  feather.left.split(100)
+  before = copy feather
+  (from, to) =
+    each((at(310, -99), at(310, 99)), (at(500, 120), at(0, 120)), (at(300, 0), at(300, 0)))
+  preen(edit feather, from, to)
+  expect feather == before
+}
+
+test "one stroke ruffles the returning arm of a hairpin, and not the outgoing one" {
+  var feather = Feather.grow(1, Shaft.through([at(0, 0), at(300, 0), at(300, 60), at(0, 60)]), 0)
+  preen(edit feather, at(100, 30), at(200, 30))
+  expect not feather.right.is_ruffled[..80].has(true) and feather.right.is_ruffled[150..].has(true)
+}
+
+test "the gaps of a tight bend can be mended" {
+  var feather = Feather.grow(1, Shaft.through([at(0, 0), at(300, 0), at(300, 200)]), 0)
+  expect feather.gap_count() > 0
+  preen(edit feather, at(200, 0), at(300, 0))
+  preen(edit feather, at(300, 0), at(300, 100))
+  expect feather.gap_count() == 0
+}
+
+test "a needle opens one gap where it's put, and no more if it's put there again" {
+  var feather = eastward(0)
+  split_at(edit feather, at(300, 30))
+  split_at(edit feather, at(300, 30))
+  expect feather.right.gap_count() == 1 and feather.left.gap_count() == 0
+  barb = feather.right.joints.find(:gap) else panic("no gap")
+  curve = resting_pose(eastward(0)).barbs[200 + barb].curve
+  expect List
+    .filled_by(50, i => curve.at(F64(i) / 50))
+    .any(point => point.distance_to(at(300, 30)) < 4.0)
+}
+
+expect is_on(eastward(0), at(20, 0)) and is_on(eastward(0), at(300, 50))
+expect not is_on(eastward(0), at(20, 40)) and not is_on(eastward(0), at(300, 90))
