@@ -28,3 +28,8 @@ canvas {
   touch-action: none;
   user-select: none;
 }
+
+/* The fingertip is a ring, about as wide as what it touches. */
+canvas.tool-preen {
+  cursor: url("data:image/svg+xml,%3Csvg xmlns='http://www.w3.org/2000/svg' width='52' height='52'%3E%3Ccircle cx='26' cy='26' r='24' fill='%23ffffff18' stroke='%23e2c283' stroke-width='1.5'/%3E%3C/svg%3E") 26 26, pointer;
+}

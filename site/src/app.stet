@@ -1,12 +1,17 @@
 import widgets/tooltips
 import ./dock { Dock }
+import ./label { Label }
 import ./stage { Stage }
+import ./studio
 import ./top_bar { TopBar }
 
 view Page() {
   <main class="studio dark">
     <TopBar/>
-    <div class="stage"><Stage/></div>
+    <div class="stage">
+      <Stage/>
+      if studio.in_hand is some(feather) { <Label feather={feather.value}/> }
+    </div>
     <Dock/>
     <tooltips.Tooltips/>
   </main>

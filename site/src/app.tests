@@ -10,6 +10,7 @@ test "a quick stroke paints a narrow feather where it was drawn" {
   draw_quill(tab)
   wait(2s)
   expect totals(tab) == "1 feather · 400 barbs"
+  expect tab.texts(css("aside h2")) == ["Sleek quill"]
   expect [at(-240, 0), at(50, -25), at(50, 35)].all(point => is_painted(tab, point))
   expect not [at(-240, 20), at(50, -80), at(50, 80)].any(point => is_painted(tab, point))
 }
@@ -19,6 +20,7 @@ test "a slow stroke paints a wide plume" {
   tab = open_studio()
   stroke(tab, [at(-260, 0), at(261.3, 0)], step_time: 110ms)
   wait(2s)
+  expect tab.texts(css("aside h2")) == ["Ostrich plume"]
   expect is_painted(tab, at(50, -80)) and is_painted(tab, at(50, 80))
 }
 

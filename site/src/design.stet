@@ -1,11 +1,42 @@
 // A design is the feathers on the table, from the bottom of the pile to the top.
 import ./feather { Feather }
+import ./point { Point }
+import ./preening { is_on, preen }
 
 // The feathers are frozen so that copies of a design can share them.
 pub data Design { feathers: List<Frozen<Feather>> = [] }
 
 pub fn Design.next_id(self) -> Int { (@feathers.map(feather => feather.id).max() else 0) + 1 }
 
-pub fn Design.add(edit self, take feather: Feather) { @feathers.push(Frozen.of(feather)) }
-
 pub fn Design.barb_count(self) -> Int { @feathers.sum(feather => feather.barb_count()) }
+
+pub fn Design.find(self, id: Int) -> Frozen<Feather>? {
+  @feathers.first_where(feather => feather.id == id)
+}
+
+// The uppermost feather at this point.
+pub fn Design.feather_at(self, point: Point) -> Frozen<Feather>? {
+  @feathers.last_where(feather => is_on(feather.value, point))
+}
+
+// Puts a feather in the place of the one that has its id, or else on top.
+pub fn Design.put(edit self, take feather: Feather) {
+  match @feathers.find_where(other => other.id == feather.id) {
+    some(i) => @feathers[i] = Frozen.of(feather)
+    none => @feathers.push(Frozen.of(feather))
+  }
+}
+
+// Strokes every feather that's in the finger's way.
+pub fn Design.preened(self, from: Point, to: Point) -> Design {
+  claim result.barb_count() == @barb_count()
+
+  var feathers = List<Frozen<Feather>>()
+  for before in @feathers {
+    var after = copy before.value
+    preen(edit after, from, to)
+    feathers.push(if after == before.value { before } else { Frozen.of(after) })
+  }
+
+  Design { feathers }
+}

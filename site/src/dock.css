@@ -43,3 +43,39 @@
 }
 
 .swatch[aria-pressed="true"] { border-color: var(--gold); }
+
+.tool {
+  display: grid;
+  flex: 0 1 auto;
+  justify-items: center;
+  gap: 0.15rem;
+  width: 3.7rem;
+  min-width: 0;
+  padding: 0.4rem 0 0.3rem;
+  border-radius: 0.7rem;
+  color: var(--muted-foreground);
+  font-size: 0.75rem;
+}
+
+.tool :global(svg) {
+  width: 1.2rem;
+  height: 1.2rem;
+}
+
+.tool:hover { color: var(--foreground); }
+
+.tool[aria-pressed="true"] {
+  background: var(--gold);
+  color: var(--velvet);
+}
+
+/* Its height is fixed, so that a change of words doesn't resize the canvas. */
+#hint {
+  display: grid;
+  align-items: center;
+  height: 1.5rem;
+  margin: 0;
+  color: #e6dbd0;
+  font: italic 1.1rem/1.1 var(--font-heading);
+  text-align: center;
+}

@@ -1,11 +1,37 @@
 // The controls below the canvas.
 import colors
+import icons { Icon }
 import ./dye { Dye }
+import ./gesture { Tool }
 import ./studio
+
+table icon_of(tool: Tool) -> icons.Drawing {
+  :draw  => icons.feather
+  :preen => icons.pointer
+  :split => icons.split
+}
+
+table hint_for(tool: Tool) -> Str {
+  :draw  => "Draw from base to tip: quickly for a sleek quill, slowly for an ostrich plume."
+  :preen => "Stroke toward the tip to zip the barbs together, or backward to ruffle them."
+  :split => "Tap a vane, or drag along it, to pull its hooks apart."
+}
 
 pub view Dock() {
   <footer class="dock">
+    <p id="hint" role="status">{hint_for(studio.tool)}</p>
     <div class="trays">
+      <div class="tray" role="group" aria-label="Tools">
+        for tool in Tool.all {
+          <button
+            class="plain tool"
+            aria-pressed={studio.tool == tool}
+            on.click={studio.choose_tool(tool)}
+          >
+            <Icon name={icon_of(tool)}/>{tool.label}
+          </button>
+        }
+      </div>
       <div class="tray dyes" role="group" aria-label="Dyes">
         for dye in Dye.all { <Swatch dye={dye}/> }
       </div>

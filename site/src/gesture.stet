@@ -4,19 +4,62 @@ import ./design { Design }
 import ./dye { Dye }
 import ./feather { Feather }
 import ./point { Point }
+import ./preening { split_at }
 import ./shaft { Shaft }
 import ./stroke { Stroke }
 
-pub type Gesture { pub readonly design: Design, before: Design, dye: Dye, stroke: Stroke }
-
-pub fn Gesture.new(design: Design, dye: Dye, at: Point, time: F64) -> Gesture {
-  Gesture { design, before: design, dye, stroke: Stroke(at, time) }
+// A tool acts each time that the hand has moved by its `stride`. So a tremor doesn't count as a
+// backward stroke, and the needle leaves clumps between its gaps.
+pub table Tool | label: Str | stride: F64 {
+  draw         | "Draw"     | 2.0
+  preen        | "Preen"    | 6.0
+  split        | "Split"    | 30.0
 }
 
-pub fn Gesture.move(edit self, to: Point, time: F64) {
+// `subject` is the id of the feather that's being worked on.
+pub type Gesture {
+  pub readonly design: Design,
+  pub readonly subject: Int?,
+  tool: Tool,
+  dye: Dye,
+  stroke: Stroke,
+  last: Point,
+}
+
+pub fn Gesture.new(design: Design, tool: Tool, dye: Dye, at: Point, time: F64) -> Gesture {
+  subject = if tool == :draw { some(design.next_id()) } else { design.feather_at(at)?.id }
+  var gesture = Gesture { design, subject, tool, dye, stroke: Stroke(at, time), last: at }
+  if tool == :split { gesture.split(at) }
+  gesture
+}
+
+pub fn Gesture.extend(edit self, to: Point, time: F64) {
+  if @last.distance_to(to) < @tool.stride { return }
+  match @tool {
+    :draw => @draw(to, time)
+    :preen => @preen(to)
+    :split => @split(to)
+  }
+
+  @last = to
+}
+
+// The feather grows afresh at each move, since its length and its softness are still changing.
+fn Gesture.draw(edit self, to: Point, time: F64) {
+  id = @subject else panic("a drawing has an id from the start")
   @stroke.extend(to, time)
   if not @stroke.is_long_enough() { return }
-  @design = @before
-  shaft = Shaft.through(@stroke.path)
-  @design.add(Feather.grow(@before.next_id(), shaft, @stroke.softness(), dye: @dye))
+  @design.put(Feather.grow(id, Shaft.through(@stroke.path), @stroke.softness(), dye: @dye))
+}
+
+fn Gesture.preen(edit self, to: Point) {
+  if @design.feather_at(to) is some(touched) { @subject = touched.id }
+  @design = @design.preened(@last, to)
+}
+
+fn Gesture.split(edit self, at: Point) {
+  var feather = (@design.feather_at(at) else return).into_owned()
+  @subject = feather.id
+  split_at(edit feather, at)
+  @design.put(feather)
 }

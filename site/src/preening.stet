@@ -3,7 +3,7 @@ import ./feather { Feather, on_shaft }
 import ./point { Point }
 import ./pose { Barb, Curve, resting_pose }
 
-pub const finger_radius = 26.0
+const finger_radius = 26.0
 const needle_radius = 10.0
 
 // A stroke that runs less than this much with or against the shaft is across it, and does nothing.

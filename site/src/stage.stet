@@ -20,6 +20,7 @@ fn press(event: PointerEvent) {
 }
 
 fn move(event: PointerEvent) {
+  if @pointer_id is none { studio.hover(point_of(event)) }
   if @pointer_id == event.id { studio.drag(point_of(event), event.time_stamp) }
 }
 
@@ -68,6 +69,7 @@ fn wipe(pen: CanvasRenderingContext2D, camera: Camera) {
 
 pub view Stage() {
   <canvas
+    class="tool-{studio.tool.name}"
     role="img"
     aria-label="A table with {studio.shown.feathers.size.with_noun("feather", "feathers")}"
     on.pointerdown={press(event)}

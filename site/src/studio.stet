@@ -2,14 +2,16 @@
 import extra/undo { History }
 import ./design { Design }
 import ./dye { Dye }
-import ./gesture { Gesture }
+import ./gesture { Gesture, Tool }
 import ./point { Point }
 import ./samples { sample_design }
 
+pub var tool = Tool.draw
 pub var dye = Dye.flamingo
 var design = sample_design()
 var history = History<Design>.new(max_steps: 200)
 var gesture: Gesture? = none
+var in_hand_id = 0
 
 // The design as it looks now, with any gesture that's under way.
 pub live shown = @gesture?.design else @design
@@ -17,12 +19,28 @@ pub live is_empty = @shown.feathers.is_empty()
 pub live can_undo = @history.can_undo()
 pub live can_redo = @history.can_redo()
 
-pub fn choose_dye(chosen: Dye) { @dye = chosen }
+// The feather that was last pointed at or worked on, or else the top one.
+pub live in_hand = @shown.find(@in_hand_id) else @shown.feathers.last()
 
-pub fn press(at: Point, time: F64) { @gesture = Gesture(@design, @dye, at, time) }
+pub fn choose_tool(chosen: Tool) { @tool = chosen }
+
+pub fn choose_dye(chosen: Dye) {
+  @dye = chosen
+  @tool = :draw
+}
+
+pub fn hover(at: Point) {
+  if @shown.feather_at(at) is some(feather) { @in_hand_id = feather.id }
+}
+
+pub fn press(at: Point, time: F64) {
+  @gesture = Gesture(@design, @tool, @dye, at, time)
+  hover(at)
+}
 
 pub fn drag(to: Point, time: F64) {
-  if edit @gesture is some(gesture) { gesture.move(to, time) }
+  if edit @gesture is some(gesture) { gesture.extend(to, time) }
+  if @gesture?.subject is some(id) { @in_hand_id = id }
 }
 
 pub fn release() {

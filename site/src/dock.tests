@@ -1,0 +1,68 @@
+// Each tool, tried on the page.
+import test_tabs { BrowserTab, css, wait }
+import ./hand { at, draw_quill, is_painted, open_studio, stroke, totals }
+
+with test_tabs
+
+// The numbers on the label.
+data Counts { barbs: Int, clumps: Int, gaps: Int }
+
+fn counts(tab: BrowserTab) -> Counts {
+  numbers = tab.texts(css("#counts"))[0].words().list().filter_map(word => word.to_int())
+  Counts { barbs: numbers[0], clumps: numbers[1], gaps: numbers[2] }
+}
+
+// Whether the table shows through the quill's right vane, near its middle.
+fn has_hole(tab: BrowserTab) -> Bool {
+  wait(1500ms)
+  not List.filled_by(10, i => at(45.0 + 3.0 * F64(i), 42)).all(point => is_painted(tab, point))
+}
+
+test "a split shows on the canvas and the label, and preening zips it up" {
+  set_time_limit(2m)
+  tab = open_studio()
+  draw_quill(tab)
+  whole = counts(tab)
+  expect whole.gaps == 0 and not has_hole(tab)
+
+  tab.click("Split")
+  stroke(tab, [at(60, 42)])
+  expect counts(tab) == Counts { barbs: 400, clumps: whole.clumps + 1, gaps: 1 } and has_hole(tab)
+  expect tab.count(css("aside rect")) == whole.clumps + 1
+
+  // The barb under the needle grows at about x = 15, which is barb 90 of 200.
+  top_clump = css(`[aria-label="Clumps of the right vane"] rect:last-of-type`)
+  expect 87 <= (tab.attribute(top_clump, "x")?.to_int() else 0) <= 94
+
+  tab.click("Preen")
+  stroke(tab, [at(-100, 20), at(200, 20)])
+  expect counts(tab) == whole and not has_hole(tab)
+}
+
+test "stroking backward ruffles a feather and loses no barbs" {
+  set_time_limit(2m)
+  tab = open_studio()
+  draw_quill(tab)
+  whole = counts(tab)
+  tab.click("Preen")
+  stroke(tab, [at(200, 0), at(-100, 0)])
+  ruffled = counts(tab)
+  expect ruffled.barbs == 400 and ruffled.gaps > 30 and has_hole(tab)
+  expect ruffled.clumps == whole.clumps + ruffled.gaps and tab.count(css(".ruffled")) > 30
+  stroke(tab, [at(-200, 0), at(260, 0)])
+  expect counts(tab) == whole and tab.count(css(".ruffled")) == 0
+}
+
+test "the other tools do nothing on the bare table" {
+  tab = open_studio()
+  draw_quill(tab)
+  whole = counts(tab)
+  for tool in ["Preen", "Split"] {
+    tab.click(tool)
+    stroke(tab, [at(100, 200), at(0, 200)])
+  }
+
+  expect counts(tab) == whole
+  tab.click("Undo")
+  expect totals(tab) == "0 feathers · 0 barbs"
+}

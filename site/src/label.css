@@ -1,0 +1,42 @@
+aside {
+  position: absolute;
+  top: 0.5rem;
+  right: 1.25rem;
+  display: grid;
+  gap: 3px;
+  width: 15.5rem;
+  padding: 0.65rem 0.85rem 0.45rem;
+  border: 1px solid var(--hairline);
+  border-radius: 0.8rem;
+  background: rgb(20 13 23 / 0.7);
+  color: var(--muted-foreground);
+  font-size: 0.8rem;
+  font-variant-numeric: tabular-nums;
+  pointer-events: none;
+}
+
+h2 {
+  margin: 0;
+  color: var(--foreground);
+  font-size: 1.15rem;
+  font-style: italic;
+  font-weight: 400;
+}
+
+p { margin: 0 0 0.25rem; }
+
+svg {
+  width: 100%;
+  height: 0.6rem;
+  fill: var(--gold);
+}
+
+rect:nth-of-type(even) { opacity: 0.65; }
+
+.ruffled { fill: #ff7d94; }
+
+.ends {
+  display: flex;
+  justify-content: space-between;
+  font-size: 0.7rem;
+}
