@@ -33,3 +33,9 @@ canvas {
 canvas.tool-preen {
   cursor: url("data:image/svg+xml,%3Csvg xmlns='http://www.w3.org/2000/svg' width='52' height='52'%3E%3Ccircle cx='26' cy='26' r='24' fill='%23ffffff18' stroke='%23e2c283' stroke-width='1.5'/%3E%3C/svg%3E") 26 26, pointer;
 }
+
+canvas.tool-bend { cursor: grab; }
+canvas.tool-move { cursor: move; }
+canvas.tool-pluck { cursor: pointer; }
+
+.toasts { --toasts-inset: auto 1rem 9.5rem auto; }

@@ -1,3 +1,4 @@
+import widgets/toasts
 import widgets/tooltips
 import ./dock { Dock }
 import ./label { Label }
@@ -13,6 +14,7 @@ view Page() {
       if studio.in_hand is some(feather) { <Label feather={feather.value}/> }
     </div>
     <Dock/>
+    <toasts.ToastList/>
     <tooltips.Tooltips/>
   </main>
 }

@@ -11,7 +11,11 @@ pub fn Camera.new(size: Point) -> Camera {
   Camera { size, scale: min(max(size.x, 1.0) / least_width, max(size.y, 1.0) / least_height) }
 }
 
-pub fn Camera.to_table(self, pixel: Point) -> Point { (pixel - @size / 2) / @scale }
+// A pointer that has left the canvas counts as at its edge, so no feather is dragged out of reach.
+pub fn Camera.to_table(self, pixel: Point) -> Point {
+  inside = Point { x: pixel.x.clamp(0.0, @size.x), y: pixel.y.clamp(0.0, @size.y) }
+  (inside - @size / 2) / @scale
+}
 
 expect Camera(Point { x: 400, y: 600 }).to_table(Point { x: 0, y: 400 })
   == Point { x: -400, y: 200 }

@@ -3,12 +3,17 @@ import ./feather { Feather }
 import ./point { Point }
 import ./preening { is_on, preen }
 
+// More than this would crowd a fan, and slow the page down.
+pub const most_feathers = 24
+
 // The feathers are frozen so that copies of a design can share them.
 pub data Design { feathers: List<Frozen<Feather>> = [] }
 
 pub fn Design.next_id(self) -> Int { (@feathers.map(feather => feather.id).max() else 0) + 1 }
 
 pub fn Design.barb_count(self) -> Int { @feathers.sum(feather => feather.barb_count()) }
+
+pub fn Design.is_full(self) -> Bool { @feathers.size >= most_feathers }
 
 pub fn Design.find(self, id: Int) -> Frozen<Feather>? {
   @feathers.first_where(feather => feather.id == id)
@@ -26,6 +31,8 @@ pub fn Design.put(edit self, take feather: Feather) {
     none => @feathers.push(Frozen.of(feather))
   }
 }
+
+pub fn Design.remove(edit self, id: Int) { @feathers.retain(feather => feather.id != id) }
 
 // Strokes every feather that's in the finger's way.
 pub fn Design.preened(self, from: Point, to: Point) -> Design {

@@ -9,12 +9,18 @@ table icon_of(tool: Tool) -> icons.Drawing {
   :draw  => icons.feather
   :preen => icons.pointer
   :split => icons.split
+  :bend  => icons.spline
+  :move  => icons.move
+  :pluck => icons.eraser
 }
 
 table hint_for(tool: Tool) -> Str {
   :draw  => "Draw from base to tip: quickly for a sleek quill, slowly for an ostrich plume."
   :preen => "Stroke toward the tip to zip the barbs together, or backward to ruffle them."
   :split => "Tap a vane, or drag along it, to pull its hooks apart."
+  :bend  => "Pull a feather aside by its tip, and watch gaps open where the bend is tightest."
+  :move  => "Drag a feather to lay it somewhere else, on top of the others."
+  :pluck => "Tap a feather to take it off the table."
 }
 
 pub view Dock() {

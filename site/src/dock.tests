@@ -1,6 +1,6 @@
 // Each tool, tried on the page.
 import test_tabs { BrowserTab, css, wait }
-import ./hand { at, draw_quill, is_painted, open_studio, stroke, totals }
+import ./hand { at, draw_quill, hold_along, is_painted, open_studio, point_at, stroke, totals }
 
 with test_tabs
 
@@ -54,10 +54,11 @@ test "stroking backward ruffles a feather and loses no barbs" {
 }
 
 test "the other tools do nothing on the bare table" {
+  set_time_limit(2m)
   tab = open_studio()
   draw_quill(tab)
   whole = counts(tab)
-  for tool in ["Preen", "Split"] {
+  for tool in ["Preen", "Split", "Bend", "Move", "Pluck"] {
     tab.click(tool)
     stroke(tab, [at(100, 200), at(0, 200)])
   }
@@ -65,4 +66,45 @@ test "the other tools do nothing on the bare table" {
   expect counts(tab) == whole
   tab.click("Undo")
   expect totals(tab) == "0 feathers · 0 barbs"
+}
+
+test "a slight bend holds, and a tight one opens gaps that outlast it" {
+  set_time_limit(2m)
+  tab = open_studio()
+  draw_quill(tab)
+  tab.click("Bend")
+  hold_along(tab, [at(255, 0), at(250, 50)])
+  expect counts(tab).gaps == 0
+  point_at(tab, at(60, 230))
+  bent = counts(tab)
+  wait(1500ms)
+  expect bent.barbs == 400 and bent.gaps >= 3
+  expect is_painted(tab, at(90, 170)) and not is_painted(tab, at(255, 0))
+  point_at(tab, at(255, 0))
+  tab.pointer_up()
+  expect counts(tab) == bent
+}
+
+test "a feather that's moved follows the hand, but can't leave the table" {
+  set_time_limit(2m)
+  tab = open_studio()
+  draw_quill(tab)
+  tab.click("Move")
+  stroke(tab, [at(0, 0), at(50, 150)])
+  wait(1500ms)
+  expect is_painted(tab, at(-190, 150)) and not is_painted(tab, at(0, 0))
+  stroke(tab, [at(50, 150), at(50, 400)])
+  wait(300ms)
+  expect is_painted(tab, at(50, 305))
+}
+
+test "plucking takes only the uppermost feather" {
+  set_time_limit(2m)
+  tab = open_studio()
+  draw_quill(tab)
+  stroke(tab, [at(0, 100), at(0, -100)])
+  expect totals(tab) == "2 feathers · 600 barbs"
+  tab.click("Pluck")
+  stroke(tab, [at(0, 0), at(100, 0)])
+  expect totals(tab) == "1 feather · 400 barbs"
 }

@@ -105,6 +105,14 @@ fn Feather.strains(self, side: Side) -> List<Int> {
   })
 }
 
+// The gaps that this opens stay open when the feather is straightened, until they're preened.
+pub fn Feather.bend(edit self, take bent: Shaft) {
+  claim @left.roots == old @left.roots and @right.roots == old @right.roots
+
+  @shaft = bent
+  @open_gaps()
+}
+
 fn Feather.open_gaps(edit self) {
   @left.bend(@strains(:left))
   @right.bend(@strains(:right))

@@ -14,22 +14,31 @@ pub table Tool | label: Str | stride: F64 {
   draw         | "Draw"     | 2.0
   preen        | "Preen"    | 6.0
   split        | "Split"    | 30.0
+  bend         | "Bend"     | 2.0
+  move         | "Move"     | 1.0
+  pluck        | "Pluck"    | 1.0
 }
 
-// `subject` is the id of the feather that's being worked on.
+// `subject` is the id of the feather that's being worked on, and `held` is the one that was under
+// the press, as it was then.
 pub type Gesture {
   pub readonly design: Design,
   pub readonly subject: Int?,
   tool: Tool,
   dye: Dye,
   stroke: Stroke,
+  held: Frozen<Feather>?,
+  start: Point,
   last: Point,
 }
 
 pub fn Gesture.new(design: Design, tool: Tool, dye: Dye, at: Point, time: F64) -> Gesture {
-  subject = if tool == :draw { some(design.next_id()) } else { design.feather_at(at)?.id }
-  var gesture = Gesture { design, subject, tool, dye, stroke: Stroke(at, time), last: at }
+  held = design.feather_at(at)
+  subject = if tool == :draw { some(design.next_id()) } else { held?.id }
+  stroke = Stroke(at, time)
+  var gesture = Gesture { design, subject, tool, dye, stroke, held, start: at, last: at }
   if tool == :split { gesture.split(at) }
+  if tool == :pluck and subject is some(id) { gesture.design.remove(id) }
   gesture
 }
 
@@ -39,6 +48,9 @@ pub fn Gesture.extend(edit self, to: Point, time: F64) {
     :draw => @draw(to, time)
     :preen => @preen(to)
     :split => @split(to)
+    :bend => @bend(to)
+    :move => @move(to)
+    :pluck => {}
   }
 
   @last = to
@@ -61,5 +73,24 @@ fn Gesture.split(edit self, at: Point) {
   var feather = (@design.feather_at(at) else return).into_owned()
   @subject = feather.id
   split_at(edit feather, at)
+  @design.put(feather)
+}
+
+fn Gesture.bend(edit self, to: Point) {
+  held = @held else return
+  spine = held.shaft.spine()
+
+  // The bare base is too stiff to bend by itself.
+  along = max(spine.nearest(@start), 0.35)
+  var feather = (@design.find(held.id) else panic("a held feather is on the table")).into_owned()
+  feather.bend(held.shaft.pulled(along, spine.at(along) + (to - @start)))
+  @design.put(feather)
+}
+
+// A feather that's picked up is put down on top of the others.
+fn Gesture.move(edit self, to: Point) {
+  var feather = copy (@held else return).value
+  feather.shaft.base += to - @start
+  @design.remove(feather.id)
   @design.put(feather)
 }

@@ -1,8 +1,9 @@
 // The shaft of a feather. A place on it is given as `along`, from 0 at the base to 1 at the tip.
-import ./blend { mix }
+import ./blend { mix, ramp }
 import ./point { Point, turn_between }
 
 const link_count = 80
+const most_bend = 3.5
 
 // A shaft is a chain of equal links, each with a heading, so no bend can change its length.
 pub data Shaft { base: Point, length: F64, headings: List<F64> } where headings.size == link_count
@@ -35,6 +36,28 @@ pub fn Shaft.turned_by(self, turn: fn(F64) -> F64) -> Shaft {
   Shaft { base: @base, length: @length, headings }
 }
 
+// Bends the shaft about its base, to bring the place that's held as near as it can to the target.
+pub fn Shaft.pulled(self, held: F64, target: Point) -> Shaft {
+  // This creeps toward the target, and doesn't search every bend, so the shaft never flips over.
+  var angle = 0.0
+  for step in [0.1, -0.1, 0.01, -0.01, 0.002, -0.002] {
+    while (angle + step).abs() <= most_bend
+        and @miss(held, angle + step, target) < @miss(held, angle, target) {
+      angle += step
+    }
+  }
+
+  @bent(held, angle)
+}
+
+fn Shaft.bent(self, held: F64, angle: F64) -> Shaft {
+  @turned_by(along => angle * ramp(0.25 * held, held, along))
+}
+
+fn Shaft.miss(self, held: F64, angle: F64, target: Point) -> F64 {
+  @bent(held, angle).spine().at(held).distance_to(target)
+}
+
 // The ends of a shaft's links, worked out once so that many places can be looked up.
 pub data Spine { points: List<Point> }
 
@@ -51,6 +74,16 @@ pub fn Spine.at(self, along: F64) -> Point {
   position = along * link_count
   link = position.floor().to_int_clamped(0, link_count - 1)
   @points[link] + (@points[link + 1] - @points[link]) * (position - F64(link))
+}
+
+// How far along the shaft comes nearest to a point.
+pub fn Spine.nearest(self, point: Point) -> F64 {
+  var best = 0
+  for i, other in @points {
+    if other.distance_to(point) < @points[best].distance_to(point) { best = i }
+  }
+
+  F64(best) / link_count
 }
 
 fn length_of(path: [Point]) -> F64 {

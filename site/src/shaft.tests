@@ -19,3 +19,11 @@ test "headings go on counting round a loop" {
   shaft = Shaft.through(circle)
   expect (shaft.heading_at(0.9) - shaft.heading_at(0.1)).is_near(0.8 * tau, 0.05)
 }
+
+test "a pulled shaft keeps its base and its length, and its tip follows the hand" {
+  straight = Shaft.through([Point {}, Point { x: 400 }])
+  target = Point { x: 350, y: each(120.0, -120.0) }
+  pulled = straight.pulled(1, target)
+  expect pulled.base == straight.base and pulled.length == straight.length
+  expect pulled.spine().at(1).distance_to(target) < 25.0
+}

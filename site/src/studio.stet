@@ -1,6 +1,7 @@
 // The page's state: the design, and the gesture that's changing it.
 import extra/undo { History }
-import ./design { Design }
+import widgets/toasts
+import ./design { Design, most_feathers }
 import ./dye { Dye }
 import ./gesture { Gesture, Tool }
 import ./point { Point }
@@ -34,6 +35,11 @@ pub fn hover(at: Point) {
 }
 
 pub fn press(at: Point, time: F64) {
+  if @tool == :draw and @design.is_full() {
+    toasts.show("The table holds {most_feathers} feathers. Pluck one to make room.")
+    return
+  }
+
   @gesture = Gesture(@design, @tool, @dye, at, time)
   hover(at)
 }
