@@ -1,0 +1,29 @@
+import ./point { Point }
+import ./shaft { Shaft }
+
+fn design_of(softnesses: [F64]) -> Design {
+  var design = Design {}
+  shaft = Shaft.through([Point {}, Point { x: 100 }])
+  for softness in softnesses { design.put(Feather.grow(design.next_id(), shaft, softness)) }
+  design
+}
+
+expect ribs_of(Design {}) == []
+
+test "plumes stand behind quills, and are longer" {
+  ribs = ribs_of(design_of([0, 1]))
+  expect ribs.map(rib => rib.feather.id) == List.filled(11, 2) + List.filled(11, 1)
+  expect ribs[0].scale > ribs[11].scale
+}
+
+test "every feather is in the fan, and each rib has a mirror image" {
+  count = each(1, 6, 7, 24)
+  softness = each(0.0, 0.5)
+  design = design_of(List.filled_by(count, i => F64(i % 3) * softness))
+  ribs = ribs_of(design)
+  for feather in design.feathers { expect ribs.any(rib => rib.feather.id == feather.id) }
+  for rib in ribs {
+    expect rib.angle == 0.0
+      or ribs.has(Rib { ..rib, angle: -rib.angle, is_mirrored: not rib.is_mirrored })
+  }
+}
