@@ -18,7 +18,11 @@ body { background: var(--velvet); }
   background: radial-gradient(ellipse 75% 70% at 50% 48%, #33203a, #1e1324 60%, var(--velvet));
 }
 
-.stage { position: relative; }
+.stage {
+  position: relative;
+  margin: 0;
+  padding: 0;
+}
 
 canvas {
   position: absolute;
@@ -37,5 +41,6 @@ canvas.tool-preen {
 canvas.tool-bend { cursor: grab; }
 canvas.tool-move { cursor: move; }
 canvas.tool-pluck { cursor: pointer; }
+canvas.mode-fan { cursor: grab; }
 
 .toasts { --toasts-inset: auto 1rem 9.5rem auto; }

@@ -1,5 +1,7 @@
+import widgets/tabs
 import widgets/toasts
 import widgets/tooltips
+import ./dancer
 import ./dock { Dock }
 import ./label { Label }
 import ./stage { Stage }
@@ -9,10 +11,12 @@ import ./top_bar { TopBar }
 view Page() {
   <main class="studio dark">
     <TopBar/>
-    <div class="stage">
+    <tabs.Panel id="modes" class="stage">
       <Stage/>
-      if studio.in_hand is some(feather) { <Label feather={feather.value}/> }
-    </div>
+      if dancer.mode == :feathers and studio.in_hand is some(feather) {
+        <Label feather={feather.value}/>
+      }
+    </tabs.Panel>
     <Dock/>
     <toasts.ToastList/>
     <tooltips.Tooltips/>

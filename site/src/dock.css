@@ -11,6 +11,7 @@
   justify-content: center;
   gap: 0.4rem 0.75rem;
   max-width: 100%;
+  min-height: 4rem;
 }
 
 .tray {
@@ -79,3 +80,18 @@
   font: italic 1.1rem/1.1 var(--font-heading);
   text-align: center;
 }
+
+.whirl {
+  display: flex;
+  align-items: center;
+  align-self: center;
+  gap: 0.6rem;
+  width: auto;
+  padding: 0.7rem 2.2rem;
+  border-radius: 2rem;
+  background: var(--gold);
+  color: var(--velvet);
+  font: italic 1.35rem var(--font-heading);
+}
+
+.whirl:disabled { opacity: 0.35; }

@@ -1,6 +1,7 @@
 // The controls below the canvas.
 import colors
 import icons { Icon }
+import ./dancer
 import ./dye { Dye }
 import ./gesture { Tool }
 import ./studio
@@ -23,26 +24,40 @@ table hint_for(tool: Tool) -> Str {
   :pluck => "Tap a feather to take it off the table."
 }
 
+fn hint() -> Str {
+  match dancer.mode {
+    :feathers if studio.is_empty and studio.tool != :draw =>
+      "The table is bare. Choose Draw to grow a feather."
+    :feathers => hint_for(studio.tool)
+    :fan if studio.is_empty => "A fan needs feathers. Go back to Feathers, and draw a few."
+    :fan => "Drag the fan to wave it, or fling it round to see it flutter."
+  }
+}
+
 pub view Dock() {
   <footer class="dock">
-    <p id="hint" role="status">{hint_for(studio.tool)}</p>
+    <p id="hint" role="status">{hint()}</p>
     <div class="trays">
-      <div class="tray" role="group" aria-label="Tools">
-        for tool in Tool.all {
-          <button
-            class="plain tool"
-            aria-pressed={studio.tool == tool}
-            on.click={studio.choose_tool(tool)}
-          >
-            <Icon name={icon_of(tool)}/>{tool.label}
-          </button>
-        }
-      </div>
-      <div class="tray dyes" role="group" aria-label="Dyes">
-        for dye in Dye.all { <Swatch dye={dye}/> }
-      </div>
+      if dancer.mode == :fan {
+        <button class="plain whirl" disabled={studio.is_empty} on.click={dancer.flick()}>
+          <Icon name={icons.wind}/>"Whirl"
+        </button>
+      } else {
+        <div class="tray" role="group" aria-label="Tools">
+          for tool in Tool.all { <ToolButton tool={tool}/> }
+        </div>
+        <div class="tray dyes" role="group" aria-label="Dyes">
+          for dye in Dye.all { <Swatch dye={dye}/> }
+        </div>
+      }
     </div>
   </footer>
+}
+
+view ToolButton(tool: Tool) {
+  <button class="plain tool" aria-pressed={studio.tool == tool} on.click={studio.choose_tool(tool)}>
+    <Icon name={icon_of(tool)}/>{tool.label}
+  </button>
 }
 
 view Swatch(dye: Dye) {

@@ -18,9 +18,7 @@ aside {
 h2 {
   margin: 0;
   color: var(--foreground);
-  font-size: 1.15rem;
-  font-style: italic;
-  font-weight: 400;
+  font: italic 1.2rem var(--font-heading);
 }
 
 p { margin: 0 0 0.25rem; }

@@ -11,13 +11,13 @@ pub type Motion {
   pub readonly feather: Frozen<Feather>,
   postures: List<Posture>,
   goals: List<Posture>,
-  growth: F64 = 0.0,
+  growth: F64,
   seconds_to_settle: F64 = 0.0,
 }
 
-pub fn Motion.new(feather: Frozen<Feather>) -> Motion {
+pub fn Motion.new(feather: Frozen<Feather>, is_grown: Bool = false) -> Motion {
   postures = postures_of(feather.value)
-  Motion { feather, postures, goals: postures }
+  Motion { feather, postures, goals: postures, growth: if is_grown { 1.0 } else { 0.0 } }
 }
 
 // Heads for a new version of the feather.

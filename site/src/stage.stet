@@ -1,6 +1,9 @@
 // The canvas, with its pointer and its frames.
 import browser
 import ./camera { Camera }
+import ./dancer
+import ./handle { paint_handle }
+import ./layout { Grip, lay_out }
 import ./point { Point }
 import ./pose { Air }
 import ./scene { Scene }
@@ -9,29 +12,44 @@ import ./studio
 // Only the pointer that began a gesture can go on with it, so a resting palm does no harm.
 var pointer_id: Int? = none
 
-fn point_of(event: PointerEvent) -> Point {
-  Camera(Point { x: event.width, y: event.height }).to_table(Point { x: event.x, y: event.y })
-}
+var camera = Camera(Point {})
+
+fn grip() -> Grip { Grip(@camera, dancer.whirl, dancer.gathered) }
+
+fn point_of(event: PointerEvent) -> Point { @camera.to_table(Point { x: event.x, y: event.y }) }
 
 fn press(event: PointerEvent) {
   if event.button != 0 or (@pointer_id is some(id) and id != event.id) { return }
   @pointer_id = event.id
-  studio.press(point_of(event), event.time_stamp)
+  match dancer.mode {
+    :feathers => studio.press(point_of(event), event.time_stamp)
+    :fan => dancer.take_hold(point_of(event))
+  }
 }
 
 fn move(event: PointerEvent) {
-  if @pointer_id is none { studio.hover(point_of(event)) }
-  if @pointer_id == event.id { studio.drag(point_of(event), event.time_stamp) }
+  if @pointer_id is some(id) and id != event.id { return }
+  match dancer.mode {
+    :feathers if @pointer_id is none => studio.hover(point_of(event))
+    :feathers => studio.drag(point_of(event), event.time_stamp)
+    :fan => dancer.swing(point_of(event), grip().pivot)
+  }
 }
 
 fn lift(event: PointerEvent, is_canceled: Bool = false) {
   if @pointer_id != event.id { return }
   @pointer_id = none
+  dancer.let_go()
   if is_canceled { studio.cancel() } else { studio.release() }
+}
+
+fn measure(canvas: HTMLCanvasElement) {
+  @camera = Camera(Point { x: F64(canvas.client_width), y: F64(canvas.client_height) })
 }
 
 fn animate(canvas: HTMLCanvasElement) {
   pen = canvas.get_context("2d") else return
+  measure(canvas)
   var scene = Scene()
   var last_frame = await Window.next_frame()
   loop {
@@ -40,28 +58,36 @@ fn animate(canvas: HTMLCanvasElement) {
     // A hidden tab gets no frames, so a long gap counts as a short one.
     seconds = min(now - last_frame, 100.0) / 1000.0
     last_frame = now
-    camera = Camera(Point { x: F64(canvas.client_width), y: F64(canvas.client_height) })
-    scene.advance(studio.shown, seconds, breeze(now), camera.scale * window.device_pixel_ratio)
-    wipe(pen, camera)
-    scene.draw(pen, studio.shown)
+    measure(canvas)
+    dancer.advance(seconds)
+    draw_frame(pen, edit scene, air_at(now), seconds)
   }
 }
 
-fn breeze(now: F64) -> Air {
-  wants_stillness = Window.matches_media("(prefers-reduced-motion: reduce)")
-  Air { seconds: now / 1000.0, drift: if wants_stillness { 0.0 } else { 1.0 } }
+fn air_at(now: F64) -> Air {
+  drift = if Window.matches_media("(prefers-reduced-motion: reduce)") { 0.0 } else { 1.0 }
+  Air { seconds: now / 1000.0, drift, flutter: dancer.whirl.flutter, lean: dancer.whirl.lean }
+}
+
+fn draw_frame(pen: CanvasRenderingContext2D, edit scene: Scene, air: Air, seconds: F64) {
+  placements = lay_out(studio.shown, grip(), air)
+  scene.advance(placements, seconds, air, @camera.scale * window.device_pixel_ratio)
+  scene.repaint_some(seconds)
+  wipe(pen)
+  scene.draw(pen, placements)
+  paint_handle(pen, grip())
 }
 
 // Clears the canvas, gives it a pixel for each of the screen's, and sets it to the table's units.
-fn wipe(pen: CanvasRenderingContext2D, camera: Camera) {
-  size = camera.size * window.device_pixel_ratio
+fn wipe(pen: CanvasRenderingContext2D) {
+  size = @camera.size * window.device_pixel_ratio
   (width, height) = (size.x.round().to_int_clamped(), size.y.round().to_int_clamped())
   if pen.canvas.width != width or pen.canvas.height != height {
     pen.canvas.width = width
     pen.canvas.height = height
   }
 
-  density = camera.scale * window.device_pixel_ratio
+  density = @camera.scale * window.device_pixel_ratio
   pen.reset_transform()
   pen.clear_rect(0, 0, width, height)
   pen.set_transform(density, 0, 0, density, width / 2, height / 2)
@@ -69,9 +95,9 @@ fn wipe(pen: CanvasRenderingContext2D, camera: Camera) {
 
 pub view Stage() {
   <canvas
-    class="tool-{studio.tool.name}"
+    class="tool-{studio.tool.name} mode-{dancer.mode.name}"
     role="img"
-    aria-label="A table with {studio.shown.feathers.size.with_noun("feather", "feathers")}"
+    aria-label="{if dancer.mode == :fan { "A fan made from" } else { "A table with" }} {studio.shown.feathers.size.with_noun("feather", "feathers")}"
     on.pointerdown={press(event)}
     on.pointermove={move(event)}
     on.pointerup={lift(event)}

@@ -25,6 +25,13 @@ h1 {
   white-space: nowrap;
 }
 
+.modes { grid-area: modes; }
+
+.modes :global([role="tab"]) {
+  padding-inline: 0.9rem;
+  font: italic 1.2rem var(--font-heading);
+}
+
 .commands {
   display: flex;
   grid-area: commands;

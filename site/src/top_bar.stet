@@ -1,5 +1,7 @@
 // The title, the totals and the commands above the canvas.
 import icons { Icon }
+import widgets/tabs
+import ./dancer { Mode }
 import ./studio
 
 pub view TopBar() {
@@ -11,6 +13,16 @@ pub view TopBar() {
         "{studio.shown.barb_count().with_commas()} barbs"
       </p>
     </hgroup>
+    <tabs.Tabs
+      id="modes"
+      class="modes"
+      aria-label="Views"
+      items={Mode.all}
+      selected={dancer.mode}
+      on.select={dancer.choose_mode(value)}
+    >
+      view label(mode) { {mode.label} }
+    </tabs.Tabs>
     <div class="commands">
       <Command
         label="Undo"

@@ -1,0 +1,76 @@
+// Where each feather's picture goes: on the table, in the fan, or on its way between them.
+import math { pi }
+import ./blend { mix, ramp }
+import ./camera { Camera }
+import ./design { Design }
+import ./fan { Rib, ribs_of }
+import ./feather { Feather }
+import ./point { Point, turn_between }
+import ./pose { Air }
+import ./whirl { Whirl }
+
+// The room that a fan needs, and how far its pivot is below its middle.
+const fan_radius = 550.0
+const fan_height = 690.0
+const pivot_drop = 190.0
+
+// Where the fan's handle is. `gathered` is 0 while the feathers lie on the table, and 1 in the fan.
+pub data Grip { pivot: Point, angle: F64, scale: F64, gathered: F64 }
+
+pub fn Grip.new(camera: Camera, whirl: Whirl, gathered: F64) -> Grip {
+  room = camera.size / camera.scale
+  upright_scale = min(room.x / (2.0 * fan_radius), room.y / fan_height)
+  whirling_scale = min(room.x, room.y) / (2.0 * fan_radius)
+  Grip {
+    pivot: Point { y: pivot_drop * upright_scale * (1.0 - whirl.lift) },
+    angle: turn_between(0, whirl.angle),
+    scale: mix(upright_scale, whirling_scale, whirl.lift),
+    gathered: ramp(0, 1, gathered),
+  }
+}
+
+// A feather is drawn with its base `at` a point and its axis along `heading`. `flip` scales it
+// across that axis, and is -1 once it has turned over. `zoom` is the scale to paint its picture
+// for.
+pub data Placement {
+  feather: Frozen<Feather>,
+  at: Point,
+  heading: F64,
+  scale: F64 = 1.0,
+  flip: F64 = 1.0,
+  zoom: F64 = 1.0,
+  is_mirrored: Bool = false,
+}
+
+pub fn axis_of(feather: Feather) -> F64 {
+  (feather.shaft.spine().at(0.8) - feather.shaft.base).angle()
+}
+
+// The placements from back to front.
+pub fn lay_out(design: Design, grip: Grip, air: Air) -> List<Placement> {
+  if grip.gathered > 0.0 { return ribs_of(design).map(rib => in_fan(rib, grip, air)) }
+  design.feathers.map(feather => Placement {
+    feather,
+    at: feather.shaft.base,
+    heading: axis_of(feather.value),
+  })
+}
+
+fn in_fan(rib: Rib, grip: Grip, air: Air) -> Placement {
+  base = rib.feather.shaft.base
+  axis = axis_of(rib.feather.value)
+
+  // Copies of a feather share one picture, so each rib also trembles in its own time.
+  tremble = 0.045 * air.flutter * (15.0 * air.seconds + 5.0 * rib.angle).sin()
+  turn = turn_between(axis, rib.angle - pi / 2) + grip.angle + tremble
+  Placement {
+    feather: rib.feather,
+    at: base + (grip.pivot - base) * grip.gathered,
+    heading: axis + turn * grip.gathered,
+    scale: mix(1.0, rib.scale * grip.scale, grip.gathered),
+    flip: if rib.is_mirrored { mix(1.0, -1.0, grip.gathered) } else { 1.0 },
+    // Turning a picture blurs it, so it's painted a little larger than it's shown.
+    zoom: 1.2 * rib.scale,
+    is_mirrored: rib.is_mirrored,
+  }
+}
