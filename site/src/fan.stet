@@ -32,7 +32,7 @@ fn tier_of(feathers: [Frozen<Feather>], length: F64) -> List<Rib> {
   for slot in reverse 0..=pairs {
     feather = feathers[feathers.size - 1 - slot % feathers.size]
     angle = spread * F64(slot) / F64(pairs)
-    scale = length / reach_of(feather.value)
+    scale = length / (feather.shaft.reach().length() + feather.barb_length(:right, 0.95))
 
     // A curved feather is turned to droop away from the middle.
     curls_left = feather.shaft.heading_at(1) < feather.shaft.heading_at(0)
@@ -43,14 +43,4 @@ fn tier_of(feathers: [Frozen<Feather>], length: F64) -> List<Rib> {
   }
 
   ribs
-}
-
-// About how far a feather reaches from its base.
-fn reach_of(feather: Feather) -> F64 {
-  var reach = 0.0
-  for point in feather.shaft.spine().points {
-    reach = max(reach, point.distance_to(feather.shaft.base))
-  }
-
-  reach + feather.barb_length(:right, 0.95)
 }

@@ -20,7 +20,7 @@ pub data Grip { pivot: Point, angle: F64, scale: F64, gathered: F64 }
 pub fn Grip.new(camera: Camera, whirl: Whirl, gathered: F64) -> Grip {
   room = camera.size / camera.scale
   upright_scale = min(room.x / (2.0 * fan_radius), room.y / fan_height)
-  whirling_scale = min(room.x, room.y) / (2.0 * fan_radius)
+  whirling_scale = min(room.x, 1.12 * room.y) / (2.0 * fan_radius)
   Grip {
     pivot: Point { y: pivot_drop * upright_scale * (1.0 - whirl.lift) },
     angle: turn_between(0, whirl.angle),
@@ -42,23 +42,19 @@ pub data Placement {
   is_mirrored: Bool = false,
 }
 
-pub fn axis_of(feather: Feather) -> F64 {
-  (feather.shaft.spine().at(0.8) - feather.shaft.base).angle()
-}
-
 // The placements from back to front.
 pub fn lay_out(design: Design, grip: Grip, air: Air) -> List<Placement> {
   if grip.gathered > 0.0 { return ribs_of(design).map(rib => in_fan(rib, grip, air)) }
   design.feathers.map(feather => Placement {
     feather,
     at: feather.shaft.base,
-    heading: axis_of(feather.value),
+    heading: feather.shaft.reach().angle(),
   })
 }
 
 fn in_fan(rib: Rib, grip: Grip, air: Air) -> Placement {
   base = rib.feather.shaft.base
-  axis = axis_of(rib.feather.value)
+  axis = rib.feather.shaft.reach().angle()
 
   // Copies of a feather share one picture, so each rib also trembles in its own time.
   tremble = 0.045 * air.flutter * (15.0 * air.seconds + 5.0 * rib.angle).sin()

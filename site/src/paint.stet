@@ -16,6 +16,7 @@ const mark_samples = 32
 pub fn paint_feather(pen: CanvasRenderingContext2D, feather: Feather, pose: Pose, hair: F64) {
   // Hooked barbs are as wide as the space between them, so that they close into a sheet.
   width = 1.72 * feather.shaft.length / F64(pose.barbs.size)
+  paint_shadow(pen, pose, width)
   for barb in pose.barbs {
     if barb.looseness > 0.25 and barb.number % 3 == 0 { paint_haze(pen, feather, barb, width) }
   }
@@ -29,6 +30,27 @@ pub fn paint_feather(pen: CanvasRenderingContext2D, feather: Feather, pose: Pose
 
   shade_along(pen, feather, pose.spine)
   paint_shaft(pen, feather, pose.spine)
+}
+
+// A faint shadow round the edge of the vanes sets a feather off from those beneath it.
+fn paint_shadow(pen: CanvasRenderingContext2D, pose: Pose, width: F64) {
+  pen.begin_path()
+  var last = pose.spine.at(0)
+  for barb in pose.barbs {
+    if barb.looseness > 0.5 or barb.number % 4 != 0 { continue }
+    edge = barb.curve.at(0.93)
+    is_across_gap = edge.distance_to(last) > 8.0 * width
+    if is_across_gap { pen.move_to(edge.x, edge.y) } else { line_to(pen, edge) }
+    last = edge
+  }
+
+  pen.global_alpha = 0.09
+  pen.stroke_style = "black"
+  pen.line_join = :round
+  for blur in [3.0, 6.0, 10.0] {
+    pen.line_width = blur * width
+    pen.stroke()
+  }
 }
 
 // The soft body of the down, behind its wisps.

@@ -68,7 +68,7 @@ fn sway(feather: Feather, air: Air, along: F64) -> F64 {
   beat = F64(feather.id) * 2.4
   drift = 0.07 * air.drift * (0.9 * air.seconds - 2.0 * along + beat).sin()
   flutter = 0.16 * air.flutter * (11.0 * air.seconds - 5.0 * along + beat).sin()
-  mix(0.3, 1.0, feather.softness) * along * along * (1.2 * air.lean + drift + flutter)
+  mix(0.3, 1.0, feather.softness) * along * along * (1.9 * air.lean + drift + flutter)
 }
 
 fn blown(posture: Posture, air: Air, side: Side, place: F64) -> Posture {

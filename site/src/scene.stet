@@ -1,6 +1,6 @@
 // Keeps a picture of each feather, and repaints as many in each frame as the device has time for.
 import browser
-import ./layout { Placement, axis_of }
+import ./layout { Placement }
 import ./pose { Air }
 import ./sprite { Sprite }
 
@@ -56,7 +56,7 @@ pub fn Scene.draw(self, pen: CanvasRenderingContext2D, placements: [Placement]) 
     pen.translate(placement.at.x, placement.at.y)
     pen.rotate(placement.heading)
     pen.scale(placement.scale, placement.scale * placement.flip)
-    pen.rotate(-axis_of(placement.feather.value))
+    pen.rotate(-placement.feather.shaft.reach().angle())
     pen.translate(-base.x, -base.y)
     @sprites[face_of(placement)].stamp(pen)
     pen.restore()

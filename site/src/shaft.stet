@@ -70,6 +70,16 @@ pub fn Shaft.spine(self) -> Spine {
   Spine { points }
 }
 
+// The step from the base to the furthest place on the shaft, which is the tip unless it curls back.
+pub fn Shaft.reach(self) -> Point {
+  var reach = Point {}
+  for point in @spine().points {
+    if point.distance_to(@base) > reach.length() { reach = point - @base }
+  }
+
+  reach
+}
+
 pub fn Spine.at(self, along: F64) -> Point {
   position = along * link_count
   link = position.floor().to_int_clamped(0, link_count - 1)
