@@ -1,4 +1,5 @@
 // A design is the feathers on the table, from the bottom of the pile to the top.
+import json { Json }
 import ./feather { Feather }
 import ./point { Point }
 import ./preening { is_on, preen }
@@ -8,6 +9,23 @@ pub const most_feathers = 24
 
 // The feathers are frozen so that copies of a design can share them.
 pub data Design { feathers: List<Frozen<Feather>> = [] }
+pub Design is Json
+
+// Reads a saved design, which may have been damaged or written by hand.
+pub fn Design.parse(text: Str) -> Design? {
+  design = try json.try_decode<Design>(text)
+  ids = Set.of(design.feathers.map(feather => feather.id))
+  if ids.size != design.feathers.size or ids.size > most_feathers { return none }
+  if design.feathers.all(feather => can_be_drawn(feather.value)) { design } else { none }
+}
+
+// These limits are far beyond anything that a hand can make.
+fn can_be_drawn(feather: Feather) -> Bool {
+  0 < feather.id < 1_000_000_000
+    and 0.0 <= feather.shaft.length < 10_000.0
+    and feather.shaft.base.length() < 10_000_000.0
+    and feather.shaft.headings.all(heading => heading.abs() < 100_000.0)
+}
 
 pub fn Design.next_id(self) -> Int { (@feathers.map(feather => feather.id).max() else 0) + 1 }
 

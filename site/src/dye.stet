@@ -1,4 +1,5 @@
 // The colors and markings that a feather can have.
+import json { Json }
 import ./blend { ramp }
 import ./color { Color }
 
@@ -16,6 +17,8 @@ pub table Dye | label: Str       | base: Int | middle: Int | tip: Int | marking:
   guinea      | "Guinea fowl"    | 0x9a98a8  | 0x545a74    | 0x3c4260 | :spots           | 0xf7f3ea
   gilded      | "Gilded scarlet" | 0x7d1028  | 0xd01f38    | 0xe8343c | :dipped          | 0xf5c95c
 }
+
+pub Dye is Json
 
 // The color of the barb at this place in the vane.
 pub fn Dye.color_at(self, place: F64) -> Color {

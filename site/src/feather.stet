@@ -1,4 +1,5 @@
 // A feather, and how one grows along a shaft.
+import json { Json }
 import ./blend { mix, ramp, scatter }
 import ./dye { Dye }
 import ./shaft { Shaft }
@@ -29,6 +30,7 @@ pub table Kind | label: Str {
 
 // `id` also seeds all that's irregular about the feather.
 pub data Feather { id: Int, dye: Dye, softness: Softness, shaft: Shaft, left: Vane, right: Vane }
+pub Feather is Json
 
 pub fn Feather.grow(id: Int, take shaft: Shaft, softness: Softness, dye: Dye = :swan) -> Feather {
   claim result.barb_count() >= 200

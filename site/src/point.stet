@@ -1,8 +1,10 @@
+import json { Json }
 import math { pi, tau }
 
 // A place or a step in the plane. y points down, so angles run clockwise.
 pub data Point { x: F64 = 0.0, y: F64 = 0.0 }
 pub Point is vector
+pub Point is Json
 
 // A step of one unit at this angle.
 pub fn Point.toward(angle: F64) -> Point { Point { x: angle.cos(), y: angle.sin() } }

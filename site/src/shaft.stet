@@ -1,4 +1,5 @@
 // The shaft of a feather. A place on it is given as `along`, from 0 at the base to 1 at the tip.
+import json { Json }
 import ./blend { mix, ramp }
 import ./point { Point, turn_between }
 
@@ -7,6 +8,7 @@ const most_bend = 3.5
 
 // A shaft is a chain of equal links, each with a heading, so no bend can change its length.
 pub data Shaft { base: Point, length: F64, headings: List<F64> } where headings.size == link_count
+pub Shaft is Json
 
 // The shaft that follows a hand-drawn path, without its tremors.
 pub fn Shaft.through(path: [Point]) -> Shaft {

@@ -1,4 +1,5 @@
 // The page's state: the design, and the gesture that's changing it.
+import storage
 import extra/undo { History }
 import widgets/toasts
 import ./design { Design, most_feathers }
@@ -9,10 +10,18 @@ import ./samples { sample_design }
 
 pub var tool = Tool.draw
 pub var dye = Dye.flamingo
-var design = sample_design()
 var history = History<Design>.new(max_steps: 200)
 var gesture: Gesture? = none
 var in_hand_id = 0
+
+live saved = storage.slot(
+  "design",
+  sample_design(),
+  from_text: Design.parse,
+  on.outside_change: start_afresh(),
+)
+
+live design = @saved.value
 
 // The design as it looks now, with any gesture that's under way.
 pub live shown = @gesture?.design else @design
@@ -67,7 +76,13 @@ fn keep(changed: Design) {
 // A gesture that's under way began on the old design, so it can't go on.
 fn show(changed: Design) {
   @gesture = none
-  @design = changed
+  @saved.set(changed)
+}
+
+// After another tab has saved, finishing a gesture or undoing here would erase its work.
+fn start_afresh() {
+  @gesture = none
+  @history.clear()
 }
 
 // In the middle of a gesture, this takes back just that gesture.

@@ -1,10 +1,12 @@
 // A vane is the row of barbs along one side of a shaft. This file has the rules that it keeps, and
 // knows nothing of where the barbs are drawn.
+import json { Json }
 import ./strain { breaking_hooks, grip, relief }
 
 // What lies between two neighboring barbs. A gap is a hook that has come apart, and can be mended.
 // Down grows no hooks, so a loose joint stays loose.
 pub type Joint = hooked | gap | loose
+pub Joint is Json
 
 // A run of barbs that are hooked together, from `start` up to but not including `end`.
 pub data Clump { start: Int, end: Int }
@@ -20,6 +22,8 @@ pub type Vane {
 }
   claim @joints.size == @roots.size - 1 and @is_ruffled.size == @roots.size
   claim every barb in 1..@roots.size { @roots[barb - 1] < @roots[barb] }
+
+pub Vane is Json
 
 // A vane of one barb, at the very base.
 pub fn Vane.new() -> Vane { Vane { roots: [0], joints: [], is_ruffled: [false] } }

@@ -1,0 +1,62 @@
+import json
+import test_tabs { BrowserTab, css, wait }
+import ./feather { Feather }
+import ./hand { at, draw_quill, hold_along, open_samples, open_studio, stroke, totals }
+import ./shaft { Shaft }
+
+with test_tabs
+
+// Each of its feathers has 200 barbs.
+fn saved_text(feather_count: Int) -> Text {
+  var small = Design {}
+  shaft = Shaft.through([at(0, 0), at(100, 0)])
+  for _ in 0..feather_count { small.put(Feather.grow(small.next_id(), shaft, 0)) }
+  json.encode(small)
+}
+
+test "a preened feather, or a bare table, is still there after a reload" {
+  set_time_limit(2m)
+  tab = open_studio()
+  tab.reload()
+  expect totals(tab) == "0 feathers · 0 barbs"
+  draw_quill(tab)
+  tab.click("Preen")
+  stroke(tab, [at(200, 0), at(100, 0)])
+  (counts, tufts) = (tab.texts(css("#counts")), tab.count(css(".ruffled")))
+  tab.reload()
+  expect tufts > 0 and tab.count(css(".ruffled")) == tufts and tab.texts(css("#counts")) == counts
+}
+
+test "another tab's work ends a stroke here, and can't be undone from here" {
+  set_time_limit(2m)
+  tab = open_studio()
+  hold_along(tab, [at(-260, 0), at(261.3, 0)])
+  tab.store(:local, "design", saved_text(2))
+  tab.pointer_up()
+  expect totals(tab) == "2 feathers · 400 barbs" and tab.is_disabled("Undo")
+}
+
+test "two tabs add to one design" {
+  set_time_limit(2m)
+  first = open_studio()
+  second = open_samples()
+  draw_quill(first)
+  draw_quill(second)
+  expect totals(first) == "2 feathers · 800 barbs" and totals(second) == totals(first)
+}
+
+test "a damaged design gives way to the samples" {
+  tab = open_studio()
+  tab.store(:local, "design", saved_text(1).replace(`"roots":[0,`, `"roots":[999,`))
+  tab.reload()
+  expect totals(tab) == "5 feathers · 1,824 barbs"
+}
+
+test "the table takes 24 feathers, and says why it won't take more" {
+  set_time_limit(2m)
+  tab = open_studio()
+  tab.store(:local, "design", saved_text(23))
+  for _ in 0..2 { stroke(tab, [at(0, 100), at(100, 100)]) }
+  expect totals(tab) == "24 feathers · 4,800 barbs"
+  expect tab.is_visible("The table holds 24 feathers. Pluck one to make room.")
+}
