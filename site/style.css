@@ -28,6 +28,7 @@ canvas {
   position: absolute;
   width: 100%;
   height: 100%;
+  mask-image: linear-gradient(transparent, black 14px calc(100% - 14px), transparent);
   cursor: crosshair;
   touch-action: none;
   user-select: none;

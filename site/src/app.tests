@@ -84,3 +84,14 @@ test "clearing and drawing are undone and redone a step at a time" {
   tab.click("Redo")
   expect totals(tab) == "1 feather · 400 barbs" and tab.is_disabled("Redo")
 }
+
+test "every control fits on a phone, upright or on its side" {
+  (width, height) = each((360, 700), (740, 360))
+  tab = open_samples()
+  tab.resize(width, height)
+  for box in tab.bounding_boxes(css("button")) {
+    expect box.x >= 0.0 and box.x + box.width <= F64(width) and box.y + box.height <= F64(height)
+  }
+
+  expect tab.bounding_box(css("canvas")).height > 0.5 * F64(height)
+}

@@ -1,14 +1,23 @@
 // How the table's units map to the pixels of the canvas, whose middle is the table's origin.
+import ./design { Design }
 import ./point { Point }
+import ./pose { resting_pose }
 
-// This much of the table always shows.
-const least_width = 800.0
-const least_height = 640.0
+// The table always shows at least this far each way from its middle.
+const least_reach = Point { x: 400, y: 320 }
 
 pub data Camera { size: Point, scale: F64 }
 
-pub fn Camera.new(size: Point) -> Camera {
-  Camera { size, scale: min(max(size.x, 1.0) / least_width, max(size.y, 1.0) / least_height) }
+// A camera that's far enough back to show the whole design.
+pub fn Camera.new(size: Point, design: Design) -> Camera {
+  var reach = least_reach
+  for feather in design.feathers {
+    bounds = resting_pose(feather.value).bounds().padded(10)
+    reach.x = max(reach.x, max(-bounds.low.x, bounds.high.x))
+    reach.y = max(reach.y, max(-bounds.low.y, bounds.high.y))
+  }
+
+  Camera { size, scale: min(max(size.x, 1.0) / reach.x, max(size.y, 1.0) / reach.y) / 2 }
 }
 
 // A pointer that has left the canvas counts as at its edge, so no feather is dragged out of reach.
@@ -17,5 +26,10 @@ pub fn Camera.to_table(self, pixel: Point) -> Point {
   (inside - @size / 2) / @scale
 }
 
-expect Camera(Point { x: 400, y: 600 }).to_table(Point { x: 0, y: 400 })
-  == Point { x: -400, y: 200 }
+// Whether any feather's shaft is altogether out of the picture.
+pub fn Camera.misses_any(self, design: Design) -> Bool {
+  reach = @to_table(@size) + 1.0
+  design.feathers.any(feather => {
+    feather.shaft.spine().points.all(point => point.x.abs() > reach.x or point.y.abs() > reach.y)
+  })
+}

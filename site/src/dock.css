@@ -1,5 +1,6 @@
 .dock {
   display: grid;
+  grid-template-columns: minmax(0, 1fr);
   justify-items: center;
   gap: 0.5rem;
   padding: 0 0.5rem 0.9rem;
@@ -95,3 +96,32 @@
 }
 
 .whirl:disabled { opacity: 0.35; }
+
+@media (max-width: 760px) {
+  #hint {
+    height: 2.3rem;
+    font-size: 1rem;
+  }
+
+  .trays { min-height: 7.5rem; }
+}
+
+/* A phone on its side has no height to spare, so the trays squeeze into one row. */
+@media (max-height: 480px) {
+  .dock {
+    gap: 0.1rem;
+    padding-bottom: 0.3rem;
+  }
+
+  #hint {
+    height: 1.3rem;
+    font-size: 0.9rem;
+  }
+
+  .trays {
+    flex-wrap: nowrap;
+    min-height: 3.3rem;
+  }
+
+  .tray { padding-block: 0; }
+}

@@ -38,3 +38,27 @@ rect:nth-of-type(even) { opacity: 0.65; }
   justify-content: space-between;
   font-size: 0.7rem;
 }
+
+/* On a small screen the label shrinks to a strip, so that it hides little of the table. */
+@media (max-width: 640px), (max-height: 480px) {
+  aside {
+    padding: 0;
+    border: 0;
+    background: none;
+    text-shadow: 0 0 4px var(--velvet);
+  }
+
+  h2 { font-size: 1rem; }
+
+  svg { height: 0.25rem; }
+
+  .ends { display: none; }
+}
+
+@media (max-width: 640px) {
+  aside {
+    inset-inline: 0;
+    margin-inline: auto;
+    text-align: center;
+  }
+}

@@ -12,7 +12,7 @@ import ./studio
 // Only the pointer that began a gesture can go on with it, so a resting palm does no harm.
 var pointer_id: Int? = none
 
-var camera = Camera(Point {})
+var camera = Camera { size: Point {}, scale: 1 }
 
 fn grip() -> Grip { Grip(@camera, dancer.whirl, dancer.gathered) }
 
@@ -43,8 +43,12 @@ fn lift(event: PointerEvent, is_canceled: Bool = false) {
   if is_canceled { studio.cancel() } else { studio.release() }
 }
 
+// The camera moves only when it has to, so the table holds still while it's worked on.
 fn measure(canvas: HTMLCanvasElement) {
-  @camera = Camera(Point { x: F64(canvas.client_width), y: F64(canvas.client_height) })
+  size = Point { x: F64(canvas.client_width), y: F64(canvas.client_height) }
+  if size != @camera.size or (@pointer_id is none and @camera.misses_any(studio.shown)) {
+    @camera = Camera(size, studio.shown)
+  }
 }
 
 fn animate(canvas: HTMLCanvasElement) {

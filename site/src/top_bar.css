@@ -37,3 +37,14 @@ h1 {
   grid-area: commands;
   justify-content: end;
 }
+
+@media (max-width: 640px) {
+  header {
+    grid-template: "title commands" "modes modes" / minmax(0, 1fr) auto;
+    padding: 0.6rem 0.4rem 0 0.8rem;
+  }
+
+  h1 { font-size: 1.3rem; }
+
+  .modes { justify-self: center; }
+}
