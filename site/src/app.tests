@@ -24,11 +24,18 @@ test "a slow stroke paints a wide plume" {
   expect is_painted(tab, at(50, -80)) and is_painted(tab, at(50, 80))
 }
 
-test "a tap or a twitch grows nothing" {
+test "a tap or a twitch grows nothing, and the page says why" {
   tab = open_studio()
   stroke(tab, [at(0, 0)])
-  stroke(tab, [at(0, 0), at(30, 0)])
-  expect totals(tab) == "0 feathers · 0 barbs"
+  hold_along(tab, [at(0, 0), at(30, 0)])
+  wait(200ms)
+  expect is_painted(tab, at(15, 0))
+  tab.pointer_up()
+  wait(200ms)
+  expect totals(tab) == "0 feathers · 0 barbs" and not is_painted(tab, at(15, 0))
+  expect tab.has_text(css("#hint"), "a longer line")
+  draw_quill(tab)
+  expect not tab.has_text(css("#hint"), "a longer line")
 }
 
 test "a second finger is ignored, and an interrupted stroke is dropped" {

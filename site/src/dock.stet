@@ -28,6 +28,7 @@ fn hint() -> Str {
   match dancer.mode {
     :feathers if studio.is_empty and studio.tool != :draw =>
       "The table is bare. Choose Draw to grow a feather."
+    :feathers if studio.was_too_short => "Press and drag a longer line, and it will grow barbs."
     :feathers => hint_for(studio.tool)
     :fan if studio.is_empty => "A fan needs feathers. Go back to Feathers, and draw a few."
     :fan => "Drag the fan to wave it, or fling it round to see it flutter."

@@ -56,6 +56,11 @@ pub fn Gesture.extend(edit self, to: Point, time: F64) {
   @last = to
 }
 
+// The path of a drawing that's still too short to grow a feather.
+pub fn Gesture.stub(self) -> List<Point> {
+  if @tool == :draw and not @stroke.is_long_enough() { @stroke.path } else { [] }
+}
+
 // The feather grows afresh at each move, since its length and its softness are still changing.
 fn Gesture.draw(edit self, to: Point, time: F64) {
   id = @subject else panic("a drawing has an id from the start")

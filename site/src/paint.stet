@@ -160,6 +160,15 @@ fn paint_shaft(pen: CanvasRenderingContext2D, feather: Feather, spine: Spine) {
   fill_taper(pen, spine, 0.6 * radius)
 }
 
+// The start of a stroke shows as a bare quill.
+pub fn paint_stub(pen: CanvasRenderingContext2D, path: [Point]) {
+  pen.stroke_style = ivory.css()
+  pen.line_width = 3
+  pen.begin_path()
+  for point in path { line_to(pen, point) }
+  pen.stroke()
+}
+
 // The shaft swells from its nib, and then thins all the way to the tip.
 fn fill_taper(pen: CanvasRenderingContext2D, spine: Spine, radius: F64) {
   links = spine.points.size - 1

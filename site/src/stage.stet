@@ -4,6 +4,7 @@ import ./camera { Camera }
 import ./dancer
 import ./handle { paint_handle }
 import ./layout { Grip, lay_out }
+import ./paint { paint_stub }
 import ./point { Point }
 import ./pose { Air }
 import ./scene { Scene }
@@ -79,6 +80,7 @@ fn draw_frame(pen: CanvasRenderingContext2D, edit scene: Scene, air: Air, second
   scene.repaint_some(seconds)
   wipe(pen)
   scene.draw(pen, placements)
+  paint_stub(pen, studio.stub)
   paint_handle(pen, grip())
 }
 

@@ -13,6 +13,7 @@ pub var dye = Dye.flamingo
 var history = History<Design>.new(max_steps: 200)
 var gesture: Gesture? = none
 var in_hand_id = 0
+pub var was_too_short = false
 
 live saved = storage.slot(
   "design",
@@ -25,6 +26,7 @@ live design = @saved.value
 
 // The design as it looks now, with any gesture that's under way.
 pub live shown = @gesture?.design else @design
+pub live stub = @gesture.map(it => it.stub()) else []
 pub live is_empty = @shown.feathers.is_empty()
 pub live can_undo = @history.can_undo()
 pub live can_redo = @history.can_redo()
@@ -32,11 +34,14 @@ pub live can_redo = @history.can_redo()
 // The feather that was last pointed at or worked on, or else the top one.
 pub live in_hand = @shown.find(@in_hand_id) else @shown.feathers.last()
 
-pub fn choose_tool(chosen: Tool) { @tool = chosen }
+pub fn choose_tool(chosen: Tool) {
+  @tool = chosen
+  @was_too_short = false
+}
 
 pub fn choose_dye(chosen: Dye) {
   @dye = chosen
-  @tool = :draw
+  choose_tool(:draw)
 }
 
 pub fn hover(at: Point) {
@@ -50,6 +55,7 @@ pub fn press(at: Point, time: F64) {
   }
 
   @gesture = Gesture(@design, @tool, @dye, at, time)
+  @was_too_short = false
   hover(at)
 }
 
@@ -59,6 +65,7 @@ pub fn drag(to: Point, time: F64) {
 }
 
 pub fn release() {
+  @was_too_short = not @stub.is_empty()
   if @gesture.take() is some(gesture) { keep(gesture.design) }
 }
 
