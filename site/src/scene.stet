@@ -20,6 +20,14 @@ pub type Scene { sprites: Map<Face, Sprite> = Map(), quota: F64 = 6.0 }
 
 pub fn Scene.new() -> Scene { Scene {} }
 
+// A scene in still air, in which every feather has had a minute to grow.
+pub fn Scene.at_rest(placements: [Placement], density: F64) -> Scene {
+  var scene = Scene()
+  scene.advance(placements, 60, Air {}, density)
+  for face in scene.sprites.keys() { scene.sprites[face].repaint() }
+  scene
+}
+
 // `density` is the canvas's pixels to a unit.
 pub fn Scene.advance(edit self, placements: [Placement], seconds: F64, air: Air, density: F64) {
   wanted = Map.of(placements, placement => (face_of(placement), placement))

@@ -2,6 +2,7 @@
 import icons { Icon }
 import widgets/tabs
 import ./dancer { Mode }
+import ./picture
 import ./studio
 
 pub view TopBar() {
@@ -41,6 +42,12 @@ pub view TopBar() {
         icon={icons.trash_2}
         disabled={studio.is_empty}
         on.click={studio.clear()}
+      />
+      <Command
+        label="Save a picture"
+        icon={icons.download}
+        disabled={studio.is_empty}
+        on.click={picture.save()}
       />
     </div>
   </header>
