@@ -3,13 +3,14 @@ import widgets/toasts
 import widgets/tooltips
 import ./dancer
 import ./dock { Dock }
+import ./keys
 import ./label { Label }
 import ./stage { Stage }
 import ./studio
 import ./top_bar { TopBar }
 
 view Page() {
-  <main class="studio dark">
+  <main class="studio dark" on.keydown={keys.press(event)}>
     <TopBar/>
     <tabs.Panel id="modes" class="stage">
       <Stage/>
@@ -18,6 +19,7 @@ view Page() {
       }
     </tabs.Panel>
     <Dock/>
+    <keys.Help/>
     <toasts.ToastList/>
     <tooltips.Tooltips/>
   </main>

@@ -102,3 +102,10 @@ test "every control fits on a phone, upright or on its side" {
 
   expect tab.bounding_box(css("canvas")).height > 0.5 * F64(height)
 }
+
+test "the page survives being used at random" {
+  set_time_limit(3m)
+  tab = open_samples()
+  tab.set_frame_rate(1)
+  tab.run_random_steps(40)
+}

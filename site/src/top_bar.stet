@@ -2,6 +2,7 @@
 import icons { Icon }
 import widgets/tabs
 import ./dancer { Mode }
+import ./keys
 import ./picture
 import ./studio
 
@@ -48,6 +49,12 @@ pub view TopBar() {
         icon={icons.download}
         disabled={studio.is_empty}
         on.click={picture.save()}
+      />
+      <Command
+        label="Shortcuts"
+        icon={icons.keyboard}
+        class="wide-only"
+        on.click={keys.open_help()}
       />
     </div>
   </header>
