@@ -143,5 +143,10 @@ pub fn Vane.bend(edit self, strains: [Int]) {
     }
   }
 
+  // It opens just the hooks that give way, so all that's claimed of those holds here too.
+  claim every i, was in old @joints {
+    if was == :hooked { (@joints[i] == :gap) == breaking_hooks(strains).has(i) }
+  }
+
   for hook in breaking_hooks(strains) { @split(hook) }
 }
