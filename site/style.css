@@ -1,6 +1,6 @@
 @import "stet/look";
 
-@palette { color: #d9b36c; gray: warm }
+@palette { color: #a765c9 }
 
 :root {
   --velvet: #140d17;

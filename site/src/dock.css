@@ -80,6 +80,7 @@
   color: #e6dbd0;
   font: italic 1.1rem/1.1 var(--font-heading);
   text-align: center;
+  text-wrap: balance;
 }
 
 .whirl {

@@ -4,7 +4,7 @@ import ./layout { Placement }
 import ./pose { Air }
 import ./sprite { Sprite }
 
-const fewest_repaints = 2.0
+const fewest_repaints = 1.0
 const most_repaints = 24.0
 const slow_frame_seconds = 0.024
 
