@@ -1,6 +1,8 @@
 // Each tool, tried on the page.
 import test_tabs { BrowserTab, css, wait }
-import ./hand { at, draw_quill, hold_along, is_painted, open_studio, point_at, stroke, totals }
+import ./hand {
+  at, color_at, draw_quill, hold_along, is_painted, open_studio, point_at, stroke, totals,
+}
 
 with test_tabs
 
@@ -107,4 +109,29 @@ test "plucking takes only the uppermost feather" {
   tab.click("Pluck")
   stroke(tab, [at(0, 0), at(100, 0)])
   expect totals(tab) == "1 feather · 400 barbs"
+}
+
+test "a corner in a stroke opens gaps on its outside" {
+  set_time_limit(2m)
+  tab = open_studio()
+  stroke(tab, [at(-300, 0), at(0, 0), at(0, 200)])
+  wait(2s)
+  expect 2 <= counts(tab).gaps <= 5
+  outside =
+    List.filled_by(10, i => at(45, -40.0 + 8.0 * F64(i))).map(point => is_painted(tab, point))
+  expect outside.has(true) and outside.has(false)
+}
+
+test "a peacock feather has its eye, and choosing a dye goes back to drawing" {
+  set_time_limit(2m)
+  tab = open_studio()
+  tab.click("Preen")
+  expect tab.has_text(css("#hint"), "The table is bare")
+  tab.click("Peacock")
+  draw_quill(tab)
+  wait(2s)
+  (pupil, vane) = (color_at(tab, at(175, 8)), color_at(tab, at(0, 8)))
+
+  // The pupil is navy, though a little green shows at the edge of each barb.
+  expect pupil.g < pupil.b < 100 and vane.g > 2 * pupil.g
 }

@@ -32,3 +32,16 @@ fn tip_blown_aside(feather: Feather) -> F64 {
 }
 
 expect tip_blown_aside(eastward(1)) > 3.0 * tip_blown_aside(eastward(0)) > 0.0
+
+test "a rush of air keeps the barbs moving, and loose ones the most" {
+  travels = [0.0, 1.0].map(softness => {
+    feather = eastward(softness)
+    tips = [0.0, 0.1].map(seconds => {
+      pose_of(feather, postures_of(feather), Air { seconds, flutter: 1 }, 1).barbs[100].curve.tip
+    })
+
+    tips[0].distance_to(tips[1])
+  })
+
+  expect travels[1] > travels[0] > 0.5
+}
