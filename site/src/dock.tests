@@ -135,3 +135,15 @@ test "a peacock feather has its eye, and choosing a dye goes back to drawing" {
   // The pupil is navy, though a little green shows at the edge of each barb.
   expect pupil.g < pupil.b < 100 and vane.g > 2 * pupil.g
 }
+
+test "a feather that's moved ends up on top" {
+  set_time_limit(2m)
+  tab = open_studio()
+  draw_quill(tab)
+  stroke(tab, [at(0, 100), at(0, -100)])
+  tab.click("Move")
+  stroke(tab, [at(-200, 0), at(-180, 0)])
+  tab.click("Pluck")
+  stroke(tab, [at(0, 0)])
+  expect totals(tab) == "1 feather · 200 barbs"
+}

@@ -71,7 +71,7 @@ fn animate(canvas: HTMLCanvasElement) {
 
 fn air_at(now: F64) -> Air {
   drift = if Window.matches_media("(prefers-reduced-motion: reduce)") { 0.0 } else { 1.0 }
-  Air { seconds: now / 1000.0, drift, flutter: dancer.whirl.flutter, lean: dancer.whirl.lean }
+  dancer.whirl.stir(Air { seconds: now / 1000.0, drift })
 }
 
 fn draw_frame(pen: CanvasRenderingContext2D, edit scene: Scene, air: Air, seconds: F64) {

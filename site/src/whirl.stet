@@ -2,6 +2,7 @@
 // feathers trail behind.
 import ./blend { mix, ramp }
 import ./point { turn_between }
+import ./pose { Air }
 
 // Speeds are in radians a second.
 const flick_speed = 11.5
@@ -14,8 +15,8 @@ const longest_step_seconds = 0.008
 // held out at arm's length, so that all of its sweep shows. `hand` is the angle that it's held at.
 pub type Whirl {
   pub readonly angle: F64 = 0.0,
-  pub readonly lean: F64 = 0.0,
-  pub readonly flutter: F64 = 0.0,
+  lean: F64 = 0.0,
+  flutter: F64 = 0.0,
   pub readonly lift: F64 = 0.0,
   speed: F64 = 0.0,
   lean_speed: F64 = 0.0,
@@ -30,6 +31,9 @@ pub fn Whirl.turn_by_hand(edit self, turn: F64) { @hand = (@hand else @angle) + 
 pub fn Whirl.let_go(edit self) { @hand = none }
 
 pub fn Whirl.flick(edit self) { @speed = flick_speed }
+
+// The air that the feathers feel, as they're swung through a breeze.
+pub fn Whirl.stir(self, breeze: Air) -> Air { Air { ..breeze, flutter: @flutter, lean: @lean } }
 
 pub fn Whirl.advance(edit self, seconds: F64) {
   steps = (seconds / longest_step_seconds).ceil().to_int_clamped(1, 10_000)

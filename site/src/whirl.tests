@@ -8,7 +8,8 @@ test "a flick spins the fan right round, with its feathers trailing, and it ends
   var whirl = Whirl()
   whirl.flick()
   whirl.advance(0.5)
-  expect whirl.lean < -0.5 and whirl.flutter > 0.5 and whirl.lift > 0.9
+  air = whirl.stir(Air {})
+  expect air.lean < -0.5 and air.flutter > 0.5 and whirl.lift > 0.9
   whirl.advance(9)
   expect whirl.angle > 1.9 * tau and is_at_rest(whirl)
 }
