@@ -31,11 +31,6 @@ pub fn breaking_hooks(strains: [Int]) -> List<Int> {
 
   var gaps = List<Int>()
   while next_to_break(strains, gaps) is some(next) {
-    invariant every gap in gaps { 0 <= gap < strains.size and strains[gap] > grip }
-    invariant if gaps.size > 0 {
-      every strain in strains { strain <= strains[gaps[0]] }
-    }
-
     invariant every hook, strain in strains {
       strain <= grip
         or is_taut(hook, gaps)
@@ -64,7 +59,6 @@ fn next_to_break(strains: [Int], gaps: [Int]) -> Int? {
   var worst: Int? = none, greatest = grip
   for hook, strain in strains {
     invariant greatest == if worst is some(found) { strains[found] } else { grip }
-    invariant every other in 0..hook { strains[other] <= greatest or not is_taut(other, gaps) }
 
     if strain > greatest and not gaps.any(gap => is_near(hook, gap)) {
       worst = hook

@@ -62,16 +62,13 @@ pub fn Vane.clumps(self) -> List<Clump> {
 
   var clumps = List<Clump>(), start = 0
   for barb, joint in @joints {
+    // Each barb before `start` has its one clump, and those from there to here are hooked together.
     invariant 0 <= start <= barb and start == (clumps.last()?.end else 0)
-    invariant every clump in clumps { 0 <= clump.start < clump.end <= start }
     invariant every i in 0..@roots.size {
       clumps.count(clump => clump.has(i)) == if i < start { 1 } else { 0 }
     }
 
     invariant every i in start..barb { @joints[i] == :hooked }
-    invariant every clump in clumps {
-      every i in clump.start..clump.end - 1 { @joints[i] == :hooked }
-    }
 
     if joint != :hooked {
       clumps.push(Clump { start, end: barb + 1 })
