@@ -1,7 +1,8 @@
 // Each tool, tried on the page.
+import math { pi }
 import test_tabs { BrowserTab, css, wait }
 import ./hand {
-  at, color_at, draw_quill, hold_along, is_painted, open_studio, point_at, stroke, totals,
+  at, color_at, crook, draw_quill, hold_along, is_painted, open_studio, point_at, stroke, totals,
 }
 
 with test_tabs
@@ -53,6 +54,23 @@ test "stroking backward ruffles a feather and loses no barbs" {
   expect ruffled.clumps == whole.clumps + ruffled.gaps and tab.count(css(".ruffled")) > 30
   stroke(tab, [at(-200, 0), at(260, 0)])
   expect counts(tab) == whole and tab.count(css(".ruffled")) == 0
+}
+
+test "one stroke mends a crook, and a second adds no step to Undo" {
+  set_time_limit(2m)
+  tab = open_studio()
+  stroke(tab, crook(40, pi))
+  drawn = counts(tab)
+  expect drawn.gaps > 0
+  tab.click("Preen")
+  for _ in 0..2 {
+    stroke(tab, crook(40, pi))
+    expect counts(tab) == Counts { barbs: drawn.barbs, clumps: drawn.clumps - drawn.gaps, gaps: 0 }
+    expect tab.count(css(".ruffled")) == 0
+  }
+
+  tab.click("Undo")
+  expect counts(tab) == drawn
 }
 
 test "the other tools do nothing on the bare table" {

@@ -1,4 +1,5 @@
 // Helpers for page tests, which work in the table's units.
+import math { pi }
 import test_tabs { BrowserTab, TestColor, css, open_blank_tab, wait }
 import ./point { Point }
 
@@ -16,6 +17,21 @@ pub fn open_studio() -> BrowserTab {
 }
 
 pub fn at(x: F64, y: F64) -> Point { Point { x, y } }
+
+// A line 280 up, round a bend, and 120 straight on. A positive turn is to the right.
+pub fn crook(radius: F64, turn: F64) -> List<Point> {
+  var line = List.filled_by(15, i => at(0, 180.0 - 20.0 * F64(i)))
+  spoke = if turn > 0.0 { radius } else { -radius }
+  for i in 1..=16 {
+    line.push(at(spoke, -100) - Point.toward(turn * F64(i) / 16) * spoke)
+  }
+
+  for _ in 0..6 {
+    line.push(line[line.size - 1] + Point.toward(turn - pi / 2) * 20)
+  }
+
+  line
+}
 
 fn pixel_of(tab: BrowserTab, point: Point) -> Point {
   box = tab.bounding_box(css("canvas"))
