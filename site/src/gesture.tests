@@ -1,5 +1,7 @@
 // Whole strokes of the Preen tool, on feathers that the other tools have made.
 import math { pi }
+import random { Rng }
+import ./feather { Side }
 import ./hand { at, crook }
 
 // The table after one stroke, at a pace in units a second.
@@ -69,4 +71,153 @@ test "a backward stroke out on one vane of a straight quill ruffles only what it
   expect not ruffled.right.is_ruffled[70..130].has(false)
   expect not ruffled.right.is_ruffled[..30].has(true)
   expect not ruffled.right.is_ruffled[160..].has(true)
+}
+
+fn between(edit rng: Rng, low: F64, high: F64) -> F64 { low + (high - low) * rng.float() }
+
+// A feather of any kind and length, which may be curled by drawing, by bending or by both.
+fn any_curled_feather(edit rng: Rng) -> Feather {
+  loop {
+    var design =
+      stroked(Design {}, :draw, any_line(edit rng), pace: [1500.0, 400.0, 150.0][rng.below(3)])
+    for _ in 0..rng.below(3) {
+      held = design.feathers[0].shaft.spine().at(rng.float())
+      pull = Point.toward(between(edit rng, -pi, pi)) * between(edit rng, 0, 600)
+      design = stroked(design, :bend, [held, held + pull])
+    }
+
+    if not doubles_back(design.feathers[0].shaft) { return design.feathers[0].value }
+  }
+}
+
+// Straight stretches with up to three bends between them, from sharp corners to wide sweeps.
+fn any_line(edit rng: Rng) -> List<Point> {
+  var line: List<Point> = [at(0, 0)], heading = between(edit rng, -pi, pi)
+  for part in 0..=2 * rng.below(4) {
+    length = between(edit rng, if part == 0 { 75.0 } else { 0.0 }, 300)
+    turn = if part % 2 == 1 { between(edit rng, -4.5, 4.5) } else { 0.0 }
+    for _ in 0..20 {
+      heading += turn / 20
+      line.push(line[line.size - 1] + Point.toward(heading) * (length / 20))
+    }
+  }
+
+  line
+}
+
+// Whether it comes back to within 40 of itself. Places with less than a half circle of that width
+// between them may be that near anyway, so they only count if they point nearly opposite ways.
+fn doubles_back(shaft: Shaft) -> Bool {
+  points = shaft.spine().points
+  for i, point in points {
+    for j, earlier in points[..i] {
+      (low, high) = (F64(j) / F64(points.size - 1), F64(i) / F64(points.size - 1))
+      length = (high - low) * shaft.length
+      turn = shaft.heading_at(high) - shaft.heading_at(low)
+      if length > 20 * pi and point.distance_to(earlier) <= 40.0 { return true }
+      if length <= 40.0 and turn.abs() > 0.75 * pi { return true }
+    }
+  }
+
+  false
+}
+
+// A finger's line from one place on a shaft to a higher one. It creeps, leaps and wavers from side
+// to side, but never strays more than 10 from the shaft.
+fn any_line_along(edit rng: Rng, shaft: Shaft, low: F64, high: F64) -> List<Point> {
+  longest_step = [8.0, 30.0, 200.0][rng.below(3)]
+  var along = low, line: List<Point> = [any_point_beside(edit rng, shaft, low)]
+  while along < high {
+    next = min(along + between(edit rng, 1, longest_step) / shaft.length, high)
+    (from, to) = (line[line.size - 1], any_point_beside(edit rng, shaft, next))
+    passed = List.filled_by(9, i => from + (to - from) * (F64(i + 1) / 10))
+    if passed.all(point => distance_from(shaft, point) <= 10.0) {
+      line.push(to)
+      along = next
+    }
+  }
+
+  line
+}
+
+fn any_point_beside(edit rng: Rng, shaft: Shaft, along: F64) -> Point {
+  loop {
+    offset = between(edit rng, -10, 10)
+    point = shaft.spine().at(along) + Point.toward(shaft.heading_at(along) + pi / 2) * offset
+
+    // Deep inside a corner, the point would be beside some other place.
+    if distance_from(shaft, point) >= offset.abs() - 1.0 { return point }
+  }
+}
+
+fn distance_from(shaft: Shaft, point: Point) -> F64 {
+  ends = shaft.spine().points
+  var least = F64.infinity()
+  for i in 1..ends.size {
+    least = min(least, point.distance_to_segment(ends[i - 1], ends[i]))
+  }
+
+  least
+}
+
+// The feather with about half of its barbs ruffled, so that a stroke has some to mend and to harm.
+fn tousled(edit rng: Rng, take feather: Feather) -> Feather {
+  for side in Side.all {
+    for barb in 0..feather.vane(side).barb_count() {
+      if rng.below(2) == 0 { feather.vane(side).ruffle(barb) }
+    }
+  }
+
+  feather
+}
+
+// Whether it has the same barbs in the same order, and no gap or ruffled barb that the other lacks.
+fn is_no_worse(feather: Feather, other: Feather) -> Bool {
+  for side in Side.all {
+    (vane, other_vane) = (feather.vane(side), other.vane(side))
+    if vane.roots != other_vane.roots { return false }
+    for i, joint in vane.joints {
+      if joint == :gap and other_vane.joints[i] != :gap { return false }
+    }
+
+    for i, is_ruffled in vane.is_ruffled {
+      if is_ruffled and not other_vane.is_ruffled[i] { return false }
+    }
+  }
+
+  true
+}
+
+// The feather as it is at each point of a stroke.
+fn stages_of(feather: Feather, line: [Point]) -> List<Feather> {
+  var gesture = Gesture(Design { feathers: [Frozen.of(feather)] }, :preen, :swan, line[0], 0)
+  var stages = List<Feather>()
+  for point in line {
+    gesture.extend(point, 0)
+    stages.push(gesture.design.feathers[0].value)
+  }
+
+  stages
+}
+
+test "following any shaft up never harms a feather, and down never mends it" (seed: u32) {
+  set_time_limit(2m)
+  var rng = random.new(seed)
+  feather = tousled(edit rng, any_curled_feather(edit rng))
+  low = rng.float()
+  line = any_line_along(edit rng, feather.shaft, low, between(edit rng, low, 1))
+  (up, down) = (stages_of(feather, line), stages_of(feather, line.reversed()))
+  for i in 1..line.size {
+    expect is_no_worse(up[i], up[i - 1])
+    expect is_no_worse(down[i - 1], down[i])
+  }
+}
+
+test "one stroke up any shaft smooths every barb, and one down it ruffles them all" (seed: u32) {
+  set_time_limit(2m)
+  var rng = random.new(seed)
+  feather = tousled(edit rng, any_curled_feather(edit rng))
+  line = any_line_along(edit rng, feather.shaft, 0, 1)
+  expect is_smooth(preened(feather, line))
+  expect ruffled_count(preened(feather, line.reversed())) == feather.barb_count()
 }
