@@ -73,6 +73,14 @@ test "a backward stroke out on one vane of a straight quill ruffles only what it
   expect not ruffled.right.is_ruffled[160..].has(true)
 }
 
+test "one stroke mends a crook, and ruffles another that lies on it the other way round" {
+  line = crook(40, pi)
+  pile = stroked(stroked(Design {}, :draw, line), :draw, line.reversed())
+  feathers = stroked(pile, :preen, line).feathers
+  expect is_smooth(feathers[0].value)
+  expect ruffled_count(feathers[1].value) == feathers[1].barb_count()
+}
+
 fn between(edit rng: Rng, low: F64, high: F64) -> F64 { low + (high - low) * rng.float() }
 
 // A feather of any kind and length, which may be curled by drawing, by bending or by both.

@@ -2,12 +2,19 @@
 import ./feather { Feather, on_shaft }
 import ./point { Point }
 import ./pose { Barb, Curve, resting_pose }
+import ./shaft { Shaft }
 
 const finger_radius = 26.0
 const needle_radius = 10.0
 
 // A stroke that runs less than this much with or against the shaft is across it, and does nothing.
 const least_alignment = 0.25
+
+// A finger strays and cuts corners, so it may be following any stretch of shaft that's this near.
+const leeway = 15.0
+
+// Pieces this short lose nothing if one is across, since its neighbors reach the same barbs.
+const longest_piece = 15.0
 
 type Grain = toward_tip | backward | across
 
@@ -18,20 +25,51 @@ pub fn preen(edit feather: Feather, from: Point, to: Point) {
   claim feather.left.roots == old feather.left.roots
   claim feather.right.roots == old feather.right.roots
 
-  for barb in barbs_under(feather, from, to, finger_radius) {
-    match grain_at(feather, barb, to - from) {
-      :toward_tip => feather.vane(barb.side).mend(barb.number)
-      :backward => feather.vane(barb.side).ruffle(barb.number)
-      :across => {}
+  barbs = barbs_under(feather, from, to, finger_radius)
+  if barbs.is_empty() { return }
+  for (start, end) in pieces_of(from, to) {
+    // On a curled feather, barbs reach over to stretches of shaft that run another way. So where a
+    // barb grows only counts when the finger is out on the vane, with no shaft to follow.
+    followed = grain_under(feather.shaft, (start + end) / 2, to - from)
+    for barb in barbs {
+      if distance_between(barb.curve, start, end) > finger_radius { continue }
+      match followed else grain_of([feather.shaft.heading_at(on_shaft(barb.place))], to - from) {
+        :toward_tip => feather.vane(barb.side).mend(barb.number)
+        :backward => feather.vane(barb.side).ruffle(barb.number)
+        :across => {}
+      }
     }
   }
 }
 
-// On a curled feather the way to the tip differs from barb to barb.
-fn grain_at(feather: Feather, barb: Barb, step: Point) -> Grain {
-  forward = step.dot(Point.toward(feather.shaft.heading_at(on_shaft(barb.place))))
-  if forward.abs() <= least_alignment * step.length() { return :across }
-  if forward > 0.0 { :toward_tip } else { :backward }
+// A quick hand can pass over several stretches of shaft in one step, so it's taken in short pieces.
+fn pieces_of(from: Point, to: Point) -> List<(Point, Point)> {
+  count = 1 + (from.distance_to(to) / longest_piece).to_int_clamped()
+  piece = (to - from) / F64(count)
+  List.filled_by(count, i => (from + piece * F64(i), from + piece * F64(i + 1)))
+}
+
+// Which way a finger is going along the shaft, or none if it isn't touching it.
+fn grain_under(shaft: Shaft, finger: Point, step: Point) -> Grain? {
+  ends = shaft.spine().points
+  distances = List.filled_by(ends.size - 1, i => finger.distance_to_segment(ends[i], ends[i + 1]))
+  nearest = distances.min() else panic("a shaft has links")
+  if nearest > finger_radius { return none }
+  var headings = List<F64>()
+  for link, distance in distances {
+    if distance <= max(nearest, leeway) { headings.push(shaft.headings[link]) }
+  }
+
+  grain_of(headings, step)
+}
+
+// A step that runs with one of these headings and against another counts as across.
+fn grain_of(headings: [F64], step: Point) -> Grain {
+  least = least_alignment * step.length()
+  forward = headings.map(heading => step.dot(Point.toward(heading)))
+  if forward.any(it => it > least) and forward.all(it => it >= 0.0) { return :toward_tip }
+  if forward.any(it => it < -least) and forward.all(it => it <= 0.0) { return :backward }
+  :across
 }
 
 // Opens a gap with a needle, unless there's one within a few barbs already.

@@ -50,6 +50,30 @@ test "the gaps of a tight bend can be mended" {
   expect feather.gap_count() == 0
 }
 
+test "a finger that cuts a sharp corner ruffles nothing" {
+  kinked =
+    Shaft.through([at(0, 0), at(800, 0)]).turned_by(along => if along > 0.5 { 2.15 } else { 0.0 })
+  var feather = Feather.grow(1, kinked, 0)
+  preen(edit feather, at(385, 0), at(372, 37))
+  expect not feather.left.is_ruffled.has(true) and not feather.right.is_ruffled.has(true)
+}
+
+test "a finger goes by the arm of a hairpin that it follows, though the other is only 41 away" {
+  grown = Feather.grow(1, Shaft.through([at(0, 0), at(300, 0), at(300, 41), at(0, 41)]), 0)
+  var feather = copy grown
+  preen(edit feather, at(50, 10), at(150, 10))
+  preen(edit feather, at(150, 31), at(50, 31))
+  expect feather == grown
+}
+
+test "a finger does nothing where it could be following the shaft either way" {
+  var feather = Feather.grow(1, Shaft.through([at(0, 0), at(300, 0), at(300, 12), at(0, 12)]), 0)
+  feather.left.split(25)
+  before = copy feather
+  preen(edit feather, at(150, 0), at(each(100.0, 200.0), 0))
+  expect feather == before
+}
+
 test "a needle opens one gap where it's put, and no more if it's put there again" {
   var feather = eastward(0)
   split_at(edit feather, at(300, 30))
