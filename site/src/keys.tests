@@ -41,6 +41,22 @@ test "whirling in the middle of a stroke keeps what's drawn so far" {
   expect tab.name_of(css("canvas")) == "A fan made from 1 feather"
 }
 
+test "a shortcut after a stroke draws no ring round the table, but Tab does" {
+  set_time_limit(2m)
+  ringed_table = css(".stage:focus-visible")
+  tab = open_studio()
+  tab.resize(1280, 800)
+  draw_quill(tab)
+  tab.press("p")
+  expect tab.texts(css(".tool[aria-pressed=true]")) == ["Preen"] and tab.count(ringed_table) == 0
+  tab.press("f")
+  expect tab.is_visible("Whirl") and tab.count(ringed_table) == 0
+  tab.press("tab")
+  expect tab.texts(css(":focus-visible")) == ["Whirl"]
+  tab.press("shift+tab")
+  expect tab.count(ringed_table) == 1
+}
+
 test "the shortcuts can be listed" {
   tab = open_studio()
   tab.click("Shortcuts")
