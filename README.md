@@ -6,12 +6,12 @@ It's written in Stet, whose pages are experimental, and it has only been tried i
 
     stet run --watch    # serves the page, and prints its address
     stet prove          # proves the rules
-    stet test           # runs the tests
+    stet test           # runs the tests, and with --scripts checks the focus rings too
     stet release        # writes the site to site/dist
 
 ## Using it
 
-Use a mouse, a pen or a finger. Press `?` for the keyboard's shortcuts.
+Use a mouse, a pen or a finger. Press `?` for the keyboard's shortcuts. Tab shows the focus by a ring that crosses no text, and a shortcut after a stroke shows none.
 
 | Tool | What it does |
 |-|-|
@@ -46,7 +46,7 @@ Stroking along a shaft toward its tip never harms that feather, and stroking bac
 - A finger that touches the shaft, within 26, takes the way to the tip from the stretch that it's on, for every barb that it touches. Further out on the vane, each barb goes by the place where it grows, so a stroke midway between the arms of a wide hairpin mends one and ruffles the other. A stroke across the shaft does nothing.
 - Where a shaft crosses itself, or doubles back to within 40 of itself, the way to the tip is a guess, and the first point may not hold. The finger goes by the nearest stretch and any others within 15, and does nothing if they disagree.
 
-The rest is only tested too: how pace becomes softness, the fan and its whirling, Undo, saving, and the page itself, whose tests draw with a pointer and read pixels back from the canvas. Of a saved picture, the tests check only its name and size.
+The rest is only tested too: how pace becomes softness, the fan and its whirling, Undo, saving, and the page itself, whose tests draw with a pointer and read pixels back from the canvas. [A script](test/focus_rings.mjs) measures the focus rings. Of a saved picture, the tests check only its name and size.
 
 ## The code
 

@@ -18,10 +18,12 @@ body { background: var(--velvet); }
   background: radial-gradient(ellipse 75% 70% at 50% 48%, #33203a, #1e1324 60%, var(--velvet));
 }
 
+/* There's text just above and below, so the focus ring goes inside. */
 .stage {
   position: relative;
   margin: 0;
   padding: 0;
+  outline-offset: -4px;
 }
 
 canvas {
@@ -29,6 +31,7 @@ canvas {
   width: 100%;
   height: 100%;
   mask-image: linear-gradient(transparent, black 14px calc(100% - 14px), transparent);
+  outline: none;
   cursor: crosshair;
   touch-action: none;
   user-select: none;

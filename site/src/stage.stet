@@ -99,10 +99,13 @@ fn wipe(pen: CanvasRenderingContext2D) {
   pen.set_transform(density, 0, 0, density, width / 2, height / 2)
 }
 
+// A press gives the focus to the canvas, which has no ring and which Tab passes by. Otherwise the
+// panel around it would take the focus, and show its ring at the next shortcut.
 pub view Stage() {
   <canvas
     class="tool-{studio.tool.name} mode-{dancer.mode.name}"
     role="img"
+    tabindex="-1"
     aria-label="{if dancer.mode == :fan { "A fan made from" } else { "A table with" }} {studio.shown.feathers.size.with_noun("feather", "feathers")}"
     on.pointerdown={press(event)}
     on.pointermove={move(event)}
