@@ -46,6 +46,13 @@ test "a stroke smooths a plume that curls either way, and leaves it a plume" {
   expect is_smooth(mended) and mended.kind() == :plume
 }
 
+test "a stroke that runs on past the end of a curled shaft does no harm" {
+  (radius, pace) = each((40.0, 1500.0), (40.0, 400.0), (80.0, 150.0))
+  line = crook(radius, pi)
+  run_on = List.filled_by(7, i => line[line.size - 1] + at(0, 10.0 * F64(i + 1)))
+  expect ruffled_count(preened(drawn(line, pace: pace), line + run_on)) == 0
+}
+
 test "a stroke that keeps 8 to the inside of a bend mends it" {
   inside = crook(32, 2 * pi / 3).map(point => point + at(8, 0))
   expect is_smooth(preened(drawn(crook(40, 2 * pi / 3)), inside))
