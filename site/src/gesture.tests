@@ -236,3 +236,20 @@ test "one stroke up any shaft smooths every barb, and one down it ruffles them a
   expect is_smooth(preened(feather, line))
   expect ruffled_count(preened(feather, line.reversed())) == feather.barb_count()
 }
+
+test "a finger that runs off either end of any shaft is still following it" (seed: u32) {
+  set_time_limit(2m)
+  var rng = random.new(seed)
+  feather = tousled(edit rng, any_curled_feather(edit rng))
+  for (along, outward) in [(0.0, -1.0), (1.0, 1.0)] {
+    forward = Point.toward(feather.shaft.heading_at(along))
+    beyond = between(edit rng, 0, 100)
+    point = feather.shaft.spine().at(along) + forward * (outward * beyond)
+
+    // Once another stretch is nearer, the finger is on that one's vane.
+    if distance_from(feather.shaft, point) < beyond - 0.001 { continue }
+    line = [point - forward * 4, point + forward * 4]
+    expect is_no_worse(preened(feather, line), feather)
+    expect is_no_worse(feather, preened(feather, line.reversed()))
+  }
+}
