@@ -49,12 +49,14 @@ fn pieces_of(from: Point, to: Point) -> List<(Point, Point)> {
   List.filled_by(count, i => (from + piece * F64(i), from + piece * F64(i + 1)))
 }
 
-// Which way a finger is going along the shaft, or none if it isn't touching it.
+// Which way a finger is going along the shaft, or none if it's off to one side. A stroke that runs
+// on past an end is still following it.
 fn grain_under(shaft: Shaft, finger: Point, step: Point) -> Grain? {
   ends = shaft.spine().points
   distances = List.filled_by(ends.size - 1, i => finger.distance_to_segment(ends[i], ends[i + 1]))
   nearest = distances.min() else panic("a shaft has links")
-  if nearest > finger_radius { return none }
+  is_past_an_end = distances.first() == nearest or distances.last() == nearest
+  if nearest > finger_radius and not is_past_an_end { return none }
   var headings = List<F64>()
   for link, distance in distances {
     if distance <= max(nearest, leeway) { headings.push(shaft.headings[link]) }
