@@ -3,25 +3,7 @@ import math { pi }
 import random { Rng }
 import ./feather { Side }
 import ./hand { at, crook }
-
-// The table after one stroke, at a pace in units a second.
-fn stroked(design: Design, tool: Tool, line: [Point], pace: F64 = 1500.0) -> Design {
-  var gesture = Gesture(design, tool, :swan, line[0], 0), time = 0.0
-  for i in 1..line.size {
-    time += 1000.0 * line[i - 1].distance_to(line[i]) / pace
-    gesture.extend(line[i], time)
-  }
-
-  gesture.design
-}
-
-fn drawn(line: [Point], pace: F64 = 1500.0) -> Feather {
-  stroked(Design {}, :draw, line, pace: pace).feathers[0].value
-}
-
-fn preened(feather: Feather, line: [Point]) -> Feather {
-  stroked(Design { feathers: [Frozen.of(feather)] }, :preen, line).feathers[0].value
-}
+import ./workbench { any_feather, between, drawn, preened, stroked, tousled }
 
 fn ruffled_count(feather: Feather) -> Int {
   (feather.left.is_ruffled + feather.right.is_ruffled).count(is_ruffled => is_ruffled)
@@ -88,36 +70,12 @@ test "one stroke mends a crook, and ruffles another that lies on it the other wa
   expect ruffled_count(feathers[1].value) == feathers[1].barb_count()
 }
 
-fn between(edit rng: Rng, low: F64, high: F64) -> F64 { low + (high - low) * rng.float() }
-
-// A feather of any kind and length, which may be curled by drawing, by bending or by both.
+// Any feather whose shaft leaves no doubt about the way to its tip.
 fn any_curled_feather(edit rng: Rng) -> Feather {
   loop {
-    var design =
-      stroked(Design {}, :draw, any_line(edit rng), pace: [1500.0, 400.0, 150.0][rng.below(3)])
-    for _ in 0..rng.below(3) {
-      held = design.feathers[0].shaft.spine().at(rng.float())
-      pull = Point.toward(between(edit rng, -pi, pi)) * between(edit rng, 0, 600)
-      design = stroked(design, :bend, [held, held + pull])
-    }
-
-    if not doubles_back(design.feathers[0].shaft) { return design.feathers[0].value }
+    feather = any_feather(edit rng)
+    if not doubles_back(feather.shaft) { return feather }
   }
-}
-
-// Straight stretches with up to three bends between them, from sharp corners to wide sweeps.
-fn any_line(edit rng: Rng) -> List<Point> {
-  var line: List<Point> = [at(0, 0)], heading = between(edit rng, -pi, pi)
-  for part in 0..=2 * rng.below(4) {
-    length = between(edit rng, if part == 0 { 75.0 } else { 0.0 }, 300)
-    turn = if part % 2 == 1 { between(edit rng, -4.5, 4.5) } else { 0.0 }
-    for _ in 0..20 {
-      heading += turn / 20
-      line.push(line[line.size - 1] + Point.toward(heading) * (length / 20))
-    }
-  }
-
-  line
 }
 
 // Whether it comes back to within 40 of itself. Places with less than a half circle of that width
@@ -173,17 +131,6 @@ fn distance_from(shaft: Shaft, point: Point) -> F64 {
   }
 
   least
-}
-
-// The feather with about half of its barbs ruffled, so that a stroke has some to mend and to harm.
-fn tousled(edit rng: Rng, take feather: Feather) -> Feather {
-  for side in Side.all {
-    for barb in 0..feather.vane(side).barb_count() {
-      if rng.below(2) == 0 { feather.vane(side).ruffle(barb) }
-    }
-  }
-
-  feather
 }
 
 // Whether it has the same barbs in the same order, and no gap or ruffled barb that the other lacks.
