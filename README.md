@@ -18,7 +18,7 @@ Use a mouse, a pen or a finger. Press `?` for the keyboard's shortcuts. Tab show
 | Draw | Draw a shaft from base to tip, in one of nine dyes. A quick stroke makes a sleek quill, a slow one an ostrich plume, and one in between a soft feather. |
 | Preen | Stroke toward the tip to mend every feather under your finger, or backward to ruffle them. |
 | Split | Tap a vane, or drag along it, to open gaps. |
-| Bend | Pull a feather aside. Gaps open on the outside of a tight bend, and stay until they're preened. |
+| Bend | Pull a feather aside. Gaps open on the outside of a tight bend, and stay until they're preened. A gap slackens the seven hooks on each side of it, so no bend opens another there. |
 | Move, Pluck | Lay a feather somewhere else, or take it away. |
 
 The label counts the barbs, clumps and gaps of the feather that you point at, and charts its clumps. A gap is a hook that has come apart. Down has few hooks to begin with, so preening smooths a plume but never turns it into a quill, and even a quill has a few small clumps at its base.

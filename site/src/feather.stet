@@ -116,6 +116,6 @@ pub fn Feather.bend(edit self, take bent: Shaft) {
 }
 
 fn Feather.open_gaps(edit self) {
-  @left.bend(@strains(:left))
-  @right.bend(@strains(:right))
+  @left.bend(@left.slackened(@strains(:left)))
+  @right.bend(@right.slackened(@strains(:right)))
 }

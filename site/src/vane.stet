@@ -121,6 +121,25 @@ pub fn Vane.ruffle(edit self, barb: Int) {
   if is_weak and barb < @joints.size { @split(barb) }
 }
 
+// What's left of the strain on each joint, since a gap slackens the hooks near it for as long as
+// it's open. Otherwise a bend that creeps along the shaft would open one gap beside another.
+pub fn Vane.slackened(self, strains: [Int]) -> List<Int> {
+  require strains.size == @joints.size
+  claim result.size == strains.size
+  claim every i, strain in result {
+    strain == if @has_gap_near(i) { 0 } else { strains[i] }
+  }
+
+  List.filled_by(strains.size, joint => {
+    nearby = @joints[max(joint - relief, 0)..min(joint + relief + 1, @joints.size)]
+    if nearby.has(:gap) { 0 } else { strains[joint] }
+  })
+}
+
+pub spec fn Vane.has_gap_near(self, joint: Int) -> Bool {
+  any near, other in @joints { other == :gap and (near - joint).abs() <= relief }
+}
+
 // Puts a strain on each joint, and opens gaps where that's greatest.
 pub fn Vane.bend(edit self, strains: [Int]) {
   require strains.size == @joints.size

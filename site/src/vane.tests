@@ -45,3 +45,11 @@ test "a bend opens the most strained hook, and holding it there opens no more" {
     expect vane.joints == [:hooked, :hooked, :gap, :hooked]
   }
 }
+
+test "an open gap slackens the seven hooks on each side, but down doesn't" {
+  hooks = List.filled(10, Joint.hooked)
+  strains = List.filled(21, 5000)
+  expect vane_with(hooks + [Joint.gap] + hooks).slackened(strains)
+    == List.filled(3, 5000) + List.filled(15, 0) + List.filled(3, 5000)
+  expect vane_with(hooks + [Joint.loose] + hooks).slackened(strains) == strains
+}
