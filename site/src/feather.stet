@@ -34,6 +34,16 @@ pub Feather is Json
 
 pub fn Feather.grow(id: Int, take shaft: Shaft, softness: Softness, dye: Dye = :swan) -> Feather {
   claim result.barb_count() >= 200
+  claim result.id == id and result.dye == dye
+  claim identical(result.shaft, shaft) and identical(result.softness, softness)
+
+  // It grows with gaps where the shaft's bends strain it most, but isn't shredded or ruffled.
+  claim every side: Side { result.vane(side).is_grown_under(result.strains(side)) }
+  claim every side: Side {
+    vane = result.vane(side)
+    not vane.is_ruffled.has(true)
+      and every i, joint in vane.joints { joint != :gap or vane.is_alone(i) }
+  }
 
   count = (shaft.length / barb_spacing).to_int_clamped(fewest_barbs_a_side, most_barbs_a_side)
   left = grow_vane(seed_for(id, :left), count, softness)
@@ -47,6 +57,7 @@ pub fn seed_for(id: Int, side: Side) -> Int { id * 20 + Int(side) * 10 }
 
 fn grow_vane(seed: Int, count: Int, softness: F64) -> Vane {
   claim result.barb_count() == max(count, 1)
+  claim not result.joints.has(:gap) and not result.is_ruffled.has(true)
 
   var vane = Vane()
   for barb in 1..count {
@@ -110,6 +121,14 @@ fn Feather.strains(self, side: Side) -> List<Int> {
 // The gaps that this opens stay open when the feather is straightened, until they're preened.
 pub fn Feather.bend(edit self, take bent: Shaft) {
   claim @left.roots == old @left.roots and @right.roots == old @right.roots
+  claim identical(self, Feather { ..old self, shaft: bent, left: @left, right: @right })
+
+  // Each vane takes the strains of its own side of the new shaft.
+  claim every side: Side {
+    @vane(side).is_bent_from((old self).vane(side), @strains(side))
+  }
+
+  claim every side: Side { @vane(side).is_unshredded_since((old self).vane(side)) }
 
   @shaft = bent
   @open_gaps()

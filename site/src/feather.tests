@@ -1,4 +1,6 @@
-import ./point { Point }
+import random
+import ./point { Point, turn_between }
+import ./workbench { any_feather, any_line }
 
 fn straight(length: F64, softness: Softness) -> Feather {
   Feather.grow(1, Shaft.through([Point {}, Point { x: length }]), softness)
@@ -44,6 +46,78 @@ test "a tight bend opens gaps at the corner, and only on its outside" (id: u8) {
   expect places.size >= 2 and places.all(along => along.is_near(0.6, 0.1))
   expect places.any(along => along.is_near(0.6, 0.03))
   expect feather.vane(inside).gap_count() == 0
+}
+
+// A shaft of 521 that's curved all the way. A positive radius turns to the right.
+fn arc_of(radius: F64) -> Shaft {
+  straight(521, 0).shaft.turned_by(along => along * 521 / radius)
+}
+
+// The longest barbs are 80 on a quill's left, 105 on its right and 161 on a plume. An edge that far
+// out is stretched by 45% at a radius of 178, 234 or 357, give or take 14% for uneven spacing.
+test "the wider the vane, the gentler the curve that opens it" {
+  (softness, outside, holds, opens) = each(
+    (0.0, Side.left, 210.0, 150.0),
+    (0.0, Side.right, -275.0, -200.0),
+    (1.0, Side.left, 415.0, 300.0),
+    (1.0, Side.right, -415.0, -300.0),
+  )
+  var feather = straight(521, softness)
+  feather.bend(arc_of(holds))
+  expect feather.gap_count() == 0
+  feather.bend(arc_of(opens))
+  expect feather.gap_count() == feather.vane(outside).gap_count() > 0
+  expect Feather.grow(1, arc_of(opens), softness) == feather
+}
+
+test "an S opens each vane at its own bend, and straightening it closes nothing" {
+  var feather = straight(521, each(0.0, 0.5))
+  upright = copy feather.shaft
+  feather.bend(upright.turned_by(along => ramp(0.5, 0.6, along) - ramp(0.75, 0.85, along)))
+  (left, right) = (gap_places(feather.left), gap_places(feather.right))
+  expect left.size >= 2 and left.all(along => 0.49 < along < 0.6)
+  expect right.size >= 2 and right.all(along => 0.74 < along < 0.85)
+  feather.bend(upright)
+  expect gap_places(feather.left) == left and gap_places(feather.right) == right
+}
+
+// A plain model of strain: the edge of a vane is stretched by its width times the shaft's
+// curvature, which is measured here from the shaft's points. There's one figure for each barb.
+fn edge_stretches(feather: Feather, side: Side) -> List<F64> {
+  (vane, points) = (feather.vane(side), feather.shaft.spine().points)
+  links = points.size - 1
+  List.filled_by(vane.barb_count(), barb => {
+    place = place_of(vane, barb)
+    corner = (on_shaft(place) * F64(links)).round().to_int_clamped(0, links)
+    if corner == links { return 0.0 }
+    (before, after) = (points[corner] - points[corner - 1], points[corner + 1] - points[corner])
+    rightward = turn_between(before.angle(), after.angle()) / before.length()
+    feather.barb_length(side, place) * if side == :left { rightward } else { -rightward }
+  })
+}
+
+// Barbs are up to 14% nearer or further apart than the mean, so hooks open at 38% to 54%.
+test "on any shaft, gaps open where the vane's edge is stretched by about 45%" (seed: u32) {
+  set_time_limit(2m)
+  var rng = random.new(seed)
+  var feather = Feather.grow(Int(seed) % 1000, Shaft.through(any_line(edit rng)), rng.float())
+  side = Side.all[rng.below(2)]
+  (joints, stretches) = (feather.vane(side).joints, edge_stretches(feather, side))
+  for i, joint in joints {
+    if joint == :gap { expect max(stretches[i], stretches[i + 1]) > 0.38 }
+    if min(stretches[i], stretches[i + 1]) > 0.54 {
+      expect joints[max(i - 7, 0)..min(i + 8, joints.size)].any(other => other != :hooked)
+    }
+  }
+}
+
+test "holding any feather as it's bent opens no more gaps" (seed: u32) {
+  set_time_limit(2m)
+  var rng = random.new(seed)
+  bent = any_feather(edit rng)
+  var held = copy bent
+  held.bend(bent.shaft)
+  expect held == bent
 }
 
 test "any scribble grows a feather" (corners: List<(i8, i8)>, softness: u8) {

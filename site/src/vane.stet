@@ -32,7 +32,7 @@ pub fn Vane.new() -> Vane { Vane { roots: [0], joints: [], is_ruffled: [false] }
 pub fn Vane.sprout(edit self, distance: Int, joint: Joint) {
   require distance > 0
   claim @roots == old @roots + [old @roots[@roots.size - 1] + distance]
-  claim @joints == old @joints + [joint]
+  claim @joints == old @joints + [joint] and @is_ruffled == old @is_ruffled + [false]
 
   @roots.push(@roots[@roots.size - 1] + distance)
   @joints.push(joint)
@@ -165,4 +165,42 @@ pub fn Vane.bend(edit self, strains: [Int]) {
   }
 
   for hook in breaking_hooks(strains) { @split(hook) }
+}
+
+// Whether the vane is what these strains make of `before`. A hook only opens if it can't bear its
+// strain. If it can't and still holds, then a gap that was already open has slackened it, or
+// there's an opening nearby where the strain is at least as great.
+pub spec fn Vane.is_bent_from(self, before: Vane, strains: [Int]) -> Bool {
+  @roots == before.roots and strains.size == @joints.size and every i, joint in @joints {
+    was = before.joints[i]
+    (joint == was or (was == :hooked and joint == :gap and strains[i] > grip))
+      and (joint != :hooked or before.has_gap_near(i) or @can_hold(i, strains))
+  }
+}
+
+// The same, of a vane that had no gaps before.
+pub spec fn Vane.is_grown_under(self, strains: [Int]) -> Bool {
+  strains.size == @joints.size and every i, joint in @joints {
+    (joint != :gap or strains[i] > grip) and (joint != :hooked or @can_hold(i, strains))
+  }
+}
+
+spec fn Vane.can_hold(self, hook: Int, strains: [Int]) -> Bool {
+  require strains.size == @joints.size and 0 <= hook < @joints.size
+
+  strains[hook] <= grip or any near, other in @joints {
+    other != :hooked and (near - hook).abs() <= relief and strains[near] >= strains[hook]
+  }
+}
+
+// Whether all that has happened to the vane is that some hooks have opened, each of them more than
+// seven barbs from any other gap. This holds of many bends together if it holds of each.
+pub spec fn Vane.is_unshredded_since(self, before: Vane) -> Bool {
+  @roots == before.roots and @is_ruffled == before.is_ruffled and every i, joint in @joints {
+    joint == before.joints[i] or (before.joints[i] == :hooked and joint == :gap and @is_alone(i))
+  }
+}
+
+pub spec fn Vane.is_alone(self, gap: Int) -> Bool {
+  every i, joint in @joints { joint != :gap or i == gap or (i - gap).abs() > 7 }
 }
