@@ -2,7 +2,7 @@
 import json { Json }
 import ./feather { Feather }
 import ./point { Point }
-import ./preening { is_on, preen }
+import ./preening { is_on, is_preened_from, preen }
 
 // More than this would crowd a fan, and slow the page down.
 pub const most_feathers = 24
@@ -55,6 +55,10 @@ pub fn Design.remove(edit self, id: Int) { @feathers.retain(feather => feather.i
 // Strokes every feather that's in the finger's way.
 pub fn Design.preened(self, from: Point, to: Point) -> Design {
   claim result.barb_count() == @barb_count()
+  claim result.feathers.size == @feathers.size
+  claim every i, feather in result.feathers {
+    is_preened_from(feather.value, @feathers[i].value, from, to)
+  }
 
   var feathers = List<Frozen<Feather>>()
   for before in @feathers {

@@ -79,6 +79,10 @@ pub fn Feather.vane(self, side: Side) -> edit Vane {
   if side == :left { @left } else { @right }
 }
 
+pub spec fn Feather.has_only_vanes_changed(self, before: Feather) -> Bool {
+  identical(self, Feather { ..before, left: @left, right: @right })
+}
+
 pub fn Feather.kind(self) -> Kind {
   if @softness < 0.25 { :quill } else if @softness < 0.75 { :soft } else { :plume }
 }

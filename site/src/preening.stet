@@ -1,5 +1,5 @@
 // What a fingertip and a needle do to the barbs that they touch.
-import ./feather { Feather, on_shaft }
+import ./feather { Feather, Side, on_shaft }
 import ./point { Point }
 import ./pose { Barb, Curve, resting_pose }
 import ./shaft { Shaft }
@@ -24,14 +24,20 @@ pub fn preen(edit feather: Feather, from: Point, to: Point) {
   claim feather.barb_count() == old feather.barb_count()
   claim feather.left.roots == old feather.left.roots
   claim feather.right.roots == old feather.right.roots
+  claim is_preened_from(feather, old feather, from, to)
 
   barbs = barbs_under(feather, from, to, finger_radius)
   if barbs.is_empty() { return }
+  prove every barb in barbs { is_touched(old feather, barb.side, barb.number, from, to) }
   for (start, end) in pieces_of(from, to) {
+    invariant is_preened_from(feather, old feather, from, to)
+
     // On a curled feather, barbs reach over to stretches of shaft that run another way. So where a
     // barb grows only counts when the finger is out on the vane, with no shaft to follow.
     followed = grain_under(feather.shaft, (start + end) / 2, to - from)
     for barb in barbs {
+      invariant is_preened_from(feather, old feather, from, to)
+
       if distance_between(barb.curve, start, end) > finger_radius { continue }
       match followed else grain_of([feather.shaft.heading_at(on_shaft(barb.place))], to - from) {
         :toward_tip => feather.vane(barb.side).mend(barb.number)
@@ -39,6 +45,30 @@ pub fn preen(edit feather: Feather, from: Point, to: Point) {
         :across => {}
       }
     }
+  }
+}
+
+// Whether a stroke has left alone the shaft, the down and every barb that it didn't touch. A joint
+// may change if it touched the barb on either side.
+pub spec fn is_preened_from(feather: Feather, before: Feather, from: Point, to: Point) -> Bool {
+  feather.has_only_vanes_changed(before) and every side: Side {
+    (vane, was) = (feather.vane(side), before.vane(side))
+    vane.has_barbs_of(was)
+      and every barb, is_ruffled in vane.is_ruffled {
+        is_ruffled == was.is_ruffled[barb] or is_touched(before, side, barb, from, to)
+      }
+      and every i, joint in vane.joints {
+        joint == was.joints[i]
+          or is_touched(before, side, i, from, to)
+          or is_touched(before, side, i + 1, from, to)
+      }
+  }
+}
+
+// Whether a barb, as it lies at rest, comes within 26 of the finger's line.
+spec fn is_touched(feather: Feather, side: Side, number: Int, from: Point, to: Point) -> Bool {
+  any barb in resting_pose(feather).barbs {
+    barb.side == side and barb.number == number and distance_between(barb.curve, from, to) <= 26.0
   }
 }
 
@@ -78,6 +108,7 @@ fn grain_of(headings: [F64], step: Point) -> Grain {
 pub fn split_at(edit feather: Feather, point: Point) {
   claim feather.left.roots == old feather.left.roots
   claim feather.right.roots == old feather.right.roots
+  claim is_split_from(feather, old feather)
 
   touched = barbs_under(feather, point, point, needle_radius)
   barb = touched.min_by(it => distance_between(it.curve, point, point).ordered_bits()) else return
@@ -87,6 +118,13 @@ pub fn split_at(edit feather: Feather, point: Point) {
     .filter(joint => 0 <= joint < vane.joints.size)
   if nearby.any(joint => vane.joints[joint] == :gap) { return }
   if nearby.first_where(joint => vane.joints[joint] == :hooked) is some(hook) { vane.split(hook) }
+}
+
+// Whether all that has happened to the feather is that one hook, at most, has opened.
+pub spec fn is_split_from(feather: Feather, before: Feather) -> Bool {
+  feather.has_only_vanes_changed(before)
+    and (feather.left == before.left or feather.right == before.right)
+    and every side: Side { feather.vane(side).is_split_from(before.vane(side)) }
 }
 
 // Whether the point is on the feather's shaft or one of its barbs.

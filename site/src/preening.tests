@@ -1,4 +1,6 @@
+import random
 import ./shaft { Shaft }
+import ./workbench { any_feather, between, tousled }
 
 fn at(x: F64, y: F64) -> Point { Point { x, y } }
 
@@ -88,3 +90,28 @@ test "a needle opens one gap where it's put, and no more if it's put there again
 
 expect is_on(eastward(0), at(20, 0)) and is_on(eastward(0), at(300, 50))
 expect not is_on(eastward(0), at(20, 40)) and not is_on(eastward(0), at(300, 90))
+
+// A barb is only measured at 13 points, so the finger may miss one that it grazes.
+test "on any feather, a finger reaches every barb within 20, and none beyond 26" (seed: u32) {
+  set_time_limit(2m)
+  var rng = random.new(seed)
+  feather = tousled(edit rng, any_feather(edit rng))
+  barbs = resting_pose(feather).barbs
+  finger = barbs[rng.below(barbs.size)].curve.at(between(edit rng, 0, 1.2))
+  reached = barbs_under(feather, finger, finger, finger_radius)
+  for barb in barbs {
+    distances = List.filled_by(97, i => barb.curve.at(F64(i) / 96).distance_to(finger))
+    if distances.any(it => it <= 20.0) { expect reached.has(barb) }
+    if distances.all(it => it > 26.0) { expect not reached.has(barb) }
+  }
+}
+
+test "any feather can be picked up by any point of a barb" (seed: u32) {
+  set_time_limit(2m)
+  var rng = random.new(seed)
+  feather = tousled(edit rng, any_feather(edit rng))
+  barbs = resting_pose(feather).barbs
+  for _ in 0..10 {
+    expect is_on(feather, barbs[rng.below(barbs.size)].curve.at(rng.float()))
+  }
+}

@@ -204,3 +204,19 @@ pub spec fn Vane.is_unshredded_since(self, before: Vane) -> Bool {
 pub spec fn Vane.is_alone(self, gap: Int) -> Bool {
   every i, joint in @joints { joint != :gap or i == gap or (i - gap).abs() > 7 }
 }
+
+// Whether it has the same barbs in the same places, and the same down.
+pub spec fn Vane.has_barbs_of(self, before: Vane) -> Bool {
+  @roots == before.roots
+    and every i, joint in @joints { (joint == :loose) == (before.joints[i] == :loose) }
+}
+
+// Whether all that has happened to the vane is that one hook, at most, has opened.
+pub spec fn Vane.is_split_from(self, before: Vane) -> Bool {
+  @roots == before.roots and @is_ruffled == before.is_ruffled and every i, joint in @joints {
+    joint == before.joints[i]
+      or (before.joints[i] == :hooked
+        and joint == :gap
+        and every j in 0..@joints.size { j == i or @joints[j] == before.joints[j] })
+  }
+}
