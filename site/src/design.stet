@@ -8,14 +8,21 @@ import ./preening { is_on, is_preened_from, preen }
 pub const most_feathers = 24
 
 // The feathers are frozen so that copies of a design can share them.
-pub data Design { feathers: List<Frozen<Feather>> = [] }
+pub type Design { pub readonly feathers: List<Frozen<Feather>> = [] }
+  claim @feathers.size <= most_feathers
+  // allow(slow-guard): the claim above has kept it to 24 feathers.
+  claim every later in 0..@feathers.size {
+    every earlier in 0..later { @feathers[earlier].id != @feathers[later].id }
+  }
+
 pub Design is Json
 
-// Reads a saved design, which may have been damaged or written by hand.
+pub fn Design.new() -> Design { Design {} }
+
+// Reads a saved design, which may have been damaged or written by hand. Decoding refuses one that
+// breaks a claim of its own or of a vane's.
 pub fn Design.parse(text: Str) -> Design? {
   design = try json.try_decode<Design>(text)
-  ids = Set.of(design.feathers.map(feather => feather.id))
-  if ids.size != design.feathers.size or ids.size > most_feathers { return none }
   if design.feathers.all(feather => can_be_drawn(feather.value)) { design } else { none }
 }
 
@@ -27,7 +34,18 @@ fn can_be_drawn(feather: Feather) -> Bool {
     and feather.shaft.headings.all(heading => heading.abs() < 100_000.0)
 }
 
-pub fn Design.next_id(self) -> Int { (@feathers.map(feather => feather.id).max() else 0) + 1 }
+pub fn Design.next_id(self) -> Int {
+  claim not @has(result)
+
+  (@feathers.map(feather => feather.id).max() else 0) + 1
+}
+
+pub fn Design.has(self, id: Int) -> Bool { @feathers.any(feather => feather.id == id) }
+
+// The feathers but for the one with this id, in their order.
+pub spec fn Design.others(self, id: Int) -> [Frozen<Feather>] {
+  @feathers.filter(feather => feather.id != id)
+}
 
 pub fn Design.barb_count(self) -> Int { @feathers.sum(feather => feather.barb_count()) }
 
@@ -44,13 +62,25 @@ pub fn Design.feather_at(self, point: Point) -> Frozen<Feather>? {
 
 // Puts a feather in the place of the one that has its id, or else on top.
 pub fn Design.put(edit self, take feather: Feather) {
+  require @has(feather.id) or not @is_full()
+  claim @find(feather.id) is some(found) and identical(found.value, old feather)
+  claim identical(@others(feather.id), (old self).others(feather.id))
+  claim @feathers.size == old @feathers.size + if (old self).has(feather.id) { 0 } else { 1 }
+  claim every i, was in old @feathers {
+    identical(@feathers[i].value, if was.id == feather.id { old feather } else { was.value })
+  }
+
   match @feathers.find_where(other => other.id == feather.id) {
     some(i) => @feathers[i] = Frozen.of(feather)
     none => @feathers.push(Frozen.of(feather))
   }
 }
 
-pub fn Design.remove(edit self, id: Int) { @feathers.retain(feather => feather.id != id) }
+pub fn Design.remove(edit self, id: Int) {
+  claim identical(@feathers[..], (old self).others(id))
+
+  @feathers.retain(feather => feather.id != id)
+}
 
 // Strokes every feather that's in the finger's way.
 pub fn Design.preened(self, from: Point, to: Point) -> Design {

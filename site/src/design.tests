@@ -15,3 +15,10 @@ test "a saved design that breaks a rule, or that can't be drawn, is refused" {
   )
   expect text.contains(sound) and Design.parse(text.replace(sound, damaged)) is none
 }
+
+test "a saved design may have 24 feathers, but not 25" {
+  feather = sample_design().feathers[0].value
+  texts = List.filled_by(25, i => json.encode(Feather { ..feather, id: i + 1 }))
+  expect Design.parse(`{"feathers":[` + texts[..24].join(",") + "]}")?.feathers.size == 24
+  expect Design.parse(`{"feathers":[` + texts.join(",") + "]}") is none
+}

@@ -2,13 +2,13 @@ import ./point { Point }
 import ./shaft { Shaft }
 
 fn design_of(softnesses: [F64]) -> Design {
-  var design = Design {}
+  var design = Design()
   shaft = Shaft.through([Point {}, Point { x: 100 }])
   for softness in softnesses { design.put(Feather.grow(design.next_id(), shaft, softness)) }
   design
 }
 
-expect ribs_of(Design {}) == []
+expect ribs_of(Design()) == []
 
 test "plumes stand behind quills, and are longer" {
   ribs = ribs_of(design_of([0, 1]))

@@ -3,7 +3,7 @@ import math { pi }
 import random { Rng }
 import ./feather { Side }
 import ./hand { at, crook }
-import ./workbench { any_feather, between, drawn, preened, stroked, tousled }
+import ./workbench { any_feather, between, drawn, preened, stroked, table_with, tousled }
 
 fn ruffled_count(feather: Feather) -> Int {
   (feather.left.is_ruffled + feather.right.is_ruffled).count(is_ruffled => is_ruffled)
@@ -64,7 +64,7 @@ test "a backward stroke out on one vane of a straight quill ruffles only what it
 
 test "one stroke mends a crook, and ruffles another that lies on it the other way round" {
   line = crook(40, pi)
-  pile = stroked(stroked(Design {}, :draw, line), :draw, line.reversed())
+  pile = stroked(stroked(Design(), :draw, line), :draw, line.reversed())
   feathers = stroked(pile, :preen, line).feathers
   expect is_smooth(feathers[0].value)
   expect ruffled_count(feathers[1].value) == feathers[1].barb_count()
@@ -152,7 +152,7 @@ fn is_no_worse(feather: Feather, other: Feather) -> Bool {
 
 // The feather as it is at each point of a stroke.
 fn stages_of(feather: Feather, line: [Point]) -> List<Feather> {
-  var gesture = Gesture(Design { feathers: [Frozen.of(feather)] }, :preen, :swan, line[0], 0)
+  var gesture = Gesture(table_with(feather), :preen, :swan, line[0], 0)
   var stages = List<Feather>()
   for point in line {
     gesture.extend(point, 0)
@@ -206,7 +206,7 @@ fn pulled(feather: Feather, along: F64, pull: Point, stride: F64) -> Feather {
   start = feather.shaft.spine().at(along)
   count = (pull.length() / stride).to_int_clamped(1)
   line = List.filled_by(count + 1, i => start + pull * (F64(i) / F64(count)))
-  stroked(Design { feathers: [Frozen.of(feather)] }, :bend, line).feathers[0].value
+  stroked(table_with(feather), :bend, line).feathers[0].value
 }
 
 // The number of barbs between each gap and the next.

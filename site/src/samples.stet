@@ -27,7 +27,7 @@ const samples = [
 ]
 
 pub fn sample_design() -> Design {
-  var design = Design {}
+  var design = Design()
   for sample in samples {
     design.put(Feather.grow(design.next_id(), sample.shaft(), sample.softness, dye: sample.dye))
   }

@@ -71,7 +71,7 @@ pub fn release() {
 
 pub fn cancel() { @gesture = none }
 
-pub fn clear() { keep(Design {}) }
+pub fn clear() { keep(Design()) }
 
 // Makes a change one step of the history, unless nothing has changed.
 fn keep(changed: Design) {

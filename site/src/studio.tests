@@ -8,7 +8,7 @@ with test_tabs
 
 // Each of its feathers has 200 barbs.
 fn saved_text(feather_count: Int) -> Text {
-  var small = Design {}
+  var small = Design()
   shaft = Shaft.through([at(0, 0), at(100, 0)])
   for _ in 0..feather_count { small.put(Feather.grow(small.next_id(), shaft, 0)) }
   json.encode(small)

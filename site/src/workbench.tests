@@ -7,6 +7,12 @@ import ./gesture { Gesture, Tool }
 import ./hand { at }
 import ./point { Point }
 
+pub fn table_with(feather: Feather) -> Design {
+  var design = Design()
+  design.put(feather)
+  design
+}
+
 // The table after one stroke, at a pace in units a second.
 pub fn stroked(design: Design, tool: Tool, line: [Point], pace: F64 = 1500.0) -> Design {
   var gesture = Gesture(design, tool, :swan, line[0], 0), time = 0.0
@@ -19,11 +25,11 @@ pub fn stroked(design: Design, tool: Tool, line: [Point], pace: F64 = 1500.0) ->
 }
 
 pub fn drawn(line: [Point], pace: F64 = 1500.0) -> Feather {
-  stroked(Design {}, :draw, line, pace: pace).feathers[0].value
+  stroked(Design(), :draw, line, pace: pace).feathers[0].value
 }
 
 pub fn preened(feather: Feather, line: [Point]) -> Feather {
-  stroked(Design { feathers: [Frozen.of(feather)] }, :preen, line).feathers[0].value
+  stroked(table_with(feather), :preen, line).feathers[0].value
 }
 
 pub fn between(edit rng: Rng, low: F64, high: F64) -> F64 { low + (high - low) * rng.float() }
@@ -31,7 +37,7 @@ pub fn between(edit rng: Rng, low: F64, high: F64) -> F64 { low + (high - low) *
 // A feather of any kind and length, which may be curled by drawing, by bending or by both.
 pub fn any_feather(edit rng: Rng) -> Feather {
   var design =
-    stroked(Design {}, :draw, any_line(edit rng), pace: [1500.0, 400.0, 150.0][rng.below(3)])
+    stroked(Design(), :draw, any_line(edit rng), pace: [1500.0, 400.0, 150.0][rng.below(3)])
   for _ in 0..rng.below(3) {
     held = design.feathers[0].shaft.spine().at(rng.float())
     pull = Point.toward(between(edit rng, -pi, pi)) * between(edit rng, 0, 600)
