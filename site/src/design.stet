@@ -62,7 +62,7 @@ pub fn Design.feather_at(self, point: Point) -> Frozen<Feather>? {
 
 // Puts a feather in the place of the one that has its id, or else on top.
 pub fn Design.put(edit self, take feather: Feather) {
-  require @has(feather.id) or not @is_full()
+  proved require @has(feather.id) or not @is_full()
   claim @find(feather.id) is some(found) and identical(found.value, old feather)
   claim identical(@others(feather.id), (old self).others(feather.id))
   claim @feathers.size == old @feathers.size + if (old self).has(feather.id) { 0 } else { 1 }

@@ -1,4 +1,7 @@
+import random
+import ./gesture { Tool }
 import ./samples { sample_design }
+import ./workbench { any_feather, any_line, stroked, table_with }
 
 expect Design.parse(json.encode(sample_design())) == sample_design()
 
@@ -21,4 +24,16 @@ test "a saved design may have 24 feathers, but not 25" {
   texts = List.filled_by(25, i => json.encode(Feather { ..feather, id: i + 1 }))
   expect Design.parse(`{"feathers":[` + texts[..24].join(",") + "]}")?.feathers.size == 24
   expect Design.parse(`{"feathers":[` + texts.join(",") + "]}") is none
+}
+
+test "whatever the tools make can be saved and read back" (seed: u32) {
+  set_time_limit(2m)
+  var rng = random.new(seed), design = table_with(any_feather(edit rng))
+  for _ in 0..3 {
+    start = (design.feathers.last() else break).shaft.spine().at(rng.float())
+    line = any_line(edit rng).chunks(10).map(points => start + points[0])
+    design = stroked(design, Tool.all[rng.below(Tool.all.size)], line)
+  }
+
+  expect Design.parse(json.encode(design)) == design
 }

@@ -3,6 +3,7 @@
 import ./design { Design }
 import ./dye { Dye }
 import ./feather { Feather }
+import ./jobs { bends_add_up, has_bent, has_drawn, has_moved, has_plucked, has_preened, has_split }
 import ./point { Point }
 import ./preening { split_at }
 import ./shaft { Shaft }
@@ -20,7 +21,7 @@ pub table Tool | label: Str | stride: F64 {
 }
 
 // `subject` is the id of the feather that's being worked on, and `held` is the one that was under
-// the press, as it was then.
+// the press, as it was then. `before` is the whole table as it was then.
 pub type Gesture {
   pub readonly design: Design,
   pub readonly subject: Int?,
@@ -30,19 +31,52 @@ pub type Gesture {
   held: Frozen<Feather>?,
   start: Point,
   last: Point,
+  before: ProofOnly<Design>,
 }
+  // However long a gesture goes on, its tool does nothing but its own job.
+  claim match @tool {
+    :draw => @subject is some(id) and has_drawn(@before, @design, id)
+    :preen => has_preened(@before, @design)
+    :split => has_split(@before, @design)
+    :bend => has_bent(@before, @design, @held?.id)
+    :move => has_moved(@before, @design, @held?.id)
+    :pluck => has_plucked(@before, @design, @held?.id)
+  }
+  claim if @held is some(held) {
+    any feather in @before.feathers { identical(feather, held) }
+  }
 
 pub fn Gesture.new(design: Design, tool: Tool, dye: Dye, at: Point, time: F64) -> Gesture {
+  proved require tool != :draw or not design.is_full()
+  claim identical(result.before, design) and result.tool == tool
+  claim identical(result.held, design.feather_at(at))
+
   held = design.feather_at(at)
   subject = if tool == :draw { some(design.next_id()) } else { held?.id }
-  stroke = Stroke(at, time)
-  var gesture = Gesture { design, subject, tool, dye, stroke, held, start: at, last: at }
+  var remaining = copy design
+  if tool == :pluck and subject is some(id) { remaining.remove(id) }
+  var gesture = Gesture {
+    design: remaining,
+    subject,
+    tool,
+    dye,
+    stroke: Stroke(at, time),
+    held,
+    start: at,
+    last: at,
+    before: proof_only(design),
+  }
+
   if tool == :split { gesture.split(at) }
-  if tool == :pluck and subject is some(id) { gesture.design.remove(id) }
   gesture
 }
 
 pub fn Gesture.extend(edit self, to: Point, time: F64) {
+  claim identical(@before, old @before) and identical(@held, old @held) and @tool == old @tool
+
+  // A gap that opens in the middle of a drag stays open too.
+  claim if @tool == :bend { has_bent(old @design, @design, @held?.id) }
+
   if @last.distance_to(to) < @tool.stride { return }
   match @tool {
     :draw => @draw(to, time)
@@ -63,6 +97,8 @@ pub fn Gesture.stub(self) -> List<Point> {
 
 // The feather grows afresh at each move, since its length and its softness are still changing.
 fn Gesture.draw(edit self, to: Point, time: F64) {
+  proved require @tool == :draw
+
   id = @subject else panic("a drawing has an id from the start")
   @stroke.extend(to, time)
   if not @stroke.is_long_enough() { return }
@@ -70,11 +106,15 @@ fn Gesture.draw(edit self, to: Point, time: F64) {
 }
 
 fn Gesture.preen(edit self, to: Point) {
+  proved require @tool == :preen
+
   if @design.feather_at(to) is some(touched) { @subject = touched.id }
   @design = @design.preened(@last, to)
 }
 
 fn Gesture.split(edit self, at: Point) {
+  proved require @tool == :split
+
   var feather = (@design.feather_at(at) else return).into_owned()
   @subject = feather.id
   split_at(edit feather, at)
@@ -82,6 +122,9 @@ fn Gesture.split(edit self, at: Point) {
 }
 
 fn Gesture.bend(edit self, to: Point) {
+  proved require @tool == :bend
+  claim has_bent(old @design, @design, @held?.id)
+
   held = @held else return
   spine = held.shaft.spine()
 
@@ -90,10 +133,14 @@ fn Gesture.bend(edit self, to: Point) {
   var feather = (@design.find(held.id) else panic("a held feather is on the table")).into_owned()
   feather.bend(held.shaft.pulled(along, spine.at(along) + (to - @start)))
   @design.put(feather)
+  prove has_bent(old @design, @design, held.id)
+  proof bends_add_up(@before, old @design, @design, held.id)
 }
 
 // A feather that's picked up is put down on top of the others.
 fn Gesture.move(edit self, to: Point) {
+  proved require @tool == :move
+
   var feather = copy (@held else return).value
   feather.shaft.base += to - @start
   @design.remove(feather.id)

@@ -40,6 +40,8 @@ pub fn Shaft.turned_by(self, turn: fn(F64) -> F64) -> Shaft {
 
 // Bends the shaft about its base, to bring the place that's held as near as it can to the target.
 pub fn Shaft.pulled(self, held: F64, target: Point) -> Shaft {
+  claim identical(result.base, @base) and identical(result.length, @length)
+
   // This creeps toward the target, and doesn't search every bend, so the shaft never flips over.
   var angle = 0.0
   for step in [0.1, -0.1, 0.01, -0.01, 0.002, -0.002] {

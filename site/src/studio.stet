@@ -49,12 +49,13 @@ pub fn hover(at: Point) {
 }
 
 pub fn press(at: Point, time: F64) {
-  if @tool == :draw and @design.is_full() {
+  (chosen, on_table) = (@tool, @design)
+  if chosen == :draw and on_table.is_full() {
     toasts.show("The table holds {most_feathers} feathers. Pluck one to make room.")
     return
   }
 
-  @gesture = Gesture(@design, @tool, @dye, at, time)
+  @gesture = Gesture(on_table, chosen, @dye, at, time)
   @was_too_short = false
   hover(at)
 }

@@ -220,3 +220,10 @@ pub spec fn Vane.is_split_from(self, before: Vane) -> Bool {
         and every j in 0..@joints.size { j == i or @joints[j] == before.joints[j] })
   }
 }
+
+// Whether all that has happened to the vane is that hooks have opened.
+pub spec fn Vane.has_only_opened_since(self, before: Vane) -> Bool {
+  @roots == before.roots and @is_ruffled == before.is_ruffled and every i, joint in @joints {
+    joint == before.joints[i] or (before.joints[i] == :hooked and joint == :gap)
+  }
+}
