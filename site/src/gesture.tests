@@ -78,6 +78,14 @@ fn any_curled_feather(edit rng: Rng) -> Feather {
   }
 }
 
+// Any of the others.
+fn any_knotted_feather(edit rng: Rng) -> Feather {
+  loop {
+    feather = any_feather(edit rng)
+    if doubles_back(feather.shaft) { return feather }
+  }
+}
+
 // Whether it comes back to within 40 of itself. Places with less than a half circle of that width
 // between them may be that near anyway, so they only count if they point nearly opposite ways.
 fn doubles_back(shaft: Shaft) -> Bool {
@@ -172,6 +180,48 @@ test "following any shaft up never harms a feather, and down never mends it" (se
   for i in 1..line.size {
     expect is_no_worse(up[i], up[i - 1])
     expect is_no_worse(down[i - 1], down[i])
+  }
+}
+
+// A feather whose base or tip is turned back by 135 degrees or more.
+fn any_hooked_feather(edit rng: Rng) -> Feather {
+  corner = at(between(edit rng, 60, 600), 0)
+  turn = between(edit rng, 0.75 * pi, 1.25 * pi)
+  line = [at(0, 0), corner, corner + Point.toward(turn) * between(edit rng, 20, 60)]
+  drawn(if rng.below(2) == 0 { line.reversed() } else { line }, pace: between(edit rng, 150, 900))
+}
+
+// A finger that strays or leaps on such a shaft can find itself going against the nearest stretch.
+test "even on a hook or a loop, keeping right on the shaft never goes the wrong way" (seed: u32) {
+  set_time_limit(2m)
+  var rng = random.new(seed)
+  grown = if rng.below(2) == 0 {
+    any_hooked_feather(edit rng)
+  } else {
+    any_knotted_feather(edit rng)
+  }
+
+  feather = tousled(edit rng, grown)
+  (spine, stride) = (feather.shaft.spine(), between(edit rng, 2, 8) / feather.shaft.length)
+  line =
+    List.filled_by((1.0 / stride).to_int_clamped() + 2, i => spine.at(min(F64(i) * stride, 1.0)))
+  (up, down) = (stages_of(feather, line), stages_of(feather, line.reversed()))
+  for i in 1..line.size {
+    expect is_no_worse(up[i], up[i - 1])
+    expect is_no_worse(down[i - 1], down[i])
+  }
+}
+
+test "a stroke ruffles or mends a hooked quill, at least as far as its hook" {
+  line = [at(0, 0), at(400, 0), at(370, 10)]
+  quill = drawn(line)
+  expect doubles_back(quill.shaft)
+  ruffled = preened(quill, line.reversed())
+  mended = preened(ruffled, line)
+  for side in Side.all {
+    below_hook = quill.vane(side).barb_count() * 4 / 5
+    expect not ruffled.vane(side).is_ruffled[..below_hook].has(false)
+    expect not mended.vane(side).is_ruffled[..below_hook].has(true)
   }
 }
 
