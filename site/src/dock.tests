@@ -154,6 +154,25 @@ test "a peacock feather has its eye, and choosing a dye goes back to drawing" {
   expect pupil.g < pupil.b < 100 and vane.g > 2 * pupil.g
 }
 
+// Ember shades from red at the base to yellow at the tip, so its green shows the barbs' order.
+test "a curled and ruffled feather is painted from base to tip" {
+  set_time_limit(2m)
+  tab = open_studio()
+  tab.click("Ember")
+  line = crook(80, pi)
+  stroke(tab, line)
+  tab.click("Preen")
+  stroke(tab, line.reversed())
+  wait(2s)
+  expect tab.count(css(".ruffled")) == counts(tab).clumps
+  greens = [at(10, 70), at(10, -40), at(80, -170), at(150, -80), at(150, -10)].map(point => {
+    expect is_painted(tab, point)
+    color_at(tab, point).g
+  })
+
+  for i in 1..greens.size { expect greens[i - 1] < greens[i] }
+}
+
 test "a feather that's moved ends up on top" {
   set_time_limit(2m)
   tab = open_studio()

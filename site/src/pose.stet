@@ -41,6 +41,11 @@ pub fn resting_pose(feather: Feather) -> Pose {
 
 // As `growth` goes from 0 to 1, the barbs unfurl from the base to the tip.
 pub fn pose_of(feather: Feather, postures: [Posture], air: Air, growth: F64) -> Pose {
+  // Whatever the air and the postures, each barb is posed once: the left vane's from base to tip,
+  // and then the right's.
+  claim result.barbs.size == feather.barb_count()
+  claim every i, barb in result.barbs { is_barb(i, barb, feather, result.spine) }
+
   shaft = feather.shaft.turned_by(along => sway(feather, air, along))
   spine = shaft.spine()
   var barbs = List<Barb>()
@@ -61,6 +66,15 @@ pub fn pose_of(feather: Feather, postures: [Posture], air: Air, growth: F64) -> 
   }
 
   Pose { spine, barbs }
+}
+
+// Whether it's this one of the feather's barbs, with its root at its own place on the shaft.
+spec fn is_barb(i: Int, barb: Barb, feather: Feather, spine: Spine) -> Bool {
+  lefts = feather.left.barb_count()
+  (barb.side, barb.number) == if i < lefts { (Side.left, i) } else { (Side.right, i - lefts) }
+    and 0 <= barb.number < feather.vane(barb.side).barb_count()
+    and identical(barb.place, place_of(feather.vane(barb.side), barb.number))
+    and identical(barb.curve.root, spine.at(on_shaft(barb.place)))
 }
 
 // How far the air turns the shaft. A plume gives much more than a quill.

@@ -1,4 +1,6 @@
+import random
 import ./shaft { Shaft }
+import ./workbench { any_feather, between, tousled }
 
 // It points east from the origin, and has 200 barbs a side.
 fn eastward(softness: F64) -> Feather {
@@ -14,6 +16,57 @@ test "every barb is posed once, in order along the shaft, on its own side" {
   }
 
   expect barbs[100].curve.tip.y < -30.0 and barbs[300].curve.tip.y > 30.0
+}
+
+// Whether a walk up the shaft, which never turns back, comes to each of these points in turn.
+fn is_passed_in_order(spine: Spine, roots: [Point]) -> Bool {
+  var link = 0, walked = -1.0
+  for root in roots {
+    while root.distance_to_segment(spine.points[link], spine.points[link + 1]) > 1e-6
+        or root.distance_to(spine.points[link]) <= walked {
+      (link, walked) = (link + 1, -1.0)
+      if link + 1 == spine.points.size { return false }
+    }
+
+    walked = root.distance_to(spine.points[link]) + 1e-6
+  }
+
+  true
+}
+
+test "barbs stay in order on a feather that's curled, ruffled, fluttering or growing" (seed: u32) {
+  set_time_limit(2m)
+  var rng = random.new(seed)
+  feather = tousled(edit rng, any_feather(edit rng))
+  air = Air {
+    seconds: between(edit rng, 0, 1000),
+    drift: rng.float(),
+    flutter: rng.float(),
+    lean: between(edit rng, -1.5, 1.5),
+  }
+
+  pose = pose_of(feather, postures_of(feather), air, min(between(edit rng, 0, 2), 1.0))
+  for side in Side.all {
+    roots = pose.barbs.filter(barb => barb.side == side).map(barb => barb.curve.root)
+    expect roots.size == feather.vane(side).barb_count()
+    expect is_passed_in_order(pose.spine, roots)
+    expect not is_passed_in_order(pose.spine, roots.reversed())
+    expect roots[roots.size - 1].distance_to(pose.spine.points[80]) < 1e-6
+  }
+}
+
+test "ruffling one barb of any feather moves that barb, and none of the other vane" (seed: u32) {
+  set_time_limit(2m)
+  var rng = random.new(seed), feather = any_feather(edit rng)
+  before = resting_pose(feather).barbs
+  chosen = rng.below(before.size)
+  feather.vane(before[chosen].side).ruffle(before[chosen].number)
+  after = resting_pose(feather).barbs
+  expect after[chosen].curve.tip != before[chosen].curve.tip
+  for i, barb in after {
+    expect barb.curve.root == before[i].curve.root
+    if barb.side != before[chosen].side { expect barb == before[i] }
+  }
 }
 
 test "a gap shows between the two barbs that it parts" {
