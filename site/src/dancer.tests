@@ -1,5 +1,13 @@
+import json
+import math { pi }
 import test_tabs { BrowserTab, css, role, wait }
 import ./hand { at, draw_quill, hold_along, is_painted, open_studio, totals }
+import ./camera { Camera }
+import ./design { Design }
+import ./feather { Feather }
+import ./layout { Grip }
+import ./shaft { Shaft }
+import ./workbench { table_with }
 
 with test_tabs
 
@@ -34,6 +42,46 @@ test "the Whirl button turns the fan upside down on its way round" {
   expect not compass(tab)[0] and compass(tab)[2]
   wait(8s)
   expect compass(tab) == [true, true, false, true]
+}
+
+// Whether there's paint at this distance from the pivot, at about this angle clockwise from the
+// fan's middle rib.
+fn is_painted_in_fan(tab: BrowserTab, turned: Whirl, distance: F64, angle: F64) -> Bool {
+  box = tab.bounding_box(css("canvas"))
+  grip = Grip(Camera(at(box.width, box.height), Design()), turned, 1)
+  [-0.03, 0.0, 0.03].any(aside => {
+    direction = Point.toward(grip.angle + angle + aside - pi / 2)
+    is_painted(tab, grip.pivot + direction * (distance * grip.scale))
+  })
+}
+
+// In still air, the outermost ribs are at -1.3 and 1.3. One of the two is mirrored.
+fn outline(tab: BrowserTab, turned: Whirl) -> List<Bool> {
+  [-1.75, -1.3, 1.3, 1.75].map(angle => is_painted_in_fan(tab, turned, 340, angle))
+}
+
+test "the air of a whirl sweeps the plumes back on the canvas, and they straighten as it stops" {
+  set_time_limit(2m)
+  tab = open_studio()
+
+  // With no breeze, only the whirl can move them.
+  tab.set_reduced_motion(true)
+  plume = Feather.grow(1, Shaft.through([at(-380, 0), at(380, 0)]), 1)
+  tab.store(:local, "design", json.encode(table_with(plume)))
+  tab.click(role(:tab, "Fan"))
+  wait(1500ms)
+  expect outline(tab, Whirl()) == [false, true, true, false]
+
+  // A second whirl says which way the page's fan should point, and its handle shows that it does.
+  var turned = Whirl()
+  turned.flick()
+  for _ in 0..5 { turned.advance(0.1) }
+  tab.click("Whirl")
+  wait(500ms)
+  expect is_painted_in_fan(tab, turned, 120, pi)
+  expect outline(tab, turned) == [true, true, false, false]
+  wait(8s)
+  expect outline(tab, Whirl()) == [false, true, true, false]
 }
 
 test "dragging swings the fan and draws nothing, and letting go rights it" {

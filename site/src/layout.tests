@@ -19,3 +19,12 @@ test "the feathers set off for the fan from where they lay" {
     expect placement.scale.is_near(1, 0.001) and placement.flip.is_near(1, 0.001)
   }
 }
+
+test "a rush of air shakes the fan's ribs a little, each in its own time" {
+  design = sample_design()
+  grip = Grip(Camera(Point { x: 1280, y: 640 }, design), Whirl(), 1)
+  (still, shaken) = (placements_at(1), lay_out(design, grip, Air { seconds: 1, flutter: 1 }))
+  turns = List.filled_by(still.size, i => shaken[i].heading - still[i].heading)
+  expect turns.all(turn => turn.abs() < 0.05)
+  expect turns.any(turn => turn > 0.02) and turns.any(turn => turn < -0.02)
+}
