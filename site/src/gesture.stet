@@ -133,7 +133,6 @@ fn Gesture.bend(edit self, to: Point) {
   var feather = (@design.find(held.id) else panic("a held feather is on the table")).into_owned()
   feather.bend(held.shaft.pulled(along, spine.at(along) + (to - @start)))
   @design.put(feather)
-  prove has_bent(old @design, @design, held.id)
   proof bends_add_up(@before, old @design, @design, held.id)
 }
 

@@ -6,7 +6,8 @@ import test_tabs { TestColor }
 pub type Png { row_size: Int, bytes: List<u8> }
 
 pub fn Png.read(file: [u8]) -> Png {
-  expect file[24..29] == [8, 6, 0, 0, 0]  // Eight bits of red, green, blue and alpha, in plain rows.
+  // Eight bits of red, green, blue and alpha, in plain rows.
+  expect file[24..29] == [8, 6, 0, 0, 0]
   var packed = List<u8>(), at = 8
   while at < file.size {
     size = number_at(file, at)

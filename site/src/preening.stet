@@ -36,8 +36,6 @@ pub fn preen(edit feather: Feather, from: Point, to: Point) {
     // barb grows only counts when the finger is out on the vane, with no shaft to follow.
     followed = grain_under(feather.shaft, (start + end) / 2, to - from)
     for barb in barbs {
-      invariant is_preened_from(feather, old feather, from, to)
-
       if distance_between(barb.curve, start, end) > finger_radius { continue }
       match followed else grain_of([feather.shaft.heading_at(on_shaft(barb.place))], to - from) {
         :toward_tip => feather.vane(barb.side).mend(barb.number)

@@ -62,8 +62,9 @@ pub fn Vane.clumps(self) -> List<Clump> {
 
   var clumps = List<Clump>(), start = 0
   for barb, joint in @joints {
-    // Each barb before `start` has its one clump, and those from there to here are hooked together.
     invariant 0 <= start <= barb and start == (clumps.last()?.end else 0)
+
+    // Each barb before `start` has its one clump, and those from there to here are hooked together.
     invariant every i in 0..@roots.size {
       clumps.count(clump => clump.has(i)) == if i < start { 1 } else { 0 }
     }
