@@ -54,13 +54,14 @@ fn arc_of(radius: F64) -> Shaft {
 }
 
 // The longest barbs are 80 on a quill's left, 105 on its right and 161 on a plume. An edge that far
-// out is stretched by 45% at a radius of 178, 234 or 357, give or take 14% for uneven spacing.
+// out is stretched by 45% at a radius of 178, 234 or 357. Barbs that are 14% further apart than the
+// mean part at 203, 267 or 407.
 test "the wider the vane, the gentler the curve that opens it" {
   (softness, outside, holds, opens) = each(
-    (0.0, Side.left, 210.0, 150.0),
-    (0.0, Side.right, -275.0, -200.0),
-    (1.0, Side.left, 415.0, 300.0),
-    (1.0, Side.right, -415.0, -300.0),
+    (0.0, Side.left, 207.0, 195.0),
+    (0.0, Side.right, -272.0, -256.0),
+    (1.0, Side.left, 415.0, 380.0),
+    (1.0, Side.right, -415.0, -380.0),
   )
   var feather = straight(521, softness)
   feather.bend(arc_of(holds))
@@ -96,16 +97,19 @@ fn edge_stretches(feather: Feather, side: Side) -> List<F64> {
   })
 }
 
-// Barbs are up to 14% nearer or further apart than the mean, so hooks open at 38% to 54%.
-test "on any shaft, gaps open where the vane's edge is stretched by about 45%" (seed: u32) {
+// Barbs that grow further apart than the mean are pulled that much harder.
+test "on any shaft, gaps open where the vane's edge is stretched by 45%" (seed: u32) {
   set_time_limit(2m)
   var rng = random.new(seed)
   var feather = Feather.grow(Int(seed) % 1000, Shaft.through(any_line(edit rng)), rng.float())
   side = Side.all[rng.below(2)]
   (joints, stretches) = (feather.vane(side).joints, edge_stretches(feather, side))
+  roots = feather.vane(side).roots
+  mean_spacing = F64(roots[joints.size] - roots[0]) / F64(joints.size)
   for i, joint in joints {
-    if joint == :gap { expect max(stretches[i], stretches[i + 1]) > 0.38 }
-    if min(stretches[i], stretches[i + 1]) > 0.54 {
+    spacing = F64(roots[i + 1] - roots[i]) / mean_spacing
+    if joint == :gap { expect spacing * max(stretches[i], stretches[i + 1]) > 0.44 }
+    if spacing * min(stretches[i], stretches[i + 1]) > 0.46 {
       expect joints[max(i - 7, 0)..min(i + 8, joints.size)].any(other => other != :hooked)
     }
   }
