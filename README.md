@@ -29,16 +29,24 @@ The table holds 24 feathers, and is kept in your browser. If another tab changes
 
 ## The rules
 
-These are proved, in [vane.stet](site/src/vane.stet), [strain.stet](site/src/strain.stet), [preening.stet](site/src/preening.stet), [feather.stet](site/src/feather.stet) and [design.stet](site/src/design.stet). A proof covers every call that returns, and doesn't rule out a panic.
+**An open question.** As a drag goes on, the greatest strain can creep to a hook right beside a gap. Opening that hook would shred the vane, and closing the gap would mend it without preening. So here an open gap slackens the seven hooks on each side, whatever opened it, and a bend opens the most strained of the rest. A vane that's already split or ruffled therefore gains fewer gaps from a bend. Is that the reading of "where the strain is greatest" that's wanted?
+
+These are proved, in [vane.stet](site/src/vane.stet), [strain.stet](site/src/strain.stet), [feather.stet](site/src/feather.stet), [preening.stet](site/src/preening.stet), [design.stet](site/src/design.stet), [gesture.stet](site/src/gesture.stet) with [jobs.stet](site/src/jobs.stet), and [pose.stet](site/src/pose.stet). A proof covers every call that returns, and doesn't rule out a panic.
 
 | Rule | What's proved | What's only tested |
 |-|-|-|
-| Barbs keep their order along the shaft. | A vane's roots are always in strict order, and preening, splitting and bending move none of them. | That they're drawn in that order. |
+| Barbs keep their order along the shaft. | A vane's roots are always in strict order, and preening, splitting, bending and moving shift none of them along it. In any air, each barb is posed once, in that order. | That a later root lands further up the shaft, on feathers that are curled, ruffled, fluttering or growing, and that the canvas shows it. |
 | Each barb belongs to exactly one clump. | Just that. Also, a clump is hooked all the way through, and isn't hooked to the next. | The label's counts and chart. |
 | Only neighboring barbs can hook together. | A vane has one joint between each two neighbors, and nowhere else to put a hook. | That a gap shows on the canvas. |
-| A bend opens gaps where the strain is greatest. | Given the strain on each joint, a hook that can bear it holds. One that can't only holds if there's an opening within seven barbs, under at least as much strain. | Working out the strains from the shaft's shape. |
-| Preening never changes the number of barbs. | Just that, for one feather and for the whole table. | Which barbs a finger touches, and which way it's going. |
+| A bend opens gaps where the strain is greatest. | Growing or bending a feather puts each vane under the strains of its own side of the new shaft. A hook that can bear its strain holds. One that can't only holds if, within seven barbs, there's a gap from before, or an opening under at least as much strain. | Working out the strains from the shaft's shape, which is compared with a plain model. That the Bend tool opens gaps at all. |
+| No bend shreds a vane. | A gap that opens as a feather grows, or at any point of a drag with Bend, is more than seven barbs from every other gap. Bending closes none. | Nothing more. Splitting and ruffling may put gaps closer. |
+| Preening never changes the number of barbs. | Just that, for one feather, for the whole table and for a whole stroke. | Nothing more. |
+| Preening only changes what it touches. | It leaves the shaft and the down as they were. Given a step of the finger, a barb only changes if it's found within 26 of that, and a joint only if a barb beside it is. | Following the pointer, finding those barbs, and which way the finger is going. That it does change them. |
 | Mending closes gaps, and ruffling never does. | Mending a barb lays it flat and closes the gaps beside it, and ruffling one stands it up and can only open its hook. Neither touches any other. | That ruffling does break a vane into tufts. |
+| A tool does nothing but its own job. | Draw adds one feather at most, on top. Split only opens hooks. Bend and Move change only the feather that's held, and keep its length. Bend keeps its base too, and Move its shape and its vanes. Pluck takes that feather and no other. | That Draw, Split, Bend and Move do anything, and finding the feather under the pointer. |
+| The table holds 24 feathers, and no two share an id. | Every design keeps to that, and the page never starts a drawing on a full table. | That it takes the 24th, and says why it won't take more. |
+
+A saved design is checked at run time, each time that it's read: for the order of its roots, a joint between each two, the limit of 24, distinct ids, and sizes that can be drawn.
 
 Stroking along a shaft toward its tip never harms that feather, and stroking backward along it never mends it. That's only tested, on generated curls and strokes in [gesture.tests](site/src/gesture.tests).
 
@@ -46,15 +54,15 @@ Stroking along a shaft toward its tip never harms that feather, and stroking bac
 - A finger that touches the shaft, within 26, takes the way to the tip from the stretch that it's on, for every barb that it touches. So does one that has run off an end, until another stretch is nearer. Further out on the vane, each barb goes by the place where it grows, so a stroke midway between the arms of a wide hairpin mends one and ruffles the other. A stroke across the shaft does nothing.
 - Where a shaft crosses itself, doubles back to within 40 of itself, or hooks round by over 135 degrees within 40, the way to the tip is a guess, and the first point may not hold. The finger goes by the nearest stretch and any others within 15, and does nothing if they disagree. So a stroke may leave the barbs there as they were, and one that strays or leaps may ruffle some. A finger that keeps right on the shaft, in steps of up to 8, still never harms it going up or mends it going down.
 
-The rest is only tested too: how pace becomes softness, the fan and its whirling, Undo, saving, and the page itself, whose tests draw with a pointer and read pixels back from the canvas. [A script](test/focus_rings.mjs) measures the focus rings. Of a saved picture, the tests check only its name and size.
+The rest is only tested too: how pace becomes softness, the fan and its whirling, Undo, saving, and the page itself, whose tests draw with a pointer and read pixels back from the canvas and from saved pictures. They see a whirl sweep the plumes back on the canvas, but the barbs' fluttering is only tested before it's painted. [A script](test/focus_rings.mjs) measures the focus rings.
 
 ## The code
 
-It's all in site/src, with each file's tests beside it.
+It's all in site/src, with each file's tests beside it. The tests' helpers are hand, workbench and png, and proofs/ has what the prover saved from its longer searches.
 
 | Part | Files |
 |-|-|
-| The rules | vane, strain, feather, shaft, stroke, preening, design, gesture |
+| The rules | vane, strain, feather, shaft, stroke, preening, design, gesture, jobs |
 | Shape and movement | posture, pose, motion, fan, whirl, layout, camera |
 | Painting | dye, paint, handle, sprite, scene, picture |
 | State | studio for the design, and dancer for the fan |
