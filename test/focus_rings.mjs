@@ -1,44 +1,6 @@
 #!/usr/bin/env node
 // Checks the built site's focus rings in Chromium, since a page test can't read an outline.
-import { spawn } from "node:child_process";
-import { once } from "node:events";
-import { mkdtemp, readFile, rm } from "node:fs/promises";
-import { createServer } from "node:http";
-import { tmpdir } from "node:os";
-import { extname, join } from "node:path";
-import { setTimeout as sleep } from "node:timers/promises";
-
-const types = { ".html": "text/html", ".js": "text/javascript", ".css": "text/css" };
-const server = createServer(async (request, response) => {
-  const file = join(process.env.SITE, request.url === "/" ? "index.html" : request.url);
-  const body = await readFile(file).catch(() => null);
-  response.writeHead(body ? 200 : 404, { "content-type": types[extname(file)] ?? "" }).end(body);
-}).listen(0, "127.0.0.1");
-
-const profile = await mkdtemp(join(tmpdir(), "focus-rings-"));
-const flags = ["--headless", "--remote-debugging-pipe", `--user-data-dir=${profile}`];
-if (process.env.STET_NO_BROWSER_SANDBOX) flags.push("--no-sandbox");
-const chromium = spawn(process.env.CHROME_PATH ?? "chromium", flags, {
-  stdio: ["ignore", "ignore", "ignore", "pipe", "pipe"],
-  timeout: 300_000,
-});
-const closed = once(chromium, "close").then(() => server.close());
-
-// The DevTools protocol ends each message with a zero byte.
-const callers = [];
-let unread = "";
-chromium.stdio[4].setEncoding("utf8").on("data", (text) => {
-  const messages = (unread + text).split("\0");
-  unread = messages.pop();
-  for (const reply of messages.map((message) => JSON.parse(message))) callers[reply.id]?.(reply);
-});
-
-async function send(method, params, sessionId) {
-  chromium.stdio[3].write(JSON.stringify({ id: callers.length, method, params, sessionId }) + "\0");
-  const reply = await new Promise((resolve) => callers.push(resolve));
-  if (reply.error || reply.result.exceptionDetails) throw new Error(JSON.stringify(reply));
-  return reply.result;
-}
+import { closeChromium, openPage } from "./helpers/chromium.mjs";
 
 // This runs in the page. It says what has the focus, whether its ring shows, and what that crosses.
 function readFocus() {
@@ -75,11 +37,7 @@ function readFocus() {
 }
 
 async function check(width, height) {
-  const { targetId } = await send("Target.createTarget", { url: "about:blank" });
-  const { sessionId } = await send("Target.attachToTarget", { targetId, flatten: true });
-  const tell = (method, params) => send(method, params, sessionId);
-  const evaluate = async (expression) =>
-    (await tell("Runtime.evaluate", { expression, returnByValue: true })).result.value;
+  const { tell, evaluate, close } = await openPage(width, height);
 
   function report(problem) {
     console.error(`At ${width} by ${height}, ${problem}.`);
@@ -95,15 +53,6 @@ async function check(width, height) {
     for (const [type, x] of [["mousePressed", 100], ["mouseMoved", 250], ["mouseReleased", 250]]) {
       await tell("Input.dispatchMouseEvent", { type, x, y: height / 2, button: "left", clickCount: 1 });
     }
-  }
-
-  await tell("Emulation.setDeviceMetricsOverride", { width, height, deviceScaleFactor: 1, mobile: false });
-  await tell("Emulation.setFocusEmulationEnabled", { enabled: true });
-  await tell("Emulation.setEmulatedMedia", { features: [{ name: "prefers-reduced-motion", value: "reduce" }] });
-  await tell("Page.navigate", { url: `http://127.0.0.1:${server.address().port}/` });
-  for (let tries = 0; await evaluate(`!document.querySelector("canvas")`); tries++) {
-    if (tries === 600) throw new Error("The page didn't load.");
-    await sleep(100);
   }
 
   for (const shortcut of ["p", "f"]) {
@@ -124,13 +73,11 @@ async function check(width, height) {
     }
   }
 
-  await send("Target.closeTarget", { targetId });
+  await close();
 }
 
 try {
   for (const [width, height] of [[1280, 800], [360, 700], [740, 360]]) await check(width, height);
 } finally {
-  await send("Browser.close");
-  await closed;
-  await rm(profile, { recursive: true, maxRetries: 5 });
+  await closeChromium();
 }
