@@ -21,6 +21,9 @@ fn point_of(event: PointerEvent) -> Point { @camera.to_table(Point { x: event.x,
 
 fn press(event: PointerEvent) {
   if event.button != 0 or (@pointer_id is some(id) and id != event.id) { return }
+
+  // If this pointer still has a gesture, its release was never heard.
+  lift(event)
   @pointer_id = event.id
   match dancer.mode {
     :feathers => studio.press(point_of(event), event.time_stamp)
@@ -28,8 +31,14 @@ fn press(event: PointerEvent) {
   }
 }
 
+// A context menu or another window can take a release, and then only the next event tells of it.
+fn is_held_down(event: PointerEvent) -> Bool {
+  event.touch or browser.event_of(event.handle)?.as<browser.MouseEvent>()?.buttons != 0
+}
+
 fn move(event: PointerEvent) {
   if @pointer_id is some(id) and id != event.id { return }
+  if not is_held_down(event) { lift(event) }
   match dancer.mode {
     :feathers if @pointer_id is none => studio.hover(point_of(event))
     :feathers => studio.drag(point_of(event), event.time_stamp)
