@@ -60,3 +60,12 @@ test "the table takes 24 feathers, and says why it won't take more" {
   expect totals(tab) == "24 feathers · 4,800 barbs"
   expect tab.is_visible("The table holds 24 feathers. Pluck one to make room.")
 }
+
+test "a feather that's drawn beside one with the highest id is still there after a reload" {
+  set_time_limit(2m)
+  tab = open_studio()
+  tab.store(:local, "design", saved_text(1).replace(`"id":1,`, `"id":999999999,`))
+  draw_quill(tab)
+  tab.reload()
+  expect totals(tab) == "2 feathers · 600 barbs"
+}
