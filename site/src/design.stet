@@ -14,6 +14,8 @@ pub type Design { pub readonly feathers: List<Frozen<Feather>> = [] }
   claim every later in 0..@feathers.size {
     every earlier in 0..later { @feathers[earlier].id != @feathers[later].id }
   }
+  // Whatever is on the table can be read back once it's saved.
+  claim every feather in @feathers { can_be_drawn(feather.value) }
 
 pub Design is Json
 

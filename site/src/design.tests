@@ -1,7 +1,9 @@
 import random
 import ./gesture { Tool }
+import ./hand { at }
 import ./samples { sample_design }
-import ./workbench { any_feather, any_line, stroked, table_with }
+import ./shaft { Shaft }
+import ./workbench { any_feather, any_line, drawn, stroked, table_with }
 
 expect Design.parse(json.encode(sample_design())) == sample_design()
 
@@ -36,4 +38,19 @@ test "whatever the tools make can be saved and read back" (seed: u32) {
   }
 
   expect Design.parse(json.encode(design)) == design
+}
+
+test "and so can what they make of a design that's at a limit" {
+  quill = drawn([at(0, 0), at(300, 0)])
+  feather = each(
+    Feather { ..quill, id: 999_999_999 },
+    Feather { ..quill, shaft: Shaft { ..quill.shaft, base: at(0, 9_999_990) } },
+    Feather { ..quill, shaft: quill.shaft.turned_by(_ => 99_999.9) },
+  )
+  tip = feather.shaft.spine().at(1)
+  line = [tip, tip + Point.toward(each(0.0, 1.5, 3.0, 4.5)) * 100]
+  for tool in Tool.all {
+    design = stroked(stroked(table_with(feather), tool, line), tool, line.reversed())
+    expect Design.parse(json.encode(design)) == design
+  }
 }
