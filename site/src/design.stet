@@ -7,6 +7,8 @@ import ./preening { is_on, is_preened_from, preen }
 // More than this would crowd a fan, and slow the page down.
 pub const most_feathers = 24
 
+const id_limit = 1_000_000_000
+
 // The feathers are frozen so that copies of a design can share them.
 pub type Design { pub readonly feathers: List<Frozen<Feather>> = [] }
   claim @feathers.size <= most_feathers
@@ -23,23 +25,25 @@ pub fn Design.new() -> Design { Design {} }
 
 // Reads a saved design, which may have been damaged or written by hand. Decoding refuses one that
 // breaks a claim of its own or of a vane's.
-pub fn Design.parse(text: Str) -> Design? {
-  design = try json.try_decode<Design>(text)
-  if design.feathers.all(feather => can_be_drawn(feather.value)) { design } else { none }
-}
+pub fn Design.parse(text: Str) -> Design? { json.try_decode<Design>(text) }
 
 // These limits are far beyond anything that a hand can make.
-fn can_be_drawn(feather: Feather) -> Bool {
-  0 < feather.id < 1_000_000_000
+pub fn can_be_drawn(feather: Feather) -> Bool {
+  0 < feather.id < id_limit
     and 0.0 <= feather.shaft.length < 10_000.0
     and feather.shaft.base.length() < 10_000_000.0
     and feather.shaft.headings.all(heading => heading.abs() < 100_000.0)
 }
 
+// The lowest id that's free.
 pub fn Design.next_id(self) -> Int {
-  claim not @has(result)
+  claim 0 < result < id_limit and not @has(result)
 
-  (@feathers.map(feather => feather.id).max() else 0) + 1
+  for id in 1..id_limit {
+    if not @has(id) { return id }
+  }
+
+  panic("a table has fewer feathers than there are ids")
 }
 
 pub fn Design.has(self, id: Int) -> Bool { @feathers.any(feather => feather.id == id) }
@@ -65,6 +69,7 @@ pub fn Design.feather_at(self, point: Point) -> Frozen<Feather>? {
 // Puts a feather in the place of the one that has its id, or else on top.
 pub fn Design.put(edit self, take feather: Feather) {
   proved require @has(feather.id) or not @is_full()
+  require can_be_drawn(feather)
   claim @find(feather.id) is some(found) and identical(found.value, old feather)
   claim identical(@others(feather.id), (old self).others(feather.id))
   claim @feathers.size == old @feathers.size + if (old self).has(feather.id) { 0 } else { 1 }

@@ -1,6 +1,6 @@
 // A gesture is all that happens between pressing and letting go. It works on its own copy of the
 // design, so one that's interrupted can simply be dropped.
-import ./design { Design }
+import ./design { Design, can_be_drawn }
 import ./dye { Dye }
 import ./feather { Feather }
 import ./jobs { bends_add_up, has_bent, has_drawn, has_moved, has_plucked, has_preened, has_split }
@@ -102,7 +102,8 @@ fn Gesture.draw(edit self, to: Point, time: F64) {
   id = @subject else panic("a drawing has an id from the start")
   @stroke.extend(to, time)
   if not @stroke.is_long_enough() { return }
-  @design.put(Feather.grow(id, Shaft.through(@stroke.path), @stroke.softness(), dye: @dye))
+  feather = Feather.grow(id, Shaft.through(@stroke.path), @stroke.softness(), dye: @dye)
+  if can_be_drawn(feather) { @design.put(feather) }
 }
 
 fn Gesture.preen(edit self, to: Point) {
@@ -132,6 +133,7 @@ fn Gesture.bend(edit self, to: Point) {
   along = max(spine.nearest(@start), 0.35)
   var feather = (@design.find(held.id) else panic("a held feather is on the table")).into_owned()
   feather.bend(held.shaft.pulled(along, spine.at(along) + (to - @start)))
+  if not can_be_drawn(feather) { return }
   @design.put(feather)
   proof bends_add_up(@before, old @design, @design, held.id)
 }
@@ -142,6 +144,7 @@ fn Gesture.move(edit self, to: Point) {
 
   var feather = copy (@held else return).value
   feather.shaft.base += to - @start
+  if not can_be_drawn(feather) { return }
   @design.remove(feather.id)
   @design.put(feather)
 }
