@@ -11,6 +11,22 @@ fn ruffled_count(feather: Feather) -> Int {
 
 fn is_smooth(feather: Feather) -> Bool { feather.gap_count() == 0 and ruffled_count(feather) == 0 }
 
+test "a shaky line grows a feather if it gets anywhere, and shows as a stub until then" (
+  seed: u32,
+) {
+  set_time_limit(2m)
+  var rng = random.new(seed), gesture = Gesture(Design(), :draw, :swan, at(0, 0), 0)
+  (shake, drift) = (between(edit rng, 2, 12), between(edit rng, 0, 4))
+  for i in 1..=40 {
+    hand = at(drift * F64(i), 0) + Point.toward(between(edit rng, -pi, pi)) * shake
+    gesture.extend(hand, 0)
+    match gesture.design.feathers.first() {
+      some(feather) => expect feather.shaft.length >= 35.0 and gesture.stub().is_empty()
+      none => expect hand.length() < 75.0 and not gesture.stub().is_empty()
+    }
+  }
+}
+
 test "a stroke mends a crook, and neither another nor one down its last stretch changes it" {
   line = crook(40, pi)
   quill = drawn(line)

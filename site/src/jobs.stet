@@ -2,12 +2,14 @@
 import ./design { Design }
 import ./feather { Feather, Side }
 
-// Draw adds one feather at most, on top of the others and with an id of its own.
+// Draw adds one feather at most, on top of the others and with an id of its own. It's never a
+// mere speck.
 pub spec fn has_drawn(before: Design, after: Design, id: Int) -> Bool {
   not before.is_full()
     and not before.has(id)
     and after.feathers.size == before.feathers.size + if after.has(id) { 1 } else { 0 }
     and every i, was in before.feathers { identical(after.feathers[i].value, was.value) }
+    and every feather in after.feathers { feather.id != id or feather.shaft.length >= 35.0 }
 }
 
 // Preen leaves every feather its place, its shaft, its barbs and its down.
