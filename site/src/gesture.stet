@@ -9,6 +9,9 @@ import ./preening { split_at }
 import ./shaft { Shaft }
 import ./stroke { Stroke }
 
+// A hand that shakes on the spot makes a long stroke, but little is left once it's smoothed.
+const shortest_shaft = 35.0
+
 // A tool acts each time that the hand has moved by its `stride`. So a tremor doesn't count as a
 // backward stroke, and the needle leaves clumps between its gaps.
 pub table Tool | label: Str | stride: F64 {
@@ -92,7 +95,7 @@ pub fn Gesture.extend(edit self, to: Point, time: F64) {
 
 // The path of a drawing that's still too short to grow a feather.
 pub fn Gesture.stub(self) -> List<Point> {
-  if @tool == :draw and not @stroke.is_long_enough() { @stroke.path } else { [] }
+  if @tool == :draw and @subject is some(id) and not @design.has(id) { @stroke.path } else { [] }
 }
 
 // The feather grows afresh at each move, since its length and its softness are still changing.
@@ -103,7 +106,7 @@ fn Gesture.draw(edit self, to: Point, time: F64) {
   @stroke.extend(to, time)
   if not @stroke.is_long_enough() { return }
   feather = Feather.grow(id, Shaft.through(@stroke.path), @stroke.softness(), dye: @dye)
-  if can_be_drawn(feather) { @design.put(feather) }
+  if feather.shaft.length >= shortest_shaft and can_be_drawn(feather) { @design.put(feather) }
 }
 
 fn Gesture.preen(edit self, to: Point) {
