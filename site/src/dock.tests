@@ -118,6 +118,16 @@ test "a feather that's moved follows the hand, but can't leave the table" {
   expect is_painted(tab, at(50, 305))
 }
 
+test "a feather that's pushed over the edge by its base is brought back into the picture" {
+  set_time_limit(2m)
+  tab = open_studio()
+  stroke(tab, [at(0, 100), at(0, -200)])
+  tab.click("Move")
+  stroke(tab, [at(0, 98), at(0, -350)])
+  wait(1500ms)
+  expect [-280.0, -250.0, -220.0].all(y => is_painted(tab, at(5, y)))
+}
+
 test "plucking takes only the uppermost feather" {
   set_time_limit(2m)
   tab = open_studio()
