@@ -6,13 +6,16 @@ import ./pose { resting_pose }
 // The table always shows at least this far each way from its middle.
 const least_reach = Point { x: 400, y: 320 }
 
+// The picture fades out at its edge, so what's this near the edge doesn't count as showing.
+const margin = 20.0
+
 pub data Camera { size: Point, scale: F64 }
 
 // A camera that's far enough back to show the whole design.
 pub fn Camera.new(size: Point, design: Design) -> Camera {
   var reach = least_reach
   for feather in design.feathers {
-    bounds = resting_pose(feather.value).bounds().padded(10)
+    bounds = resting_pose(feather.value).bounds().padded(margin)
     reach.x = max(reach.x, max(-bounds.low.x, bounds.high.x))
     reach.y = max(reach.y, max(-bounds.low.y, bounds.high.y))
   }
@@ -26,10 +29,13 @@ pub fn Camera.to_table(self, pixel: Point) -> Point {
   (inside - @size / 2) / @scale
 }
 
-// Whether any feather's shaft is altogether out of the picture.
+// Whether any feather has none of its barbs in the picture. A bare shaft is too thin to be noticed.
 pub fn Camera.misses_any(self, design: Design) -> Bool {
-  reach = @to_table(@size) + 1.0
+  reach = @to_table(@size) - margin
   design.feathers.any(feather => {
-    feather.shaft.spine().points.all(point => point.x.abs() > reach.x or point.y.abs() > reach.y)
+    resting_pose(feather.value).barbs.all(barb => {
+      middle = barb.curve.at(0.5)
+      middle.x.abs() > reach.x or middle.y.abs() > reach.y
+    })
   })
 }

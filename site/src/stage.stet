@@ -15,6 +15,9 @@ var pointer_id: Int? = none
 
 var camera = Camera { size: Point {}, scale: 1 }
 
+// This poses every barb, so it's only worked out after a change, and not in each frame.
+live must_draw_back = @pointer_id is none and @camera.misses_any(studio.shown)
+
 fn grip() -> Grip { Grip(@camera, dancer.whirl, dancer.gathered) }
 
 fn point_of(event: PointerEvent) -> Point { @camera.to_table(Point { x: event.x, y: event.y }) }
@@ -56,7 +59,7 @@ fn lift(event: PointerEvent, is_canceled: Bool = false) {
 // The camera moves only when it has to, so the table holds still while it's worked on.
 fn measure(canvas: HTMLCanvasElement) {
   size = Point { x: F64(canvas.client_width), y: F64(canvas.client_height) }
-  if size != @camera.size or (@pointer_id is none and @camera.misses_any(studio.shown)) {
+  if size != @camera.size or @must_draw_back {
     @camera = Camera(size, studio.shown)
   }
 }
