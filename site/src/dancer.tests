@@ -102,3 +102,14 @@ test "with no feathers there's nothing to whirl" {
   wait(1s)
   expect tab.is_disabled("Whirl") and tab.has_text(css("#hint"), "A fan needs feathers")
 }
+
+test "a fan of looped plumes isn't cut off at the foot of the canvas" {
+  set_time_limit(2m)
+  tab = open_studio()
+  ring = List.filled_by(60, i => Point.toward(F64(i) / 9) * 60)
+  tab.store(:local, "design", json.encode(table_with(Feather.grow(1, Shaft.through(ring), 1))))
+  tab.click(role(:tab, "Fan"))
+  wait(2s)
+  expect is_painted(tab, at(-150, 0)) and is_painted(tab, at(150, 0))
+  expect not List.filled_by(13, i => at(50.0 * F64(i - 6), 318)).any(it => is_painted(tab, it))
+}
