@@ -1,4 +1,8 @@
+import random { Rng }
+import ./bounds { Bounds }
+import ./pose { resting_pose }
 import ./samples { sample_design }
+import ./workbench { any_feather, between, tousled }
 
 fn placements_at(gathered: F64) -> List<Placement> {
   design = sample_design()
@@ -27,4 +31,46 @@ test "a rush of air shakes the fan's ribs a little, each in its own time" {
   turns = List.filled_by(still.size, i => shaken[i].heading - still[i].heading)
   expect turns.all(turn => turn.abs() < 0.05)
   expect turns.any(turn => turn > 0.02) and turns.any(turn => turn < -0.02)
+}
+
+// Up to three feathers of any shape, anywhere on a table of up to 4,000 across.
+fn any_design(edit rng: Rng) -> Design {
+  var design = Design()
+  for _ in 0..=rng.below(3) {
+    var feather = Feather { ..tousled(edit rng, any_feather(edit rng)), id: design.next_id() }
+    feather.shaft.base = Point.toward(between(edit rng, -pi, pi)) * between(edit rng, 0, 2000)
+    design.put(feather)
+  }
+
+  design
+}
+
+fn any_camera(edit rng: Rng, design: Design) -> Camera {
+  Camera(Point { x: between(edit rng, 300, 2400), y: between(edit rng, 200, 1600) }, design)
+}
+
+// Where a point of a feather is drawn.
+fn placed(placement: Placement, point: Point) -> Point {
+  shaft = placement.feather.shaft
+  turn = ((point - shaft.base).angle() - shaft.reach().angle()) * placement.flip
+  placement.at
+    + Point.toward(placement.heading + turn) * (point.distance_to(shaft.base) * placement.scale)
+}
+
+test "any fan at rest is all in the picture, and fills most of it one way" (seed: u32) {
+  set_time_limit(2m)
+  var rng = random.new(seed)
+  design = any_design(edit rng)
+  camera = any_camera(edit rng, design)
+  var bounds = Bounds(Point {})
+  for placement in lay_out(design, Grip(camera, Whirl(), 1), Air {}) {
+    for barbs in resting_pose(placement.feather.value).barbs.chunks(5) {
+      bounds.include(placed(placement, barbs[0].curve.tip) * camera.scale)
+    }
+  }
+
+  half = camera.size / 2
+  expect -half.x < bounds.low.x and bounds.high.x < half.x
+  expect -half.y < bounds.low.y and bounds.high.y < half.y
+  expect max(bounds.size().x / camera.size.x, bounds.size().y / camera.size.y) > 0.6
 }
