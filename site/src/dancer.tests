@@ -4,6 +4,7 @@ import test_tabs { BrowserTab, css, role, wait }
 import ./hand { at, draw_quill, hold_along, is_painted, open_studio, totals }
 import ./camera { Camera }
 import ./design { Design }
+import ./fan { extent_of }
 import ./feather { Feather }
 import ./layout { Grip }
 import ./shaft { Shaft }
@@ -48,7 +49,7 @@ test "the Whirl button turns the fan upside down on its way round" {
 // fan's middle rib.
 fn is_painted_in_fan(tab: BrowserTab, turned: Whirl, distance: F64, angle: F64) -> Bool {
   box = tab.bounding_box(css("canvas"))
-  grip = Grip(Camera(at(box.width, box.height), Design()), turned, 1)
+  grip = Grip(Camera(at(box.width, box.height), Design()), extent_of(Design()), turned, 1)
   [-0.03, 0.0, 0.03].any(aside => {
     direction = Point.toward(grip.angle + angle + aside - pi / 2)
     is_painted(tab, grip.pivot + direction * (distance * grip.scale))

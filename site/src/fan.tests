@@ -10,6 +10,15 @@ fn design_of(softnesses: [F64]) -> Design {
 
 expect ribs_of(Design()) == []
 
+test "straight feathers of any kind need no more room than a bare handle, and nor does a dot" {
+  dot = Feather.grow(1, Shaft.through([Point {}]), 0)
+  var design = design_of([0, 0.5, 1])
+  expect extent_of(design) == extent_of(Design())
+  design.put(dot)
+  expect extent_of(design) == extent_of(Design())
+  expect ribs_of(design).all(rib => rib.scale.is_finite())
+}
+
 test "plumes stand behind quills, and are longer" {
   ribs = ribs_of(design_of([0, 1]))
   expect ribs.map(rib => rib.feather.id) == List.filled(11, 2) + List.filled(11, 1)

@@ -3,26 +3,21 @@ import math { pi }
 import ./blend { mix, ramp }
 import ./camera { Camera }
 import ./design { Design }
-import ./fan { Rib, ribs_of }
+import ./fan { Extent, Rib, ribs_of }
 import ./feather { Feather }
 import ./point { Point, turn_between }
 import ./pose { Air }
 import ./whirl { Whirl }
 
-// The room that a fan needs, and how far its pivot is below its middle.
-const fan_radius = 550.0
-const fan_height = 690.0
-const pivot_drop = 190.0
-
 // Where the fan's handle is. `gathered` is 0 while the feathers lie on the table, and 1 in the fan.
 pub data Grip { pivot: Point, angle: F64, scale: F64, gathered: F64 }
 
-pub fn Grip.new(camera: Camera, whirl: Whirl, gathered: F64) -> Grip {
+pub fn Grip.new(camera: Camera, fan: Extent, whirl: Whirl, gathered: F64) -> Grip {
   room = camera.size / camera.scale
-  upright_scale = min(room.x / (2.0 * fan_radius), room.y / fan_height)
-  whirling_scale = min(room.x, 1.12 * room.y) / (2.0 * fan_radius)
+  upright_scale = min(room.x / (2.0 * fan.radius), room.y / (fan.above + fan.below))
+  whirling_scale = min(room.x, 1.12 * room.y) / (2.0 * fan.radius)
   Grip {
-    pivot: Point { y: pivot_drop * upright_scale * (1.0 - whirl.lift) },
+    pivot: Point { y: (fan.above - fan.below) / 2 * upright_scale * (1.0 - whirl.lift) },
     angle: turn_between(0, whirl.angle),
     scale: mix(upright_scale, whirling_scale, whirl.lift),
     gathered: ramp(0, 1, gathered),

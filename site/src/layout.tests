@@ -1,12 +1,17 @@
 import random { Rng }
 import ./bounds { Bounds }
+import ./fan { extent_of }
 import ./pose { resting_pose }
 import ./samples { sample_design }
 import ./workbench { any_feather, between, tousled }
 
 fn placements_at(gathered: F64) -> List<Placement> {
   design = sample_design()
-  lay_out(design, Grip(Camera(Point { x: 1280, y: 640 }, design), Whirl(), gathered), Air {})
+  lay_out(
+    design,
+    Grip(Camera(Point { x: 1280, y: 640 }, design), extent_of(design), Whirl(), gathered),
+    Air {},
+  )
 }
 
 test "in the fan, every feather is at the pivot, and the outermost two mirror each other" {
@@ -26,7 +31,7 @@ test "the feathers set off for the fan from where they lay" {
 
 test "a rush of air shakes the fan's ribs a little, each in its own time" {
   design = sample_design()
-  grip = Grip(Camera(Point { x: 1280, y: 640 }, design), Whirl(), 1)
+  grip = Grip(Camera(Point { x: 1280, y: 640 }, design), extent_of(design), Whirl(), 1)
   (still, shaken) = (placements_at(1), lay_out(design, grip, Air { seconds: 1, flutter: 1 }))
   turns = List.filled_by(still.size, i => shaken[i].heading - still[i].heading)
   expect turns.all(turn => turn.abs() < 0.05)
@@ -63,7 +68,7 @@ test "any fan at rest is all in the picture, and fills most of it one way" (seed
   design = any_design(edit rng)
   camera = any_camera(edit rng, design)
   var bounds = Bounds(Point {})
-  for placement in lay_out(design, Grip(camera, Whirl(), 1), Air {}) {
+  for placement in lay_out(design, Grip(camera, extent_of(design), Whirl(), 1), Air {}) {
     for barbs in resting_pose(placement.feather.value).barbs.chunks(5) {
       bounds.include(placed(placement, barbs[0].curve.tip) * camera.scale)
     }

@@ -4,6 +4,7 @@ import widgets/toasts
 import ./camera { Camera }
 import ./dancer { Mode }
 import ./design { Design }
+import ./fan { extent_of }
 import ./handle { paint_handle }
 import ./layout { Grip, lay_out }
 import ./point { Point }
@@ -34,7 +35,7 @@ fn portrait_of(design: Design, mode: Mode) -> HTMLCanvasElement {
   paint_velvet(pen)
 
   camera = Camera(size * 0.92, design)
-  grip = Grip(camera, Whirl(), if mode == :fan { 1.0 } else { 0.0 })
+  grip = Grip(camera, extent_of(design), Whirl(), if mode == :fan { 1.0 } else { 0.0 })
   placements = lay_out(design, grip, Air {})
   pen.scale(camera.scale, camera.scale)
   Scene.at_rest(placements, camera.scale).draw(pen, placements)

@@ -2,6 +2,7 @@
 import browser
 import ./camera { Camera }
 import ./dancer
+import ./fan { extent_of }
 import ./handle { paint_handle }
 import ./layout { Grip, lay_out }
 import ./paint { paint_stub }
@@ -18,7 +19,9 @@ var camera = Camera { size: Point {}, scale: 1 }
 // This poses every barb, so it's only worked out after a change, and not in each frame.
 live must_draw_back = @pointer_id is none and @camera.misses_any(studio.shown)
 
-fn grip() -> Grip { Grip(@camera, dancer.whirl, dancer.gathered) }
+live fan_extent = extent_of(studio.shown)
+
+fn grip() -> Grip { Grip(@camera, @fan_extent, dancer.whirl, dancer.gathered) }
 
 fn point_of(event: PointerEvent) -> Point { @camera.to_table(Point { x: event.x, y: event.y }) }
 
