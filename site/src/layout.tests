@@ -3,7 +3,7 @@ import ./bounds { Bounds }
 import ./fan { extent_of }
 import ./pose { resting_pose }
 import ./samples { sample_design }
-import ./workbench { any_feather, between, tousled }
+import ./workbench { any_feather, between, stroked, tousled }
 
 fn placements_at(gathered: F64) -> List<Placement> {
   design = sample_design()
@@ -78,4 +78,10 @@ test "any fan at rest is all in the picture, and fills most of it one way" (seed
   expect -half.x < bounds.low.x and bounds.high.x < half.x
   expect -half.y < bounds.low.y and bounds.high.y < half.y
   expect max(bounds.size().x / camera.size.x, bounds.size().y / camera.size.y) > 0.6
+}
+
+test "a fan is painted as large as it's shown, though a feather lay far out on the table" {
+  design = stroked(sample_design(), :move, [Point { x: 190, y: 180 }, Point { x: 1100, y: 180 }])
+  grip = Grip(Camera(Point { x: 900, y: 630 }, design), extent_of(design), Whirl(), 1)
+  for placement in lay_out(design, grip, Air {}) { expect placement.zoom >= placement.scale }
 }
