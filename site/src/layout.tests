@@ -85,3 +85,19 @@ test "a fan is painted as large as it's shown, though a feather lay far out on t
   grip = Grip(Camera(Point { x: 900, y: 630 }, design), extent_of(design), Whirl(), 1)
   for placement in lay_out(design, grip, Air {}) { expect placement.zoom >= placement.scale }
 }
+
+test "any fan is painted no smaller than it's shown, and not needlessly large" (seed: u32) {
+  set_time_limit(2m)
+  var rng = random.new(seed), whirl = Whirl()
+  design = any_design(edit rng)
+  (camera, extent) = (any_camera(edit rng, design), extent_of(design))
+  at_rest = lay_out(design, Grip(camera, extent, whirl, 1), Air {})
+  whirl.flick()
+  whirl.advance(rng.float())
+  for i, whirling in lay_out(design, Grip(camera, extent, whirl, 1), Air {}) {
+    expect at_rest[i].scale <= at_rest[i].zoom <= 1.5 * at_rest[i].scale
+
+    // A change of zoom would have every picture painted again.
+    expect whirling.scale <= whirling.zoom and whirling.zoom == at_rest[i].zoom
+  }
+}
