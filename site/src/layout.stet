@@ -10,7 +10,8 @@ import ./pose { Air }
 import ./whirl { Whirl }
 
 // Where the fan's handle is. `gathered` is 0 while the feathers lie on the table, and 1 in the fan.
-pub data Grip { pivot: Point, angle: F64, scale: F64, gathered: F64 }
+// A whirl changes `scale`, and `upright_scale` is what that comes back to.
+pub data Grip { pivot: Point, angle: F64, scale: F64, upright_scale: F64, gathered: F64 }
 
 pub fn Grip.new(camera: Camera, fan: Extent, whirl: Whirl, gathered: F64) -> Grip {
   room = camera.size / camera.scale
@@ -20,6 +21,7 @@ pub fn Grip.new(camera: Camera, fan: Extent, whirl: Whirl, gathered: F64) -> Gri
     pivot: Point { y: (fan.above - fan.below) / 2 * upright_scale * (1.0 - whirl.lift) },
     angle: turn_between(0, whirl.angle),
     scale: mix(upright_scale, whirling_scale, whirl.lift),
+    upright_scale,
     gathered: ramp(0, 1, gathered),
   }
 }
@@ -61,7 +63,7 @@ fn in_fan(rib: Rib, grip: Grip, air: Air) -> Placement {
     scale: mix(1.0, rib.scale * grip.scale, grip.gathered),
     flip: if rib.is_mirrored { mix(1.0, -1.0, grip.gathered) } else { 1.0 },
     // Turning a picture blurs it, so it's painted a little larger than it's shown.
-    zoom: 1.2 * rib.scale,
+    zoom: 1.2 * rib.scale * grip.upright_scale,
     is_mirrored: rib.is_mirrored,
   }
 }
