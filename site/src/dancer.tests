@@ -114,3 +114,11 @@ test "a fan of looped plumes isn't cut off at the foot of the canvas" {
   expect is_painted(tab, at(-150, 0)) and is_painted(tab, at(150, 0))
   expect not List.filled_by(13, i => at(50.0 * F64(i - 6), 318)).any(it => is_painted(tab, it))
 }
+
+test "pressing the handle's jewel and pulling straight up doesn't turn the fan over" {
+  set_time_limit(2m)
+  tab = open_fan()
+  hold_along(tab, [at(0, 180), at(1, 130)])
+  wait(1500ms)
+  expect compass(tab) == [true, true, false, true]
+}
