@@ -122,3 +122,25 @@ test "pressing the handle's jewel and pulling straight up doesn't turn the fan o
   wait(1500ms)
   expect compass(tab) == [true, true, false, true]
 }
+
+test "a pull away from the pivot turns nothing, wherever on the jewel it starts" {
+  set_time_limit(3m)
+  tab = open_studio()
+
+  // The camera draws back to a feather that lies far out, but the fan is shown at the same size.
+  base = at(each(0.0, 2000.0), 0)
+  quill = Feather.grow(1, Shaft.through([base, base + at(300, 0)]), 0)
+  tab.store(:local, "design", json.encode(table_with(quill)))
+  tab.click(role(:tab, "Fan"))
+  wait(1500ms)
+  pivot = at(0, 176)
+  for start in 0..5 {
+    for end in [-0.5, -2.5] {
+      (press, pull) = (Point.toward(1.3 * F64(start)), Point.toward(end))
+      hold_along(tab, [pivot + press * 4 * F64(start), pivot + pull * 40, pivot + pull * 90])
+      wait(300ms)
+      expect is_painted_in_fan(tab, Whirl(), 120, pi)
+      tab.pointer_up()
+    }
+  }
+}
