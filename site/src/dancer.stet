@@ -1,4 +1,5 @@
 // The state of the fan: whether it's out, and how it's moving.
+import ./layout { Grip }
 import ./point { Point, turn_between }
 import ./studio
 import ./whirl { Whirl }
@@ -33,11 +34,16 @@ pub fn take_hold(at: Point) {
   @whirl.turn_by_hand(0)
 }
 
-pub fn swing(to: Point, pivot: Point) {
+pub fn swing(to: Point, grip: Grip) {
   from = @hand else return
-  if to.distance_to(pivot) < dead_radius { return }
-  @whirl.turn_by_hand(turn_between((from - pivot).angle(), (to - pivot).angle()))
+  if is_by_pivot(to, grip) { return }
   @hand = to
+  if is_by_pivot(from, grip) { return }
+  @whirl.turn_by_hand(turn_between((from - grip.pivot).angle(), (to - grip.pivot).angle()))
+}
+
+fn is_by_pivot(hand: Point, grip: Grip) -> Bool {
+  hand.distance_to(grip.pivot) < dead_radius * grip.scale
 }
 
 pub fn let_go() {

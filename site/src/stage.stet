@@ -48,7 +48,7 @@ fn move(event: PointerEvent) {
   match dancer.mode {
     :feathers if @pointer_id is none => studio.hover(point_of(event))
     :feathers => studio.drag(point_of(event), event.time_stamp)
-    :fan => dancer.swing(point_of(event), grip().pivot)
+    :fan => dancer.swing(point_of(event), grip())
   }
 }
 
