@@ -1,3 +1,5 @@
+import random
+
 // Forty steps of ten units each.
 fn stroke_with(step_ms: F64, first_wait_ms: F64 = 0.0) -> Stroke {
   var stroke = Stroke(Point {}, 0)
@@ -25,6 +27,27 @@ test "not even if the stroke is short" {
   var stroke = Stroke(Point {}, 0)
   for i in 1..=4 { stroke.extend(Point { x: F64(i) * 20 }, 300.0 + F64(i) * 20) }
   expect stroke.softness() == 0.0
+}
+
+test "a few rests, anywhere in a stroke, don't change how soft it is" (seed: u32) {
+  var rng = random.new(seed), steady = Stroke(Point {}, 0), halting = Stroke(Point {}, 0)
+  (steps, step_ms) = (8 + rng.below(40), F64(5 + rng.below(60)))
+  rests = List.filled_by(1 + rng.below(3), _ => (1 + rng.below(steps), 130 + rng.below(5000)))
+  for i in 1..=steps {
+    rested_ms = F64(rests.sum(((step, ms)) => if step <= i { ms } else { 0 }))
+    steady.extend(Point { x: F64(i) * 10 }, F64(i) * step_ms)
+    halting.extend(Point { x: F64(i) * 10 }, F64(i) * step_ms + rested_ms)
+  }
+
+  expect halting.softness().is_near(steady.softness(), 1e-9)
+}
+
+test "a hand that only creeps, with a wait before most steps, is still slow" {
+  var stroke = Stroke(Point {}, 0)
+  for i in 1..=40 { stroke.extend(Point { x: F64(i) * 2 }, 200.0 * F64(i)) }
+  expect stroke.softness() == 1.0
+  stroke.extend(Point { x: 90 }, 8001)
+  expect stroke.softness() == 1.0
 }
 
 test "a stroke has to be 70 units long, and stops at 1,200" {
