@@ -62,9 +62,7 @@ fn lift(event: PointerEvent, is_canceled: Bool = false) {
 // The camera moves only when it has to, so the table holds still while it's worked on.
 fn measure(canvas: HTMLCanvasElement) {
   size = Point { x: F64(canvas.client_width), y: F64(canvas.client_height) }
-  if size != @camera.size or @must_draw_back {
-    @camera = Camera(size, studio.shown)
-  }
+  if size != @camera.size or @must_draw_back { @camera = Camera(size, studio.shown) }
 }
 
 fn animate(canvas: HTMLCanvasElement) {
