@@ -6,7 +6,7 @@ It's written in Stet, whose pages are experimental, and it has only been tried i
 
     stet run --watch    # serves the page, and prints its address
     stet prove          # proves the rules
-    stet test           # runs the tests, and with --scripts checks the focus rings too
+    stet test           # runs the tests, and with --scripts those in test/ too
     stet release        # writes the site to site/dist
 
 ## Using it
@@ -15,21 +15,27 @@ Use a mouse, a pen or a finger. Press `?` for the keyboard's shortcuts. Tab show
 
 | Tool | What it does |
 |-|-|
-| Draw | Draw a shaft from base to tip, in one of nine dyes. A quick stroke makes a sleek quill, a slow one an ostrich plume, and one in between a soft feather. |
+| Draw | Draw a shaft from base to tip, in one of nine dyes. A quick stroke makes a sleek quill, a slow one an ostrich plume, and one in between a soft feather. A rest doesn't slow a stroke, and a tap or a shake on the spot grows nothing. |
 | Preen | Stroke toward the tip to mend every feather under your finger, or backward to ruffle them. |
 | Split | Tap a vane, or drag along it, to open gaps. |
 | Bend | Pull a feather aside. Gaps open on the outside of a tight bend, and stay until they're preened. A gap slackens the seven hooks on each side of it, so no bend opens another there. |
-| Move, Pluck | Lay a feather somewhere else, or take it away. |
+| Move, Pluck | Lay a feather somewhere else, or take it away. If none of a feather's barbs is left in sight, the view draws back to show it, and stays there until the window is resized or reloaded. |
 
 The label counts the barbs, clumps and gaps of the feather that you point at, and charts its clumps. A gap is a hook that has come apart. Down has few hooks to begin with, so preening smooths a plume but never turns it into a quill, and even a quill has a few small clumps at its base.
 
-**Fan** repeats your feathers in mirrored tiers, with plumes at the back and quills in front. Drag it, fling it or press Whirl. The download button saves either view as a picture.
+**Fan** repeats your feathers in mirrored tiers, with plumes at the back and quills in front. A fan of tight curls is drawn smaller, so that it fits. Drag it, fling it or press Whirl. The download button saves either view as a picture.
 
 The table holds 24 feathers, and is kept in your browser. If another tab changes it, this one follows, and forgets its Undo history. A saved design that's damaged gives way to the samples.
 
 ## The rules
 
-**An open question.** As a drag goes on, the greatest strain can creep to a hook right beside a gap. Opening that hook would shred the vane, and closing the gap would mend it without preening. So here an open gap slackens the seven hooks on each side, whatever opened it, and a bend opens the most strained of the rest. A vane that's already split or ruffled therefore gains fewer gaps from a bend. Is that the reading of "where the strain is greatest" that's wanted?
+**Open questions,** where the spec is silent or can be read two ways:
+
+1. **Should a gap shield the hooks near it?** As a drag goes on, the greatest strain can creep to a hook right beside a gap. Opening that hook would shred the vane, and closing the gap would mend it without preening. So here an open gap slackens the seven hooks on each side, whatever opened it, and a bend opens the most strained of the rest. A split vane therefore gains fewer gaps from a bend, and a ruffled one may gain none.
+2. **Should down take a bend's strain?** Where the greatest strain falls between two barbs that were never hooked, that counts as the opening. So about three plumes in ten turn a right angle with no gap. The other choice is to open the nearest hook.
+3. **Should preening guess where a shaft doubles back?** Where two stretches run opposite ways under the finger it does nothing, so a stroke along a narrow hairpin leaves some of it unmended. The other choice is to remember which stretch the finger came along.
+4. **Should work be harder to lose?** Undo doesn't outlast a reload, so Clear and then a reload is final. A damaged save gives way to the samples with no message. The page could ask before clearing, and say when a save can't be read.
+5. **Should the tools work from the keyboard?** It can choose a tool, undo, save a picture and whirl the fan. It can't draw, preen, split, bend, move or pluck, or choose the feather for the label.
 
 These are proved, in [vane.stet](site/src/vane.stet), [strain.stet](site/src/strain.stet), [feather.stet](site/src/feather.stet), [preening.stet](site/src/preening.stet), [design.stet](site/src/design.stet), [gesture.stet](site/src/gesture.stet) with [jobs.stet](site/src/jobs.stet), and [pose.stet](site/src/pose.stet). A proof covers every call that returns, and doesn't rule out a panic.
 
@@ -38,13 +44,14 @@ These are proved, in [vane.stet](site/src/vane.stet), [strain.stet](site/src/str
 | Barbs keep their order along the shaft. | A vane's roots are always in strict order, and preening, splitting, bending and moving shift none of them along it. In any air, each barb is posed once, in that order. | That a later root lands further up the shaft, on feathers that are curled, ruffled, fluttering or growing, and that the canvas shows it. |
 | Each barb belongs to exactly one clump. | Just that. Also, a clump is hooked all the way through, and isn't hooked to the next. | The label's counts and chart. |
 | Only neighboring barbs can hook together. | A vane has one joint between each two neighbors, and nowhere else to put a hook. | That a gap shows on the canvas. |
-| A bend opens gaps where the strain is greatest. | Growing or bending a feather puts each vane under the strains of its own side of the new shaft. A hook that can bear its strain holds. One that can't only holds if, within seven barbs, there's a gap from before, or an opening under at least as much strain. | Working out the strains from the shaft's shape, which is compared with a plain model. That the Bend tool opens gaps at all. |
+| A bend opens gaps where the strain is greatest. | Growing or bending a feather puts each vane under the strains of its own side of the new shaft. A hook that can bear its strain holds. One that can't only holds if, within seven barbs, there's a gap from before, or a new gap or a parting in the down that's under at least as much strain. | Working out the strains from the shaft's shape, which is compared with a plain model. That the Bend tool opens gaps at all. |
 | No bend shreds a vane. | A gap that opens as a feather grows, or at any point of a drag with Bend, is more than seven barbs from every other gap. Bending closes none. | Nothing more. Splitting and ruffling may put gaps closer. |
 | Preening never changes the number of barbs. | Just that, for one feather, for the whole table and for a whole stroke. | Nothing more. |
 | Preening only changes what it touches. | It leaves the shaft and the down as they were. Given a step of the finger, a barb only changes if it's found within 26 of that, and a joint only if a barb beside it is. | Following the pointer, finding those barbs, and which way the finger is going. That it does change them. |
 | Mending closes gaps, and ruffling never does. | Mending a barb lays it flat and closes the gaps beside it, and ruffling one stands it up and can only open its hook. Neither touches any other. | That ruffling does break a vane into tufts. |
-| A tool does nothing but its own job. | Draw adds one feather at most, on top. Split only opens hooks. Bend and Move change only the feather that's held, and keep its length. Bend keeps its base too, and Move its shape and its vanes. Pluck takes that feather and no other. | That Draw, Split, Bend and Move do anything, and finding the feather under the pointer. |
+| A tool does nothing but its own job. | Draw adds one feather at most, on top, with a shaft of 35 or more. Split only opens hooks. Bend and Move change only the feather that's held, and keep its length. Bend keeps its base too, and Move its shape and its vanes. Pluck takes that feather and no other. | That Draw, Split, Bend and Move do anything, and finding the feather under the pointer. |
 | The table holds 24 feathers, and no two share an id. | Every design keeps to that, and the page never starts a drawing on a full table. | That it takes the 24th, and says why it won't take more. |
+| No tool makes a design that loading would refuse. | Every design keeps to the limits on ids and sizes that loading checks. Draw, Bend and Move check them at each step, and skip a step that would pass one. | Writing a design as text and reading it back. |
 
 A saved design is checked at run time, each time that it's read: for the order of its roots, a joint between each two, the limit of 24, distinct ids, and sizes that can be drawn.
 
@@ -54,7 +61,7 @@ Stroking along a shaft toward its tip never harms that feather, and stroking bac
 - A finger that touches the shaft, within 26, takes the way to the tip from the stretch that it's on, for every barb that it touches. So does one that has run off an end, until another stretch is nearer. Further out on the vane, each barb goes by the place where it grows, so a stroke midway between the arms of a wide hairpin mends one and ruffles the other. A stroke across the shaft does nothing.
 - Where a shaft crosses itself, doubles back to within 40 of itself, or hooks round by over 135 degrees within 40, the way to the tip is a guess, and the first point may not hold. The finger goes by the nearest stretch and any others within 15, and does nothing if they disagree. So a stroke may leave the barbs there as they were, and one that strays or leaps may ruffle some. A finger that keeps right on the shaft, in steps of up to 8, still never harms it going up or mends it going down.
 
-The rest is only tested too: how pace becomes softness, the fan and its whirling, Undo, saving, and the page itself, whose tests draw with a pointer and read pixels back from the canvas and from saved pictures. They see a whirl sweep the plumes back on the canvas, but the barbs' fluttering is only tested before it's painted. [A script](test/focus_rings.mjs) measures the focus rings.
+The rest is only tested too: how pace becomes softness, the fan with its framing and its whirling, keeping feathers in sight, Undo, saving, and the page itself, whose tests draw with a pointer and read pixels back from the canvas and from saved pictures. They see a whirl sweep the plumes back on the canvas, but the barbs' fluttering is only tested before it's painted. [One script](test/focus_rings.mjs) measures the focus rings, and [another](test/lost_release.mjs) sees that a stroke is kept if the page never hears the button being let go, as when a context menu opens.
 
 ## The code
 
