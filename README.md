@@ -18,24 +18,23 @@ Use a mouse, a pen or a finger. Press `?` for the keyboard's shortcuts. Tab show
 | Draw | Draw a shaft from base to tip, in one of nine dyes. A quick stroke makes a sleek quill, a slow one an ostrich plume, and one in between a soft feather. A rest doesn't slow a stroke, and a tap or a shake on the spot grows nothing. |
 | Preen | Stroke toward the tip to mend every feather under your finger, or backward to ruffle them. |
 | Split | Tap a vane, or drag along it, to open gaps. |
-| Bend | Pull a feather aside. Gaps open on the outside of a tight bend, and stay until they're preened. A gap slackens the seven hooks on each side of it, so no bend opens another there. |
+| Bend | Pull a feather aside. Gaps open on the outside of a tight bend, and stay until they're preened. |
 | Move, Pluck | Lay a feather somewhere else, or take it away. If none of a feather's barbs is left in sight, the view draws back to show it, and stays there until the window is resized or reloaded. |
 
 The label counts the barbs, clumps and gaps of the feather that you point at, and charts its clumps. A gap is a hook that has come apart. Down has few hooks to begin with, so preening smooths a plume but never turns it into a quill, and even a quill has a few small clumps at its base.
 
 **Fan** repeats your feathers in mirrored tiers, with plumes at the back and quills in front. A fan of tight curls is drawn smaller, so that it fits. Drag it, fling it or press Whirl. The download button saves either view as a picture.
 
-The table holds 24 feathers, and is kept in your browser. If another tab changes it, this one follows, and forgets its Undo history. A saved design that's damaged gives way to the samples.
+The table holds 24 feathers, and is kept in your browser. If another tab changes it, this one follows, and forgets its Undo history.
 
 ## The rules
 
-**Open questions,** where the spec is silent or can be read two ways:
-
-1. **Should a gap shield the hooks near it?** As a drag goes on, the greatest strain can creep to a hook right beside a gap. Opening that hook would shred the vane, and closing the gap would mend it without preening. So here an open gap slackens the seven hooks on each side, whatever opened it, and a bend opens the most strained of the rest. A split vane therefore gains fewer gaps from a bend, and a ruffled one may gain none.
-2. **Should down take a bend's strain?** Where the greatest strain falls between two barbs that were never hooked, that counts as the opening. So about three plumes in ten turn a right angle with no gap. The other choice is to open the nearest hook.
-3. **Should preening guess where a shaft doubles back?** Where two stretches run opposite ways under the finger it does nothing, so a stroke along a narrow hairpin leaves some of it unmended. The other choice is to remember which stretch the finger came along.
-4. **Should work be harder to lose?** Undo doesn't outlast a reload, so Clear and then a reload is final. A damaged save gives way to the samples with no message. The page could ask before clearing, and say when a save can't be read.
-5. **Should the tools work from the keyboard?** It can choose a tool, undo, save a picture and whirl the fan. It can't draw, preen, split, bend, move or pluck, or choose the feather for the label.
+- **An open gap slackens the seven hooks on each side,** whatever opened it, and a bend opens the most strained of the rest. So a split vane gains fewer gaps from a bend, and a ruffled one may gain none.
+- **Down takes a bend's strain.** Where the greatest strain falls between two barbs that were never hooked, no hook has to open, so a plume may bend with no gap.
+- **Preening doesn't guess on a hairpin.** Where two stretches run opposite ways under the finger it does nothing, so a stroke along a narrow hairpin leaves some of it unmended.
+- **Clear asks first,** and says how many feathers would go. Cancel has the focus. Cancel or Escape changes nothing, and keeps Redo, and confirming is one Undo step. Shortcuts do nothing while it asks. If another tab changes the design meanwhile, the question closes and clears nothing.
+- **If a saved design can't be read, the page says so,** and that these are the samples. The message stays until it's dismissed or the table is changed. A first visit shows none, and nor does a table that was saved empty.
+- **The six tools need a pointer.** The keyboard can choose a tool, undo, clear, save a picture and whirl the fan, but it can't use a tool or choose the feather for the label.
 
 These are proved, in [vane.stet](site/src/vane.stet), [strain.stet](site/src/strain.stet), [feather.stet](site/src/feather.stet), [preening.stet](site/src/preening.stet), [design.stet](site/src/design.stet), [gesture.stet](site/src/gesture.stet) with [jobs.stet](site/src/jobs.stet), and [pose.stet](site/src/pose.stet). A proof covers every call that returns, and doesn't rule out a panic.
 
@@ -59,7 +58,7 @@ Stroking along a shaft toward its tip never harms that feather, and stroking bac
 
 - A finger that follows a shaft toward the tip, within 10 units of it, ruffles no barb and opens no gap. One such stroke from base to tip leaves none of either. Backward, it ruffles, closes no gap and lays no barb flat. A unit is about a pixel on a laptop.
 - A finger that touches the shaft, within 26, takes the way to the tip from the stretch that it's on, for every barb that it touches. So does one that has run off an end, until another stretch is nearer. Further out on the vane, each barb goes by the place where it grows, so a stroke midway between the arms of a wide hairpin mends one and ruffles the other. A stroke across the shaft does nothing.
-- Where a shaft crosses itself, doubles back to within 40 of itself, or hooks round by over 135 degrees within 40, the way to the tip is a guess, and the first point may not hold. The finger goes by the nearest stretch and any others within 15, and does nothing if they disagree. So a stroke may leave the barbs there as they were, and one that strays or leaps may ruffle some. A finger that keeps right on the shaft, in steps of up to 8, still never harms it going up or mends it going down.
+- Where a shaft crosses itself, doubles back to within 40 of itself, or hooks round by over 135 degrees within 40, the way to the tip is a guess, and the first point may not hold. The finger goes by the nearest stretch and any others within 15, so a stroke that strays or leaps may ruffle some barbs there. A finger that keeps right on the shaft, in steps of up to 8, still never harms it going up or mends it going down.
 
 The rest is only tested too: how pace becomes softness, the fan with its framing and its whirling, keeping feathers in sight, Undo, saving, and the page itself, whose tests draw with a pointer and read pixels back from the canvas and from saved pictures. They see a whirl sweep the plumes back on the canvas, but the barbs' fluttering is only tested before it's painted. [One script](test/focus_rings.mjs) measures the focus rings, and [another](test/lost_release.mjs) sees that a stroke is kept if the page never hears the button being let go, as when a context menu opens.
 
