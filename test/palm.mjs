@@ -1,0 +1,35 @@
+#!/usr/bin/env node
+// A pen outranks a touch.
+import { isDeepStrictEqual as same } from "node:util";
+import { closeChromium } from "./helpers/chromium.mjs";
+import { along, bare, eye, openTablet, plume, report } from "./helpers/tablet.mjs";
+
+const feathers = (design) => JSON.parse(design).feathers;
+
+try {
+  const { pen, touch, click, saved, outcome, samples } = await openTablet();
+  const palm = touch(1);
+
+  const stroke = along(pen, [[80, 620], [85, 400], [90, 200]]);
+  const alone = await outcome(stroke);
+  const [land, slide, ...slideOn] = along(palm, [[250, 640], [250, 520], [250, 400]]);
+  const drawn = await outcome([land, slide, ...stroke, ...slideOn]);
+  if (feathers(drawn.design).length !== 6 || drawn.design !== alone.design) report("Draw doesn't grow the pen's feather.");
+  if (drawn.undos !== 1 || (await saved()) !== samples) report("One Undo doesn't give the samples.");
+
+  await click("Pluck");
+  const without = (dye) => feathers(samples).filter((feather) => feather.dye !== dye);
+  const [rest, lift] = along(palm, [plume]);
+  const plucked = await outcome([rest, ...along(pen, [eye]), lift]);
+  if (!same(feathers(plucked.design), without("peacock"))) report("Pluck doesn't take just the pen's feather.");
+  if (!same(feathers((await outcome([rest, lift])).design), without("flamingo"))) report("A finger can't pluck.");
+
+  await click("Preen");
+  const backward = along(palm, [eye, [567, 300], [567, 400], [572, 500]]);
+  const dropped = await outcome([...backward.slice(0, -1), ...along(pen, [bare]), backward.at(-1)]);
+  if (!same(dropped, { design: samples, undos: 0 })) report("A palm's ruffling outlasts the pen's tap.");
+  const peacock = feathers((await outcome(backward)).design).find((feather) => feather.dye === "peacock");
+  if (!peacock.left.is_ruffled.includes(true)) report("A finger alone doesn't ruffle after a pen has been used.");
+} finally {
+  await closeChromium();
+}
