@@ -10,7 +10,17 @@ import ./studio
 import ./top_bar { TopBar }
 
 view Page() {
-  <main class="studio dark" on.keydown={keys.press(event)}>
+  <main
+    class="studio dark"
+    on.keydown={keys.press(event)}
+    on.pointerdown={stage.land(event)}
+    on.pointerup={stage.lift(event)}
+    on.pointercancel={stage.lift(event, is_canceled: true)}
+    // A pen that slides off the page lifts unheard, and every touch would then be a palm.
+    on.pointerleave={if event.pen { stage.lift(event) }}
+    // This comes just after a touch's pointerup, and stops the click that would follow it.
+    on.touchend={if stage.was_palm_lifted { event.prevent_default() }}
+  >
     <TopBar/>
     <tabs.Panel id="modes" class="stage">
       <Stage/>

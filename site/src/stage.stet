@@ -7,17 +7,18 @@ import ./handle { paint_handle }
 import ./layout { Grip, lay_out }
 import ./paint { paint_stub }
 import ./point { Point }
+import ./pointers { Pointer, Pointers }
 import ./pose { Air }
 import ./scene { Scene }
 import ./studio
 
-// Only the pointer that began a gesture can go on with it, so a resting palm does no harm.
-var pointer_id: Int? = none
+var pointers = Pointers()
+pub var was_palm_lifted = false
 
 var camera = Camera { size: Point {}, scale: 1 }
 
 // This poses every barb, so it's only worked out after a change, and not in each frame.
-live must_draw_back = @pointer_id is none and @camera.misses_any(studio.shown)
+live must_draw_back = @pointers.holder is none and @camera.misses_any(studio.shown)
 
 live fan_extent = extent_of(studio.shown)
 
@@ -25,12 +26,27 @@ fn grip() -> Grip { Grip(@camera, @fan_extent, dancer.whirl, dancer.gathered) }
 
 fn point_of(event: PointerEvent) -> Point { @camera.to_table(Point { x: event.x, y: event.y }) }
 
+fn pointer_of(event: PointerEvent) -> Pointer {
+  Pointer {
+    id: event.id,
+    kind: if event.pen { :pen } else if event.touch { :touch } else { :mouse },
+  }
+}
+
+// The page calls this for a press anywhere on it. A second call for one press does nothing more.
+pub fn land(event: PointerEvent) {
+  if not @pointers.land(pointer_of(event)) { return }
+  dancer.let_go()
+  studio.cancel()
+}
+
 fn press(event: PointerEvent) {
-  if event.button != 0 or (@pointer_id is some(id) and id != event.id) { return }
+  if event.button != 0 { return }
 
   // If this pointer still has a gesture, its release was never heard.
   lift(event)
-  @pointer_id = event.id
+  land(event)
+  if not @pointers.give_canvas(pointer_of(event)) { return }
   match dancer.mode {
     :feathers => studio.press(point_of(event), event.time_stamp)
     :fan => dancer.take_hold(point_of(event))
@@ -43,18 +59,23 @@ fn is_held_down(event: PointerEvent) -> Bool {
 }
 
 fn move(event: PointerEvent) {
-  if @pointer_id is some(id) and id != event.id { return }
   if not is_held_down(event) { lift(event) }
+  pointer = pointer_of(event)
+  if @pointers.is_palm(pointer) or (@pointers.holder is some(holder) and holder != pointer) {
+    return
+  }
+
   match dancer.mode {
-    :feathers if @pointer_id is none => studio.hover(point_of(event))
+    :feathers if @pointers.holder is none => studio.hover(point_of(event))
     :feathers => studio.drag(point_of(event), event.time_stamp)
     :fan => dancer.swing(point_of(event), grip())
   }
 }
 
-fn lift(event: PointerEvent, is_canceled: Bool = false) {
-  if @pointer_id != event.id { return }
-  @pointer_id = none
+// The page calls this for a release anywhere on it.
+pub fn lift(event: PointerEvent, is_canceled: Bool = false) {
+  @was_palm_lifted = @pointers.is_palm(pointer_of(event))
+  if not @pointers.lift(pointer_of(event)) { return }
   dancer.let_go()
   if is_canceled { studio.cancel() } else { studio.release() }
 }
@@ -122,8 +143,6 @@ pub view Stage() {
     aria-label="{if dancer.mode == :fan { "A fan made from" } else { "A table with" }} {studio.shown.feathers.size.with_noun("feather", "feathers")}"
     on.pointerdown={press(event)}
     on.pointermove={move(event)}
-    on.pointerup={lift(event)}
-    on.pointercancel={lift(event, is_canceled: true)}
     on.mount={await animate(element)}
   ></canvas>
 }
