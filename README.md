@@ -19,7 +19,7 @@ Use a mouse, a pen or a finger. Press `?` for the keyboard's shortcuts. Tab show
 | Preen | Stroke toward the tip to mend every feather under your finger, or backward to ruffle them. |
 | Split | Tap a vane, or drag along it, to open gaps. |
 | Bend | Pull a feather aside. Gaps open on the outside of a tight bend, and stay until they're preened. |
-| Move, Pluck | Lay a feather somewhere else, or take it away. If none of a feather's barbs is left in sight, the view draws back to show it, and stays there until the window is resized or reloaded. |
+| Move, Pluck | Lay a feather somewhere else, or take it away. |
 
 The label counts the barbs, clumps and gaps of the feather that you point at, and charts its clumps. A gap is a hook that has come apart. Down has few hooks to begin with, so preening smooths a plume but never turns it into a quill, and even a quill has a few small clumps at its base.
 
@@ -30,6 +30,7 @@ The table holds 24 feathers, and is kept in your browser. If another tab changes
 ## The rules
 
 - **A pen outranks a touch.** When a pen comes down, anywhere on the page, a touch's gesture is dropped whole and leaves no Undo step. In the Fan view, the touch loses the fan. A touch that has been down together with a pen does nothing more, on the canvas or on a button, even once the pen has lifted. A palm that lands and lifts with no pen can't be told from a finger, and acts as one.
+- **The view draws back if none of a feather's barbs is left in sight,** but never during a gesture. Once it has, it comes in again after each Undo, Redo, Clear, Move or Pluck: as close as shows every feather whole, but no closer than it was before it first drew back. A view that hasn't drawn back, or has come all the way in, holds still. A resize or a reload fits the view to the feathers, and one that's still drawn back can then come in to the usual size.
 - **An open gap slackens the seven hooks on each side,** whatever opened it, and a bend opens the most strained of the rest. So a split vane gains fewer gaps from a bend, and a ruffled one may gain none.
 - **Down takes a bend's strain.** Where the greatest strain falls between two barbs that were never hooked, no hook has to open, so a plume may bend with no gap.
 - **Preening doesn't guess on a hairpin.** Where two stretches run opposite ways under the finger it does nothing, so a stroke along a narrow hairpin leaves some of it unmended.
@@ -37,7 +38,7 @@ The table holds 24 feathers, and is kept in your browser. If another tab changes
 - **If a saved design can't be read, the page says so,** and that these are the samples. The message stays until it's dismissed or the table is changed. A first visit shows none, and nor does a table that was saved empty.
 - **The six tools need a pointer.** The keyboard can choose a tool, undo, clear, save a picture and whirl the fan, but it can't use a tool or choose the feather for the label.
 
-These are proved, in [vane.stet](site/src/vane.stet), [strain.stet](site/src/strain.stet), [feather.stet](site/src/feather.stet), [preening.stet](site/src/preening.stet), [design.stet](site/src/design.stet), [gesture.stet](site/src/gesture.stet) with [jobs.stet](site/src/jobs.stet), [pointers.stet](site/src/pointers.stet) and [pose.stet](site/src/pose.stet). A proof covers every call that returns, and doesn't rule out a panic.
+These are proved, in [vane.stet](site/src/vane.stet), [strain.stet](site/src/strain.stet), [feather.stet](site/src/feather.stet), [preening.stet](site/src/preening.stet), [design.stet](site/src/design.stet), [gesture.stet](site/src/gesture.stet) with [jobs.stet](site/src/jobs.stet), [pointers.stet](site/src/pointers.stet), [framing.stet](site/src/framing.stet) and [pose.stet](site/src/pose.stet). A proof covers every call that returns, and doesn't rule out a panic.
 
 | Rule | What's proved | What's only tested |
 |-|-|-|
@@ -53,6 +54,7 @@ These are proved, in [vane.stet](site/src/vane.stet), [strain.stet](site/src/str
 | The table holds 24 feathers, and no two share an id. | Every design keeps to that, and the page never starts a drawing on a full table. | That it takes the 24th, and says why it won't take more. |
 | No tool makes a design that loading would refuse. | Every design keeps to the limits on ids and sizes that loading checks. Draw, Bend and Move check them at each step, and skip a step that would pass one. | Writing a design as text and reading it back. |
 | A pen outranks a touch. | A pen that comes down frees the canvas from any touch, and a free canvas is only refused to a palm. Every touch that's down with a pen is a palm, and stays one until it lands afresh. A touch that lands with no pen down isn't one. | That the page reports each pointer, drops the touch's gesture and stops a palm's click. The three palm scripts in [test/](test) try that with Chromium's emulated pen and touches, and not on a real tablet. |
+| The view comes in no closer than it was. | Drawing back and coming in both keep the scale to come back to. Coming in never passes it, and leaves alone a view that hasn't drawn back. | That it does come in, how far, and when, and what a resize or a reload does. |
 
 A saved design is checked at run time, each time that it's read: for the order of its roots, a joint between each two, the limit of 24, distinct ids, and sizes that can be drawn.
 
@@ -71,7 +73,7 @@ It's all in site/src, with each file's tests beside it. The tests' helpers are h
 | Part | Files |
 |-|-|
 | The rules | vane, strain, feather, shaft, stroke, preening, design, gesture, jobs, pointers |
-| Shape and movement | posture, pose, motion, fan, whirl, layout, camera |
+| Shape and movement | posture, pose, motion, fan, whirl, layout, camera, framing |
 | Painting | dye, paint, handle, sprite, scene, picture |
 | State | studio for the design, and dancer for the fan |
 | Views | app, top_bar, stage, label, dock, keys |

@@ -28,7 +28,7 @@ pub table Tool | label: Str | stride: F64 {
 pub type Gesture {
   pub readonly design: Design,
   pub readonly subject: Int?,
-  tool: Tool,
+  pub readonly tool: Tool,
   dye: Dye,
   stroke: Stroke,
   held: Frozen<Feather>?,

@@ -1,8 +1,8 @@
 // The canvas, with its pointer and its frames.
 import browser
-import ./camera { Camera }
 import ./dancer
 import ./fan { extent_of }
+import ./framing { Framing }
 import ./handle { paint_handle }
 import ./layout { Grip, lay_out }
 import ./paint { paint_stub }
@@ -13,12 +13,15 @@ import ./scene { Scene }
 import ./studio
 
 var pointers = Pointers()
+live is_held = @pointers.holder is not none
 pub var was_palm_lifted = false
 
-var camera = Camera { size: Point {}, scale: 1 }
+var framing = Framing()
+var rearrangements_seen = 0
+live camera = @framing.camera
 
 // This poses every barb, so it's only worked out after a change, and not in each frame.
-live must_draw_back = @pointers.holder is none and @camera.misses_any(studio.shown)
+live must_draw_back = not @is_held and @camera.misses_any(studio.shown)
 
 live fan_extent = extent_of(studio.shown)
 
@@ -66,7 +69,7 @@ fn move(event: PointerEvent) {
   }
 
   match dancer.mode {
-    :feathers if @pointers.holder is none => studio.hover(point_of(event))
+    :feathers if not @is_held => studio.hover(point_of(event))
     :feathers => studio.drag(point_of(event), event.time_stamp)
     :fan => dancer.swing(point_of(event), grip())
   }
@@ -78,12 +81,23 @@ pub fn lift(event: PointerEvent, is_canceled: Bool = false) {
   if not @pointers.lift(pointer_of(event)) { return }
   dancer.let_go()
   if is_canceled { studio.cancel() } else { studio.release() }
+
+  // A palm could land before the next frame, and keep the camera waiting.
+  reframe()
 }
 
-// The camera moves only when it has to, so the table holds still while it's worked on.
+// The camera only moves between gestures, so the table holds still while it's worked on.
+fn reframe() {
+  if @is_held { return }
+  if @rearrangements_seen != studio.rearrangements { @framing.come_in(studio.shown) }
+  @rearrangements_seen = studio.rearrangements
+  if @must_draw_back { @framing.draw_back(studio.shown) }
+}
+
 fn measure(canvas: HTMLCanvasElement) {
   size = Point { x: F64(canvas.client_width), y: F64(canvas.client_height) }
-  if size != @camera.size or @must_draw_back { @camera = Camera(size, studio.shown) }
+  if size != @camera.size { @framing.resize(size, studio.shown) }
+  reframe()
 }
 
 fn animate(canvas: HTMLCanvasElement) {

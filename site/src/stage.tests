@@ -1,6 +1,7 @@
 // How the view follows the feathers. Places are pixels of a window of 1280 by 800.
 import json
 import test_tabs { BrowserTab, css, wait }
+import ./camera { Camera }
 import ./design { Design }
 import ./hand { at, open_samples, totals }
 import ./samples { sample_design }

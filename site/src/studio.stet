@@ -15,6 +15,9 @@ var gesture: Gesture? = none
 var in_hand_id = 0
 pub var was_too_short = false
 
+// Counts each Undo, Redo, Clear, Move and Pluck, after which the view may come in.
+pub var rearrangements = 0
+
 live saved = storage.slot(
   "design",
   sample_design(),
@@ -67,23 +70,25 @@ pub fn drag(to: Point, time: F64) {
 
 pub fn release() {
   @was_too_short = not @stub.is_empty()
-  if @gesture.take() is some(gesture) { keep(gesture.design) }
+  ended = @gesture.take() else return
+  keep(ended.design, is_rearranged: ended.tool is :move | :pluck)
 }
 
 pub fn cancel() { @gesture = none }
 
-pub fn clear() { keep(Design()) }
+pub fn clear() { keep(Design(), is_rearranged: true) }
 
 // Makes a change one step of the history, unless nothing has changed.
-fn keep(changed: Design) {
+fn keep(changed: Design, is_rearranged: Bool) {
   if changed == @design { return }
   @history.record(@design)
-  show(changed)
+  show(changed, is_rearranged)
 }
 
 // A gesture that's under way began on the old design, so it can't go on.
-fn show(changed: Design) {
+fn show(changed: Design, is_rearranged: Bool) {
   @gesture = none
+  if is_rearranged { @rearrangements += 1 }
   @saved.set(changed)
 }
 
@@ -97,10 +102,10 @@ fn start_afresh() {
 pub fn step_back() {
   if @gesture.take() is not none { return }
   var earlier = copy @design
-  if @history.undo(edit earlier) { show(earlier) }
+  if @history.undo(edit earlier) { show(earlier, is_rearranged: true) }
 }
 
 pub fn step_forward() {
   var later = copy @design
-  if @history.redo(edit later) { show(later) }
+  if @history.redo(edit later) { show(later, is_rearranged: true) }
 }
