@@ -34,11 +34,11 @@ The table holds 24 feathers, and is kept in your browser. If another tab changes
 - **An open gap slackens the seven hooks on each side,** whatever opened it, and a bend opens the most strained of the rest. So a split vane gains fewer gaps from a bend, and a ruffled one may gain none.
 - **Down takes a bend's strain.** Where the greatest strain falls between two barbs that were never hooked, no hook has to open, so a plume may bend with no gap.
 - **Preening doesn't guess on a hairpin.** Where two stretches run opposite ways under the finger it does nothing, so a stroke along a narrow hairpin leaves some of it unmended.
-- **Clear asks first,** and says how many feathers would go. Cancel has the focus. Cancel or Escape changes nothing, and keeps Redo, and confirming is one Undo step. Shortcuts do nothing while it asks. If another tab changes the design meanwhile, the question closes and clears nothing.
+- **Clear asks first,** and says how many feathers would go. Cancel has the focus. Cancel or Escape changes nothing, and keeps Redo, and confirming is one Undo step. Shortcuts do nothing while it asks, and a gesture that's under way is finished first. If another tab changes the design meanwhile, the question closes and clears nothing.
 - **If a saved design can't be read, the page says so,** and that these are the samples. The message stays until it's dismissed or the table is changed. A first visit shows none, and nor does a table that was saved empty.
 - **The six tools need a pointer.** The keyboard can choose a tool, undo, clear, save a picture and whirl the fan, but it can't use a tool or choose the feather for the label.
 
-These are proved, in [vane.stet](site/src/vane.stet), [strain.stet](site/src/strain.stet), [feather.stet](site/src/feather.stet), [preening.stet](site/src/preening.stet), [design.stet](site/src/design.stet), [gesture.stet](site/src/gesture.stet) with [jobs.stet](site/src/jobs.stet), [pointers.stet](site/src/pointers.stet), [framing.stet](site/src/framing.stet) and [pose.stet](site/src/pose.stet). A proof covers every call that returns, and doesn't rule out a panic.
+These are proved, in [app.stet](site/src/app.stet), [vane.stet](site/src/vane.stet), [strain.stet](site/src/strain.stet), [feather.stet](site/src/feather.stet), [preening.stet](site/src/preening.stet), [design.stet](site/src/design.stet), [gesture.stet](site/src/gesture.stet) with [jobs.stet](site/src/jobs.stet), [pointers.stet](site/src/pointers.stet), [framing.stet](site/src/framing.stet) and [pose.stet](site/src/pose.stet). A proof covers every call that returns, and doesn't rule out a panic.
 
 | Rule | What's proved | What's only tested |
 |-|-|-|
@@ -55,6 +55,7 @@ These are proved, in [vane.stet](site/src/vane.stet), [strain.stet](site/src/str
 | No tool makes a design that loading would refuse. | Every design keeps to the limits on ids and sizes that loading checks. Draw, Bend and Move check them at each step, and skip a step that would pass one. | Writing a design as text and reading it back. |
 | A pen outranks a touch. | A pen that comes down frees the canvas from any touch, and a free canvas is only refused to a palm. Every touch that's down with a pen is a palm, and stays one until it lands afresh. A touch that lands with no pen down isn't one. | That the page reports each pointer, drops the touch's gesture and stops a palm's click. The three palm scripts in [test/](test) try that with Chromium's emulated pen and touches, and not on a real tablet. |
 | The view comes in no closer than it was. | Drawing back and coming in both keep the scale to come back to. Coming in never passes it, and leaves alone a view that hasn't drawn back. | That it does come in, how far, and when, and what a resize or a reload does. |
+| Clear asks first. | The page only calls its Clear after a yes to a question. | The question's words and focus, Cancel, the shortcuts, and another tab's change. |
 
 A saved design is checked at run time, each time that it's read: for the order of its roots, a joint between each two, the limit of 24, distinct ids, and sizes that can be drawn.
 

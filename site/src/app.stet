@@ -1,3 +1,4 @@
+import widgets/dialog
 import widgets/tabs
 import widgets/toasts
 import widgets/tooltips
@@ -8,6 +9,9 @@ import ./label { Label }
 import ./stage { Stage }
 import ./studio
 import ./top_bar { TopBar }
+
+// Clearing the table takes a yes, whichever handler does it.
+claim before studio.clear() { dialog.confirm returned true }
 
 view Page() {
   <main
@@ -30,6 +34,7 @@ view Page() {
     </tabs.Panel>
     <Dock/>
     <keys.Help/>
+    <dialog.ConfirmDialog/>
     <toasts.ToastList/>
     <tooltips.Tooltips/>
   </main>

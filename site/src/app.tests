@@ -1,6 +1,6 @@
 import test_tabs { css, wait }
 import ./hand {
-  at, color_at, draw_quill, hold_along, is_painted, open_samples, open_studio, stroke, totals,
+  at, clear_table, color_at, draw_quill, hold_along, is_painted, open_samples, open_studio, stroke, totals,
 }
 
 with test_tabs
@@ -82,7 +82,7 @@ test "a feather takes the dye that's chosen, which shades from its base to its t
 test "clearing and drawing are undone and redone a step at a time" {
   tab = open_samples()
   expect totals(tab) == "5 feathers · 1,824 barbs" and tab.is_disabled("Undo")
-  tab.click("Clear the table")
+  clear_table(tab)
   expect tab.is_disabled("Clear the table")
   draw_quill(tab)
 

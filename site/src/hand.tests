@@ -12,8 +12,13 @@ pub fn open_samples() -> BrowserTab {
 
 pub fn open_studio() -> BrowserTab {
   tab = open_samples()
-  tab.click("Clear the table")
+  clear_table(tab)
   tab
+}
+
+pub fn clear_table(tab: BrowserTab) {
+  tab.click("Clear the table")
+  tab.click("Clear")
 }
 
 pub fn at(x: F64, y: F64) -> Point { Point { x, y } }

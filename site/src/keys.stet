@@ -27,6 +27,8 @@ var is_help_open = false
 pub fn open_help() { @is_help_open = true }
 
 pub fn press(event: KeyEvent) {
+  // A dialog keeps its own keys, but the focus can be outside it, as on a toast.
+  if studio.ask_to_clear.running { return }
   match @listener.press(event, commands) else return {
     :tool(tool) => {
       if dancer.mode == :fan { dancer.choose_mode(:feathers) }

@@ -1,6 +1,6 @@
 import json
 import test_tabs { css }
-import ./hand { at, open_samples, point_at }
+import ./hand { at, clear_table, open_samples, point_at }
 import ./shaft { Shaft }
 import ./vane { Joint }
 import ./workbench { table_with }
@@ -15,7 +15,7 @@ test "the label describes the feather under the pointer" {
   point_at(tab, at(-280, 215))
   expect tab.texts(css("aside h2")) == ["Sleek quill"]
   expect tab.texts(css("#counts"))[0].starts_with("314 barbs")
-  tab.click("Clear the table")
+  clear_table(tab)
   expect tab.count(css("aside")) == 0
 }
 

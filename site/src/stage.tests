@@ -3,7 +3,7 @@ import json
 import test_tabs { BrowserTab, css, wait }
 import ./camera { Camera }
 import ./design { Design }
-import ./hand { at, open_samples, totals }
+import ./hand { at, clear_table, open_samples, totals }
 import ./samples { sample_design }
 import ./workbench { stroked }
 
@@ -108,7 +108,7 @@ test "after any change to where the feathers lie, a view that drew back just fit
       wait(200ms)
       tab.click("Redo")
     }
-    :clear => tab.click("Clear the table")
+    :clear => clear_table(tab)
     :move => use_tool(tab, "Move", [top_base(tab), at(620, 374)])
     :pluck => use_tool(tab, "Pluck", [top_base(tab)])
   }

@@ -1,6 +1,7 @@
 // The page's state: the design, and the gesture that's changing it.
 import storage
 import extra/undo { History }
+import widgets/dialog
 import widgets/toasts
 import ./design { Design, most_feathers }
 import ./dye { Dye }
@@ -76,6 +77,24 @@ pub fn release() {
 
 pub fn cancel() { @gesture = none }
 
+pub action ask_to_clear() {
+  skip if running
+
+  // A gesture that went on behind the question would make its count wrong.
+  release()
+  asked_about = copy @design
+  is_sure = await dialog.confirm(
+    "Clear {asked_about.feathers.size.with_noun("feather", "feathers")} from the table?",
+    detail: "You can undo this until the page is closed or reloaded.",
+    accept: "Clear",
+    is_destructive: true,
+  )
+
+  // News of another tab's change may still be on its way.
+  @saved.read_again()
+  if is_sure and @design == asked_about { clear() }
+}
+
 pub fn clear() { keep(Design(), is_rearranged: true) }
 
 // Makes a change one step of the history, unless nothing has changed.
@@ -92,10 +111,11 @@ fn show(changed: Design, is_rearranged: Bool) {
   @saved.set(changed)
 }
 
-// After another tab has saved, finishing a gesture or undoing here would erase its work.
+// After another tab has saved, finishing a gesture, undoing or clearing here would erase its work.
 fn start_afresh() {
   @gesture = none
   @history.clear()
+  ask_to_clear.stop()
 }
 
 // In the middle of a gesture, this takes back just that gesture.

@@ -1,7 +1,7 @@
 import json
-import test_tabs { BrowserTab, css, wait }
+import test_tabs { BrowserTab, css, role, wait }
 import ./feather { Feather }
-import ./hand { at, draw_quill, hold_along, open_samples, open_studio, stroke, totals }
+import ./hand { at, clear_table, draw_quill, hold_along, open_samples, open_studio, stroke, totals }
 import ./shaft { Shaft }
 
 with test_tabs
@@ -68,4 +68,77 @@ test "a feather that's drawn beside one with the highest id is still there after
   draw_quill(tab)
   tab.reload()
   expect totals(tab) == "2 feathers · 600 barbs"
+}
+
+const question = css("dialog h2")
+
+test "Clear asks first, a no keeps Redo, and a yes is one step" {
+  set_time_limit(2m)
+  tab = open_samples()
+  draw_quill(tab)
+  tab.click("Undo")
+  tab.click("Clear the table")
+  expect tab.texts(question) == ["Clear 5 feathers from the table?"] and tab.is_focused("Cancel")
+  if each(true, false) { tab.press("escape") } else { tab.click("Cancel") }
+  expect tab.count(question) == 0 and totals(tab) == "5 feathers · 1,824 barbs"
+  expect tab.is_disabled("Undo")
+  tab.click("Redo")
+  expect totals(tab) == "6 feathers · 2,224 barbs"
+  clear_table(tab)
+  expect totals(tab) == "0 feathers · 0 barbs"
+  tab.click("Undo")
+  expect totals(tab) == "6 feathers · 2,224 barbs"
+}
+
+test "shortcuts do nothing while Clear asks, wherever the focus is" {
+  set_time_limit(2m)
+  tab = open_studio()
+  draw_quill(tab)
+  tab.click("Clear the table")
+  if each(false, true) {
+    tab.point_at(css("dialog"), -100, 0)
+    tab.pointer_down()
+    tab.pointer_up()
+  }
+
+  for key in ["ctrl+z", "x", "f", "w", "?"] { tab.press(key) }
+  expect tab.texts(question) == ["Clear 1 feather from the table?"]
+  tab.click("Cancel")
+  expect totals(tab) == "1 feather · 400 barbs"
+  expect tab.texts(css(".tool[aria-pressed=true]")) == ["Draw"]
+  tab.press("ctrl+z")
+  expect totals(tab) == "0 feathers · 0 barbs"
+}
+
+test "Clear in the middle of a stroke counts that feather, and a no keeps it" {
+  set_time_limit(2m)
+  tab = open_samples()
+  hold_along(tab, [at(-260, 0), at(261.3, 0)])
+  tab.press_in("Clear the table", "enter")
+  tab.point_at(css("dialog"), 600, 200)
+  tab.pointer_up()
+  expect tab.texts(question) == ["Clear 6 feathers from the table?"]
+  tab.press("enter")
+  expect tab.count(question) == 0 and totals(tab) == "6 feathers · 2,224 barbs"
+}
+
+test "another tab's change closes the question, and clears nothing" {
+  set_time_limit(2m)
+  tab = open_samples()
+  tab.click("Clear the table")
+  tab.store(:local, "design", saved_text(2))
+  expect tab.count(question) == 0 and totals(tab) == "2 feathers · 400 barbs"
+  expect tab.stored(:local, "design") == saved_text(2)
+  tab.click("Clear the table")
+  expect tab.texts(question) == ["Clear 2 feathers from the table?"]
+}
+
+test "a yes clears nothing if another tab's change hasn't been heard of yet" {
+  set_time_limit(2m)
+  tab = open_samples()
+  tab.click("Clear the table")
+  tab.store(:local, "design", saved_text(2), is_heard: false)
+  tab.click("Clear")
+  expect tab.stored(:local, "design") == saved_text(2)
+  expect totals(tab) == "2 feathers · 400 barbs"
 }

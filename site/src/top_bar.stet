@@ -42,7 +42,7 @@ pub view TopBar() {
         label="Clear the table"
         icon={icons.trash_2}
         disabled={studio.is_empty}
-        on.click={studio.clear()}
+        on.click={studio.ask_to_clear()}
       />
       <Command
         label="Save a picture"
