@@ -35,7 +35,7 @@ The table holds 24 feathers, and is kept in your browser. If another tab changes
 - **Down takes a bend's strain.** Where the greatest strain falls between two barbs that were never hooked, no hook has to open, so a plume may bend with no gap.
 - **Preening doesn't guess on a hairpin.** Where two stretches run opposite ways under the finger it does nothing, so a stroke along a narrow hairpin leaves some of it unmended.
 - **Clear asks first,** and says how many feathers would go. Cancel has the focus. Cancel or Escape changes nothing, and keeps Redo, and confirming is one Undo step. Shortcuts do nothing while it asks, and a gesture that's under way is finished first. If another tab changes the design meanwhile, the question closes and clears nothing.
-- **If a saved design can't be read, the page says so,** and that these are the samples. The message stays until it's dismissed or the table is changed. A first visit shows none, and nor does a table that was saved empty.
+- **If a saved design can't be read, the page says so,** and that these are the samples. The message stays until it's dismissed or the table is changed. A first visit shows none, and nor does a table that was saved empty. It also shows if the saved design is erased while the page is open. One that's erased while the page is closed can't be told from a first visit.
 - **The six tools need a pointer.** The keyboard can choose a tool, undo, clear, save a picture and whirl the fan, but it can't use a tool or choose the feather for the label.
 
 These are proved, in [app.stet](site/src/app.stet), [vane.stet](site/src/vane.stet), [strain.stet](site/src/strain.stet), [feather.stet](site/src/feather.stet), [preening.stet](site/src/preening.stet), [design.stet](site/src/design.stet), [gesture.stet](site/src/gesture.stet) with [jobs.stet](site/src/jobs.stet), [pointers.stet](site/src/pointers.stet), [framing.stet](site/src/framing.stet) and [pose.stet](site/src/pose.stet). A proof covers every call that returns, and doesn't rule out a panic.
@@ -65,7 +65,7 @@ Stroking along a shaft toward its tip never harms that feather, and stroking bac
 - A finger that touches the shaft, within 26, takes the way to the tip from the stretch that it's on, for every barb that it touches. So does one that has run off an end, until another stretch is nearer. Further out on the vane, each barb goes by the place where it grows, so a stroke midway between the arms of a wide hairpin mends one and ruffles the other. A stroke across the shaft does nothing.
 - Where a shaft crosses itself, doubles back to within 40 of itself, or hooks round by over 135 degrees within 40, the way to the tip is a guess, and the first point may not hold. The finger goes by the nearest stretch and any others within 15, so a stroke that strays or leaps may ruffle some barbs there. A finger that keeps right on the shaft, in steps of up to 8, still never harms it going up or mends it going down.
 
-The rest is only tested too: how pace becomes softness, the fan with its framing and its whirling, keeping feathers in sight, Undo, saving, and the page itself, whose tests draw with a pointer and read pixels back from the canvas and from saved pictures. They see a whirl sweep the plumes back on the canvas, but the barbs' fluttering is only tested before it's painted. [One script](test/focus_rings.mjs) measures the focus rings, and [another](test/lost_release.mjs) sees that a stroke is kept if the page never hears the button being let go, as when a context menu opens.
+The rest is only tested too: how pace becomes softness, the fan with its framing and its whirling, keeping feathers in sight, Undo, saving and the message about a design that can't be read, and the page itself, whose tests draw with a pointer and read pixels back from the canvas and from saved pictures. They see a whirl sweep the plumes back on the canvas, but the barbs' fluttering is only tested before it's painted. [One script](test/focus_rings.mjs) measures the focus rings, and [another](test/lost_release.mjs) sees that a stroke is kept if the page never hears the button being let go, as when a context menu opens.
 
 ## The code
 

@@ -48,3 +48,8 @@ canvas.tool-pluck { cursor: pointer; }
 canvas.mode-fan { cursor: grab; }
 
 .toasts { --toasts-inset: auto 1rem 9.5rem auto; }
+
+/* The dock is taller here, and a toast that stays mustn't cover its hint. */
+@media (max-width: 760px) and (min-height: 481px) {
+  .toasts { --toasts-inset: auto 1rem 11.5rem auto; }
+}

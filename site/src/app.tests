@@ -1,6 +1,7 @@
 import test_tabs { css, wait }
 import ./hand {
-  at, clear_table, color_at, draw_quill, hold_along, is_painted, open_samples, open_studio, stroke, totals,
+  at, clear_table, color_at, draw_quill, hold_along, is_painted, open_samples, open_studio, stroke,
+  totals,
 }
 
 with test_tabs

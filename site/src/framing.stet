@@ -6,7 +6,9 @@ import ./point { Point }
 // `home` is the scale that the camera had before it drew back, and that it comes in to.
 pub type Framing { pub readonly camera: Camera, home: F64 }
 
-pub fn Framing.new() -> Framing { Framing { camera: Camera { size: Point {}, scale: 1 }, home: 1 } }
+pub fn Framing.new() -> Framing {
+  Framing { camera: Camera { size: Point {}, scale: 1 }, home: 1 }
+}
 
 fn Framing.is_drawn_back(self) -> Bool { @camera.scale < @home }
 

@@ -22,7 +22,11 @@ test "however a feather is pushed about, the view is where it began or just hold
   first = copy framing.camera
   for _ in 0..4 {
     before = copy framing.camera
-    hand = Point { x: between(edit rng, -0.5, 1.5) * size.x, y: between(edit rng, -0.5, 1.5) * size.y }
+    hand = Point {
+      x: between(edit rng, -0.5, 1.5) * size.x,
+      y: between(edit rng, -0.5, 1.5) * size.y,
+    }
+
     held = design.feathers[0].shaft.spine().at(0.5 * F64(rng.below(3)))
     design = stroked(design, :move, [held, before.to_table(hand)])
     framing.come_in(design)

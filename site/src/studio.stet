@@ -28,6 +28,18 @@ live saved = storage.slot(
 
 live design = @saved.value
 
+// The samples stand in for a design that can't be read, or that was erased while the page was open.
+var was_changed_outside = false
+live is_design_lost = @saved.found is none and (@saved.is_unreadable or @was_changed_outside)
+
+// The toast goes when this task is stopped, which is once the table has been changed.
+task tell_of_lost_design {
+  run while @is_design_lost
+
+  message = "Your saved design couldn't be read, so these are the samples."
+  _ = await toasts.show_with_button(message, "OK", kind: :warning, duration: 0s)
+}
+
 // The design as it looks now, with any gesture that's under way.
 pub live shown = @gesture?.design else @design
 pub live stub = @gesture.map(it => it.stub()) else []
@@ -116,6 +128,7 @@ fn start_afresh() {
   @gesture = none
   @history.clear()
   ask_to_clear.stop()
+  @was_changed_outside = true
 }
 
 // In the middle of a gesture, this takes back just that gesture.

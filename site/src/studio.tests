@@ -142,3 +142,83 @@ test "a yes clears nothing if another tab's change hasn't been heard of yet" {
   expect tab.stored(:local, "design") == saved_text(2)
   expect totals(tab) == "2 feathers · 400 barbs"
 }
+
+const lost_design = "Your saved design couldn't be read, so these are the samples."
+
+fn open_damaged() -> BrowserTab {
+  tab = open_samples()
+  draw_quill(tab)
+  text = tab.stored(:local, "design") else panic("a drawing is saved")
+  tab.store(:local, "design", text.first_bytes(text.size - 1), is_heard: false)
+  tab.reload()
+  tab
+}
+
+test "the page says that a design can't be read, until the table is changed" {
+  set_time_limit(2m)
+  tab = open_damaged()
+  tab.set_frame_rate(1)
+  wait(30s)
+
+  // A tap changes nothing.
+  stroke(tab, [at(0, 200)])
+  expect totals(tab) == "5 feathers · 1,824 barbs" and tab.is_visible(lost_design)
+  draw_quill(tab)
+  expect not tab.is_visible(lost_design)
+  tab.reload()
+  expect totals(tab) == "6 feathers · 2,224 barbs" and not tab.is_visible(lost_design)
+}
+
+test "a change ends that message even if it can't be saved, and Undo doesn't bring it back" {
+  set_time_limit(2m)
+  tab = open_damaged()
+  tab.set_storage_full(each(false, true))
+  draw_quill(tab)
+  expect totals(tab) == "6 feathers · 2,224 barbs" and not tab.is_visible(lost_design)
+  tab.click("Undo")
+  expect totals(tab) == "5 feathers · 1,824 barbs" and not tab.is_visible(lost_design)
+}
+
+test "that message can be dismissed, and comes again if another design is lost" {
+  set_time_limit(2m)
+  tab = open_damaged()
+  tab.click(each("OK", "Dismiss"))
+  wait(1s)
+  expect not tab.is_visible(lost_design)
+  tab.store(:local, "design", saved_text(1))
+  tab.store(:local, "design", none)
+  expect tab.is_visible(lost_design)
+}
+
+test "the samples never replace a design without a word, whatever another tab leaves" {
+  set_time_limit(2m)
+  tab = open_samples()
+  tab.store(:local, "design", saved_text(1))
+  expect totals(tab) == "1 feather · 200 barbs" and not tab.is_visible(lost_design)
+  broken_rule = saved_text(1).replace(`"roots":[0,`, `"roots":[999,`)
+  left = each(none, some(""), some("null"), some(broken_rule))
+  tab.store(:local, "design", left)
+
+  // An open page keeps its design if the saved one is damaged, though not if that's erased.
+  if left is not none {
+    expect totals(tab) == "1 feather · 200 barbs" and not tab.is_visible(lost_design)
+    tab.reload()
+  }
+
+  expect totals(tab) == "5 feathers · 1,824 barbs" and tab.is_visible(lost_design)
+  tab.store(:local, "design", saved_text(2))
+  expect totals(tab) == "2 feathers · 400 barbs" and not tab.is_visible(lost_design)
+}
+
+test "a first visit has no such message, and nor has a table that was saved empty" {
+  set_time_limit(2m)
+  tab = open_samples()
+  tab.hide()
+  tab.show()
+  tab.click("Clear the table")
+  tab.click("Cancel")
+  expect tab.count(css(".toast")) == 0
+  clear_table(tab)
+  tab.reload()
+  expect totals(tab) == "0 feathers · 0 barbs" and tab.count(css(".toast")) == 0
+}
