@@ -15,10 +15,16 @@ try {
     await expectNoEffect(`Draw with a palm on ${name}`, await tap(palm, name), stroke, setUp);
   }
 
+  await click("Clear the table");
+  const [yes, no] = [await tap(palm, "Clear"), await tap(pen, "Cancel")];
+  await click("Cancel");
+  await expectNoEffect("The pen's Cancel with a palm on Clear", yes, no, [...setUp, () => click("Clear the table")]);
+
   // However the pen was last lifted, a finger alone can press a button.
   for (const [how, penSteps] of Object.entries({
     "a stroke": stroke,
     "a tap on a disabled button": await tap(pen, "Undo"),
+    "a tap in a dialog": [() => click("Clear the table"), ...no],
     "a slide off the page": along(pen, [[1150, 780], [1150, 900]]),
     "a release that the page never heard": [() => pen.down(bare), () => pen.hover(bare)],
   })) {
