@@ -23,7 +23,16 @@ Use a mouse, a pen or a finger. Press `?` for the keyboard's shortcuts. Tab show
 
 The label counts the barbs, clumps and gaps of the feather that you point at, and charts its clumps. A gap is a hook that has come apart. Down has few hooks to begin with, so preening smooths a plume but never turns it into a quill, and even a quill has a few small clumps at its base.
 
-**Fan** repeats your feathers in mirrored tiers, with plumes at the back and quills in front. A fan of tight curls is drawn smaller, so that it fits. Drag it, fling it or press Whirl. The download button saves either view as a picture.
+**Fan** repeats your feathers in mirrored tiers. A long fan, or one of tight curls, is drawn smaller, so that it fits. Drag it, fling it or press Whirl. The download button saves either view as a picture.
+
+The fan's panel has three tiers, Back, Middle and Front, and a place called Aside. Send a feather to another tier, where it goes last, move it earlier or later, or set it aside. Below them is the list of feathers to buy, which can be saved as plume-list.csv.
+
+| Setting | Whole numbers | When automatic |
+|-|-|-|
+| A tier's ribs | Up to 47. For k feathers at least 2k − 1, and for none at least 1 | 11, or as many as it needs |
+| Its spread | 20° to 180°, between the outermost ribs | 150° |
+| Its length | 15 to 90 cm | 50, 39 and 30 for the tiers in use, from the back, and 30 for an empty one |
+| Fans | 1 to 99, which multiplies the list | 1 |
 
 The table holds 24 feathers, and is kept in your browser. If another tab changes it, this one follows, and forgets its Undo history.
 
@@ -36,7 +45,12 @@ The table holds 24 feathers, and is kept in your browser. If another tab changes
 - **Preening doesn't guess on a hairpin.** Where two stretches run opposite ways under the finger it does nothing, so a stroke along a narrow hairpin leaves some of it unmended.
 - **Clear asks first,** and says how many feathers would go. Cancel has the focus. Cancel or Escape changes nothing, and keeps Redo, and confirming is one Undo step. Shortcuts do nothing while it asks, and a gesture that's under way is finished first. If another tab changes the design meanwhile, the question closes and clears nothing.
 - **If a saved design can't be read, the page says so,** and that these are the samples. The message stays until it's dismissed or the table is changed. A first visit shows none, and nor does a table that was saved empty. It also shows if the saved design is erased while the page is open. One that's erased while the page is closed can't be told from a first visit.
-- **The six tools need a pointer.** The keyboard can choose a tool, undo, clear, save a picture and whirl the fan, but it can't use a tool or choose the feather for the label.
+- **The fan is automatic until you change it.** Plumes are then in Back, soft feathers in Middle and quills in Front, with the uppermost on the table first. Your first change keeps everything else as it stands. After that a new feather goes last in its kind's tier, a plucked one leaves, and no other tool alters the arrangement. Automatic and Clear forget it, but plucking the last feather doesn't. Each change is one Undo step. Typing the value that a field already has is no change, so it leaves the fan automatic.
+- **A tier's first feather takes the middle rib,** or the innermost pair if the count is even. The next ones take mirrored pairs outward, and then the order repeats. Ribs are evenly spaced, and a lone one stands upright. They rise if a feather that joins needs them to, and never fall by themselves. An empty tier has none in the fan, but keeps its settings.
+- **A typed value counts on Enter, or on leaving its field.** One that isn't allowed changes nothing, and the page gives the range. Typing sets off no shortcut.
+- **The list to buy has a row for each dye, kind and length.** The longest come first, and then they go alphabetically by dye, and by kind.
+- **The arrangement is saved with the design.** An older save opens as automatic, and one whose arrangement breaks these rules counts as a design that can't be read.
+- **The six tools need a pointer.** The keyboard can choose a tool, undo, clear, save a picture, and arrange and whirl the fan, but it can't use a tool or choose the feather for the label.
 
 These are proved, in [app.stet](site/src/app.stet), [vane.stet](site/src/vane.stet), [strain.stet](site/src/strain.stet), [feather.stet](site/src/feather.stet), [preening.stet](site/src/preening.stet), [design.stet](site/src/design.stet), [gesture.stet](site/src/gesture.stet) with [jobs.stet](site/src/jobs.stet), [pointers.stet](site/src/pointers.stet), [framing.stet](site/src/framing.stet) and [pose.stet](site/src/pose.stet). A proof covers every call that returns, and doesn't rule out a panic.
 
