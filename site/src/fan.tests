@@ -1,12 +1,6 @@
 import ./point { Point }
 import ./shaft { Shaft }
-
-fn design_of(softnesses: [F64]) -> Design {
-  var design = Design()
-  shaft = Shaft.through([Point {}, Point { x: 100 }])
-  for softness in softnesses { design.put(Feather.grow(design.next_id(), shaft, softness)) }
-  design
-}
+import ./workbench { design_of }
 
 expect ribs_of(Design()) == []
 

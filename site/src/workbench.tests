@@ -6,10 +6,19 @@ import ./feather { Feather, Side }
 import ./gesture { Gesture, Tool }
 import ./hand { at }
 import ./point { Point }
+import ./shaft { Shaft }
 
 pub fn table_with(feather: Feather) -> Design {
   var design = Design()
   design.put(feather)
+  design
+}
+
+// Short straight feathers, whose ids count from 1.
+pub fn design_of(softnesses: [F64]) -> Design {
+  var design = Design()
+  shaft = Shaft.through([Point {}, Point { x: 100 }])
+  for softness in softnesses { design.put(Feather.grow(design.next_id(), shaft, softness)) }
   design
 }
 
