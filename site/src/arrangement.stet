@@ -109,6 +109,13 @@ pub fn Arrangement.count_of(self, id: Int) -> Int {
     + @aside.count(it => it == id)
 }
 
+// Whether each of these feathers is in exactly one place, and nothing else is in any.
+pub fn Arrangement.holds_just(self, feathers: [Frozen<Feather>]) -> Bool {
+  @size() == feathers.size
+    and feathers.all(feather => @count_of(feather.id) == 1)
+    and places.all(place => @ids_in(place).all(id => feathers.any(feather => feather.id == id)))
+}
+
 // Puts a feather after `index` others in a place, or else last.
 pub fn Arrangement.insert(edit self, id: Int, place: Place, index: Size = most_ids) {
   proved require @size() < most_ids
@@ -140,6 +147,17 @@ pub fn Arrangement.remove(edit self, id: Int) {
   @middle.ids.retain(other => other != id)
   @front.ids.retain(other => other != id)
   @aside.retain(other => other != id)
+}
+
+// Does nothing if there's no such feather.
+pub fn Arrangement.move(edit self, id: Int, place: Place, index: Size = most_ids) {
+  proved require @size() <= most_ids and @count_of(id) <= 1
+  claim every other: Int { @count_of(other) == (old self).count_of(other) }
+  claim @size() == (old self).size()
+
+  if @count_of(id) == 0 { return }
+  @remove(id)
+  @insert(id, place, index: index)
 }
 
 pub type Setting = ribs(Depth) | spread(Depth) | length(Depth) | fans

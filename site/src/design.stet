@@ -1,5 +1,7 @@
-// A design is the feathers on the table, from the bottom of the pile to the top.
+// A design is the feathers on the table, from the bottom of the pile to the top, and how they're
+// arranged in the fan.
 import json { Json }
+import ./arrangement { Arrangement, Place, Setting, usual_depth }
 import ./feather { Feather }
 import ./point { Point }
 import ./preening { is_on, is_preened_from, preen }
@@ -9,8 +11,12 @@ pub const most_feathers = 24
 
 const id_limit = 1_000_000_000
 
-// The feathers are frozen so that copies of a design can share them.
-pub type Design { pub readonly feathers: List<Frozen<Feather>> = [] }
+// The feathers are frozen so that copies of a design can share them. `by_hand` is none while the
+// fan is automatic.
+pub type Design {
+  pub readonly feathers: List<Frozen<Feather>> = [],
+  pub readonly by_hand: Arrangement? = none,
+}
   claim @feathers.size <= most_feathers
   // allow(slow-guard): the claim above has kept it to 24 feathers.
   claim every later in 0..@feathers.size {
@@ -18,13 +24,14 @@ pub type Design { pub readonly feathers: List<Frozen<Feather>> = [] }
   }
   // Whatever is on the table can be read back once it's saved.
   claim every feather in @feathers { can_be_drawn(feather.value) }
+  claim if @by_hand is some(arrangement) { arrangement.holds_just(@feathers) }
 
-pub Design is Json
+pub Design is Json { by_hand as "arrangement" }
 
 pub fn Design.new() -> Design { Design {} }
 
 // Reads a saved design, which may have been damaged or written by hand. Decoding refuses one that
-// breaks a claim of its own or of a vane's.
+// breaks a claim of its own, of a vane's or of its arrangement's.
 pub fn Design.parse(text: Str) -> Design? { json.try_decode<Design>(text) }
 
 // These limits are far beyond anything that a hand can make.
@@ -66,7 +73,8 @@ pub fn Design.feather_at(self, point: Point) -> Frozen<Feather>? {
   @feathers.last_where(feather => is_on(feather.value, point))
 }
 
-// Puts a feather in the place of the one that has its id, or else on top.
+// Puts a feather in the place of the one that has its id, or else on top, and last in its kind's
+// tier.
 pub fn Design.put(edit self, take feather: Feather) {
   proved require @has(feather.id) or not @is_full()
   require can_be_drawn(feather)
@@ -79,14 +87,34 @@ pub fn Design.put(edit self, take feather: Feather) {
 
   match @feathers.find_where(other => other.id == feather.id) {
     some(i) => @feathers[i] = Frozen.of(feather)
-    none => @feathers.push(Frozen.of(feather))
+    none => {
+      if edit @by_hand is some(arrangement) {
+        arrangement.insert(feather.id, :tier(usual_depth(feather.kind())))
+      }
+
+      @feathers.push(Frozen.of(feather))
+    }
   }
+}
+
+// Lays a feather that's already on the table on top of the others.
+pub fn Design.put_on_top(edit self, take feather: Feather) {
+  proved require @has(feather.id)
+  require can_be_drawn(feather)
+  claim @find(feather.id) is some(found) and identical(found.value, old feather)
+  claim identical(@others(feather.id), (old self).others(feather.id))
+  claim identical(@by_hand, old @by_hand)
+
+  id = feather.id
+  @feathers.retain(other => other.id != id)
+  @feathers.push(Frozen.of(feather))
 }
 
 pub fn Design.remove(edit self, id: Int) {
   claim identical(@feathers[..], (old self).others(id))
 
   @feathers.retain(feather => feather.id != id)
+  if edit @by_hand is some(arrangement) { arrangement.remove(id) }
 }
 
 // Strokes every feather that's in the finger's way.
@@ -104,5 +132,33 @@ pub fn Design.preened(self, from: Point, to: Point) -> Design {
     feathers.push(if after == before.value { before } else { Frozen.of(after) })
   }
 
-  Design { feathers }
+  Design { ..copy self, feathers }
+}
+
+pub fn Design.arrangement(self) -> Arrangement {
+  claim result.holds_just(@feathers)
+
+  @by_hand else Arrangement.automatic(@feathers)
+}
+
+// `send` puts a feather last in a place, and `move` puts it after `index` others.
+pub type Change =
+  | send(id: Int, place: Place)
+  | move(id: Int, place: Place, index: Size)
+  | set(setting: Setting, value: Int)
+  | automatic
+
+// A change that isn't allowed, or that changes nothing, leaves an automatic fan automatic.
+pub fn Design.arranged(self, change: Change) -> Design {
+  claim identical(result.feathers, @feathers)
+
+  var arrangement = @arrangement()
+  match change {
+    :send(id, place) => arrangement.move(id, place)
+    :move(id, place, index) => arrangement.move(id, place, index: index)
+    :set(setting, value) => _ = arrangement.set(setting, value)
+    :automatic => return Design { ..self, by_hand: none }
+  }
+
+  if arrangement == @arrangement() { self } else { Design { ..self, by_hand: arrangement } }
 }

@@ -1,5 +1,6 @@
 import random
-import ./gesture { Tool }
+import ./arrangement { places }
+import ./gesture { Gesture, Tool }
 import ./hand { at }
 import ./samples { sample_design }
 import ./shaft { Shaft }
@@ -53,4 +54,92 @@ test "and so can what they make of a design that's at a limit" {
     design = stroked(stroked(table_with(feather), tool, line), tool, line.reversed())
     expect Design.parse(json.encode(design)) == design
   }
+}
+
+// The samples' ids.
+const swan = 1
+const flamingo = 2
+const pheasant = 3
+const jay = 4
+const peacock = 5
+
+fn ids_by_place(design: Design) -> List<List<Int>> {
+  places.map(place => copy design.arrangement().ids_in(place))
+}
+
+test "the first change keeps everything else as it stands, and Automatic forgets it" {
+  design = sample_design().arranged(:send(flamingo, :aside))
+  expect ids_by_place(design) == [[], [swan], [peacock, jay, pheasant], [flamingo]]
+  expect design.arrangement().value_of(:length(:back)) == 50
+  expect design.arrangement().value_of(:length(:middle)) == 39
+  expect design.arranged(:automatic) == sample_design()
+}
+
+test "a change that's refused, or that changes nothing, leaves the fan automatic" {
+  change = each(
+    Change.set(:ribs(:front), 4),
+    Change.set(:ribs(:front), 11),
+    Change.send(pheasant, :tier(:front)),
+    Change.move(peacock, :tier(:front), 0),
+    Change.send(99, :aside),
+  )
+  expect sample_design().arranged(change) == sample_design()
+}
+
+test "only Draw and Pluck alter an arrangement" {
+  design = sample_design().arranged(:send(peacock, :tier(:back)))
+  on_pheasant = design.feathers[2].shaft.spine().at(0.9)
+  tool = each(Tool.preen, :split, :bend, :move)
+  after = stroked(design, tool, [on_pheasant, on_pheasant + at(60, 100)])
+  expect after.feathers != design.feathers and after.by_hand == design.by_hand
+}
+
+test "a new feather takes nothing from the plucked one whose id it has" {
+  var design = sample_design().arranged(:send(jay, :aside))
+  design.remove(jay)
+  design = stroked(design, :draw, [at(0, 0), at(300, 0)])
+  expect design.has(jay)
+    and ids_by_place(design) == [[flamingo], [swan], [peacock, pheasant, jay], []]
+}
+
+test "a stroke that starts as a quill and ends as a plume only adds ribs to Back" {
+  design = sample_design().arranged(:set(:ribs(:front), 5)).arranged(:set(:ribs(:back), 1))
+  var gesture = Gesture(design, :draw, :swan, at(0, 0), 0)
+  gesture.extend(at(80, 0), 20)
+  expect gesture.design.arrangement().value_of(:ribs(:front)) == 7
+  for i in 1..=60 {
+    gesture.extend(at(80.0 + 10.0 * F64(i), 0), 20.0 + 80.0 * F64(i))
+  }
+
+  expect ids_by_place(gesture.design) == [[flamingo, 6], [swan], [peacock, jay, pheasant], []]
+  expect gesture.design.arrangement().value_of(:ribs(:front)) == 5
+  expect gesture.design.arrangement().value_of(:ribs(:back)) == 3
+}
+
+test "an arrangement is saved, and a design from before there were any is automatic" {
+  design = sample_design().arranged(:send(jay, :aside))
+  expect Design.parse(json.encode(design)) == design
+  expect Design.parse(`{"feathers":` + json.encode(design.feathers) + "}") == sample_design()
+}
+
+test "a saved arrangement that breaks a rule is refused" {
+  text = json.encode(sample_design().arranged(:send(jay, :aside)))
+  (sound, damaged) = each(
+    (`"aside":[4]`, `"aside":[]`),
+    (`"aside":[4]`, `"aside":[4,4]`),
+    (`"aside":[4]`, `"aside":[4,6]`),
+    (`"aside":[4]`, `"aside":[5]`),
+    (`"aside":[4]`, `"aside":[6]`),
+    (`[5,3],"rib_count":11`, `[5,3],"rib_count":2`),
+    (`"rib_count":11`, `"rib_count":48`),
+    (`"rib_count":11`, `"rib_count":7.5`),
+    (`"spread":150`, `"spread":19`),
+    (`"spread":150`, `"spread":181`),
+    (`"length":39}`, `"length":14}`),
+    (`"length":39}`, `"length":91}`),
+    (`"fans":1`, `"fans":0`),
+    (`"fans":1`, `"fans":100`),
+    (`"middle":`, `"center":`),
+  )
+  expect text.contains(sound) and Design.parse(text.replace(sound, damaged)) is none
 }

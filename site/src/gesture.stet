@@ -34,7 +34,7 @@ pub type Gesture {
   held: Frozen<Feather>?,
   start: Point,
   last: Point,
-  before: ProofOnly<Design>,
+  before: Design,
 }
   // However long a gesture goes on, its tool does nothing but its own job.
   claim match @tool {
@@ -45,6 +45,7 @@ pub type Gesture {
     :move => has_moved(@before, @design, @held?.id)
     :pluck => has_plucked(@before, @design, @held?.id)
   }
+  claim @tool is :draw | :pluck or identical(@design.by_hand, @before.by_hand)
   claim if @held is some(held) {
     any feather in @before.feathers { identical(feather, held) }
   }
@@ -67,7 +68,7 @@ pub fn Gesture.new(design: Design, tool: Tool, dye: Dye, at: Point, time: F64) -
     held,
     start: at,
     last: at,
-    before: proof_only(design),
+    before: design,
   }
 
   if tool == :split { gesture.split(at) }
@@ -106,7 +107,11 @@ fn Gesture.draw(edit self, to: Point, time: F64) {
   @stroke.extend(to, time)
   if not @stroke.is_long_enough() { return }
   feather = Feather.grow(id, Shaft.through(@stroke.path), @stroke.softness(), dye: @dye)
-  if feather.shaft.length >= shortest_shaft and can_be_drawn(feather) { @design.put(feather) }
+  if not (feather.shaft.length >= shortest_shaft and can_be_drawn(feather)) { return }
+
+  // Its kind may have changed too, and a tier that it only passed through mustn't keep more ribs.
+  @design = @before
+  @design.put(feather)
 }
 
 fn Gesture.preen(edit self, to: Point) {
@@ -148,6 +153,5 @@ fn Gesture.move(edit self, to: Point) {
   var feather = copy (@held else return).value
   feather.shaft.base += to - @start
   if not can_be_drawn(feather) { return }
-  @design.remove(feather.id)
-  @design.put(feather)
+  @design.put_on_top(feather)
 }
