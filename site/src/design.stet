@@ -141,6 +141,10 @@ pub fn Design.arrangement(self) -> Arrangement {
   @by_hand else Arrangement.automatic(@feathers)
 }
 
+pub fn Design.feathers_in(self, place: Place) -> List<Frozen<Feather>> {
+  @arrangement().ids_in(place).map(id => @find(id) else panic("what's arranged is on the table"))
+}
+
 // `send` puts a feather last in a place, and `move` puts it after `index` others.
 pub type Change =
   | send(id: Int, place: Place)

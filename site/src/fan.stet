@@ -1,50 +1,57 @@
-// How a design is gathered into a fan. Each kind of feather makes a tier, with the plumes at the
-// back, and a tier repeats its feathers in mirrored pairs until it's full.
+// How a design is gathered into a fan. A tier repeats its feathers in mirrored pairs until it's
+// full.
+import math { pi }
+import ./arrangement { Depth, Tier }
 import ./design { Design }
-import ./feather { Feather, Kind, on_shaft }
+import ./feather { Feather, on_shaft }
 
-const back_tier_length = 505.0
-const fewest_pairs = 5
+const units_per_centimeter = 10.1
 
-// The angle from upright to a tier's outermost ribs.
-const spread = 1.3
-
-// One copy of a feather in the fan. `angle` is from upright.
-pub data Rib { feather: Frozen<Feather>, angle: F64, scale: F64, is_mirrored: Bool }
+// One copy of a feather in the fan. `angle` is from upright, and `length` is in centimeters.
+pub data Rib { feather: Frozen<Feather>, angle: F64, length: Int, scale: F64, is_mirrored: Bool }
 
 // The ribs from back to front.
 pub fn ribs_of(design: Design) -> List<Rib> {
-  var ribs = List<Rib>(), length = back_tier_length
-  for kind in [Kind.plume, Kind.soft, Kind.quill] {
-    feathers = design.feathers.filter(feather => feather.kind() == kind)
-    if feathers.is_empty() { continue }
-    ribs.append(tier_of(feathers, length))
-    length *= 0.78
+  arrangement = design.arrangement()
+  var ribs = List<Rib>()
+  for depth in Depth.all { ribs.append(ribs_in(arrangement.tier(depth), design)) }
+  ribs
+}
+
+// The first feather takes the middle rib or the innermost pair, and lies over its neighbors.
+fn ribs_in(tier: Tier, design: Design) -> List<Rib> {
+  var ribs = List<Rib>()
+  if tier.ids.is_empty() { return ribs }
+  for slot in reverse 0..(tier.rib_count + 1) / 2 {
+    feather =
+      design.find(tier.ids[slot % tier.ids.size]) else panic("a tier's feathers are on the table")
+    half_gaps = 2 * slot + 1 - tier.rib_count % 2
+    rib = rib_of(feather, tier, half_gaps)
+    ribs.push(rib)
+    if half_gaps > 0 { ribs.push(rib.mirrored()) }
   }
 
   ribs
 }
 
-// The uppermost feather on the table takes the middle, and lies over its neighbors.
-fn tier_of(feathers: [Frozen<Feather>], length: F64) -> List<Rib> {
-  pairs = max(fewest_pairs, feathers.size - 1)
-  var ribs = List<Rib>()
-  for slot in reverse 0..=pairs {
-    feather = feathers[feathers.size - 1 - slot % feathers.size]
-    angle = spread * F64(slot) / F64(pairs)
+// The rib that's this many halves of a gap to the right of upright.
+fn rib_of(feather: Frozen<Feather>, tier: Tier, half_gaps: Int) -> Rib {
+  degrees = F64(tier.spread * half_gaps) / F64(2 * max(tier.rib_count - 1, 1))
 
-    // A saved shaft may have no length at all.
-    scale = length / max(feather.shaft.reach().length() + feather.barb_length(:right, 0.95), 1.0)
-
+  // A saved shaft may have no length at all.
+  on_table = max(feather.shaft.reach().length() + feather.barb_length(:right, 0.95), 1.0)
+  Rib {
+    feather,
+    angle: degrees * pi / 180,
+    length: tier.length,
+    scale: F64(tier.length) * units_per_centimeter / on_table,
     // A curved feather is turned to droop away from the middle.
-    curls_left = feather.shaft.heading_at(1) < feather.shaft.heading_at(0)
-    ribs.push(Rib { feather, angle, scale, is_mirrored: curls_left })
-    if slot > 0 {
-      ribs.push(Rib { feather, angle: -angle, scale, is_mirrored: not curls_left })
-    }
+    is_mirrored: feather.shaft.heading_at(1) < feather.shaft.heading_at(0),
   }
+}
 
-  ribs
+fn Rib.mirrored(self) -> Rib {
+  Rib { ..self, angle: -@angle, is_mirrored: not @is_mirrored }
 }
 
 // How far a fan reaches from its pivot: at the most, upward and downward.

@@ -41,12 +41,17 @@ pub data Placement {
 
 // The placements from back to front.
 pub fn lay_out(design: Design, grip: Grip, air: Air) -> List<Placement> {
-  if grip.gathered > 0.0 { return ribs_of(design).map(rib => in_fan(rib, grip, air)) }
-  design.feathers.map(feather => Placement {
-    feather,
-    at: feather.shaft.base,
-    heading: feather.shaft.reach().angle(),
-  })
+  if grip.gathered == 0.0 { return design.feathers.map(feather => on_table(feather, 1)) }
+  ribs = ribs_of(design).map(rib => in_fan(rib, grip, air))
+  if grip.gathered == 1.0 { return ribs }
+
+  // A feather that's aside shrinks away where it lies.
+  aside = design.feathers_in(:aside).map(feather => on_table(feather, 1.0 - grip.gathered))
+  aside + ribs
+}
+
+fn on_table(feather: Frozen<Feather>, scale: F64) -> Placement {
+  Placement { feather, at: feather.shaft.base, heading: feather.shaft.reach().angle(), scale }
 }
 
 fn in_fan(rib: Rib, grip: Grip, air: Air) -> Placement {

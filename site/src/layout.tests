@@ -3,7 +3,7 @@ import ./bounds { Bounds }
 import ./fan { extent_of }
 import ./pose { resting_pose }
 import ./samples { sample_design }
-import ./workbench { any_feather, between, stroked, tousled }
+import ./workbench { any_change, any_feather, between, stroked, tousled }
 
 fn placements_at(gathered: F64) -> List<Placement> {
   design = sample_design()
@@ -19,7 +19,8 @@ test "in the fan, every feather is at the pivot, and the outermost two mirror ea
   expect placements.all(placement => placement.at.distance_to(Point { y: 176 }) < 1.0)
   (right, left) = (placements[0], placements[1])
   expect right.flip == 1.0 and left.flip == -1.0
-  expect right.heading.is_near(1.3 - pi / 2, 0.001) and left.heading.is_near(-1.3 - pi / 2, 0.001)
+  expect right.heading.is_near(-15.0 * pi / 180, 0.001)
+    and left.heading.is_near(-165.0 * pi / 180, 0.001)
 }
 
 test "the feathers set off for the fan from where they lay" {
@@ -27,6 +28,17 @@ test "the feathers set off for the fan from where they lay" {
     expect placement.at.distance_to(placement.feather.shaft.base) < 0.1
     expect placement.scale.is_near(1, 0.001) and placement.flip.is_near(1, 0.001)
   }
+}
+
+test "a feather that's aside shrinks where it lies, and is gone once the fan is gathered" {
+  design = sample_design().arranged(:send(4, :aside))
+  jays = [0.0, 0.5, 1.0].map(gathered => {
+    grip = Grip(Camera(Point { x: 1280, y: 640 }, design), extent_of(design), Whirl(), gathered)
+    lay_out(design, grip, Air {}).filter(placement => placement.feather.id == 4)
+  })
+
+  expect jays.map(found => found.map(jay => jay.scale)) == [[1.0], [0.5], []]
+  expect jays[1][0].at == jays[0][0].at
 }
 
 test "a rush of air shakes the fan's ribs a little, each in its own time" {
@@ -62,22 +74,39 @@ fn placed(placement: Placement, point: Point) -> Point {
     + Point.toward(placement.heading + turn) * (point.distance_to(shaft.base) * placement.scale)
 }
 
-test "any fan at rest is all in the picture, and fills most of it one way" (seed: u32) {
-  set_time_limit(2m)
-  var rng = random.new(seed)
-  design = any_design(edit rng)
-  camera = any_camera(edit rng, design)
+// In pixels from the middle of the canvas.
+fn bounds_of_fan(design: Design, camera: Camera, grip: Grip) -> Bounds {
   var bounds = Bounds(Point {})
-  for placement in lay_out(design, Grip(camera, extent_of(design), Whirl(), 1), Air {}) {
+  for placement in lay_out(design, grip, Air {}) {
     for barbs in resting_pose(placement.feather.value).barbs.chunks(5) {
       bounds.include(placed(placement, barbs[0].curve.tip) * camera.scale)
     }
   }
 
+  bounds
+}
+
+test "any fan at rest is all in the picture, and fills most of it one way" (seed: u32) {
+  set_time_limit(2m)
+  var rng = random.new(seed)
+  design = any_design(edit rng)
+  camera = any_camera(edit rng, design)
+  bounds = bounds_of_fan(design, camera, Grip(camera, extent_of(design), Whirl(), 1))
   half = camera.size / 2
   expect -half.x < bounds.low.x and bounds.high.x < half.x
   expect -half.y < bounds.low.y and bounds.high.y < half.y
   expect max(bounds.size().x / camera.size.x, bounds.size().y / camera.size.y) > 0.6
+}
+
+test "and any arranged fan is all in the picture too" (seed: u32) {
+  set_time_limit(2m)
+  var rng = random.new(seed), design = any_design(edit rng)
+  for _ in 0..30 { design = design.arranged(any_change(edit rng, design)) }
+  camera = any_camera(edit rng, design)
+  bounds = bounds_of_fan(design, camera, Grip(camera, extent_of(design), Whirl(), 1))
+  half = camera.size / 2
+  expect -half.x < bounds.low.x and bounds.high.x < half.x
+  expect -half.y < bounds.low.y and bounds.high.y < half.y
 }
 
 test "a fan is painted as large as it's shown, though a feather lay far out on the table" {

@@ -1,7 +1,8 @@
 // Helpers for tests of the rules, which make feathers with the tools but without the page.
 import math { pi }
 import random { Rng }
-import ./design { Design }
+import ./arrangement { Depth, Setting, places }
+import ./design { Change, Design }
 import ./feather { Feather, Side }
 import ./gesture { Gesture, Tool }
 import ./hand { at }
@@ -80,4 +81,17 @@ pub fn tousled(edit rng: Rng, take feather: Feather) -> Feather {
   }
 
   feather
+}
+
+// A change to the arrangement. A setting often goes to an end of its range.
+pub fn any_change(edit rng: Rng, design: Design) -> Change {
+  (id, place) = (1 + rng.below(design.feathers.size + 1), places[rng.below(places.size)])
+  depth = Depth.all[rng.below(3)]
+  setting = [Setting.ribs(depth), :spread(depth), :length(depth), :fans][rng.below(4)]
+  (least, most) = design.arrangement().range_of(setting)
+  match rng.below(4) {
+    0 => :send(id, place)
+    1 => :move(id, place, rng.below(5))
+    else => :set(setting, [least, most, least + rng.below(most - least + 1)][rng.below(3)])
+  }
 }
