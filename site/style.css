@@ -4,7 +4,9 @@
 
 :root {
   --velvet: #140d17;
+  --plum: #261930;
   --gold: #e2c283;
+  --faint-gold: rgb(226 194 131 / 0.5);
   --hairline: rgb(226 194 131 / 0.16);
   --font-heading: "Iowan Old Style", "Palatino Linotype", Palatino, Georgia, "Liberation Serif", serif;
 }
@@ -12,6 +14,9 @@
 body { background: var(--velvet); }
 
 .studio {
+  --panel-width: min(24rem, 45vw);
+  --panel-height: 56%;
+
   display: grid;
   grid-template: auto minmax(0, 1fr) auto / minmax(0, 1fr);
   height: 100dvh;
@@ -21,12 +26,13 @@ body { background: var(--velvet); }
 /* There's text just above and below, so the focus ring goes inside. */
 .stage {
   position: relative;
+  grid-area: 2 / 1;
   margin: 0;
   padding: 0;
   outline-offset: -4px;
 }
 
-canvas {
+.stage canvas {
   position: absolute;
   width: 100%;
   height: 100%;
@@ -46,6 +52,40 @@ canvas.tool-bend { cursor: grab; }
 canvas.tool-move { cursor: move; }
 canvas.tool-pluck { cursor: pointer; }
 canvas.mode-fan { cursor: grab; }
+
+/* The part of the canvas that the fan may fill. */
+#room {
+  position: absolute;
+  inset: 0;
+  visibility: hidden;
+}
+
+.unfolded #room { inset: 0 var(--panel-width) 0 0; }
+
+@media (orientation: portrait) {
+  .unfolded #room { inset: 0 0 var(--panel-height); }
+}
+
+#panel h3 {
+  margin: 0;
+  font: italic 1.15rem var(--font-heading);
+}
+
+.pill {
+  display: flex;
+  align-items: center;
+  gap: 0.4rem;
+  width: auto;
+  padding: 0.35rem 0.9rem;
+  border: 1px solid var(--faint-gold);
+  border-radius: 2rem;
+  color: var(--gold);
+}
+
+.pill[aria-pressed="true"] {
+  background: var(--gold);
+  color: var(--velvet);
+}
 
 .toasts { --toasts-inset: auto 1rem 9.5rem auto; }
 

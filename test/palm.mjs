@@ -46,6 +46,7 @@ try {
 
   const lean = () => evaluate(`(${readLean})()`);
   await click("Fan");
+  await click("Arrange");
   await sleep(2000);
   await palm.down([640, 250]);
   await palm.move([900, 400]);

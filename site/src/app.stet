@@ -6,6 +6,7 @@ import ./dancer
 import ./dock { Dock }
 import ./keys
 import ./label { Label }
+import ./panel { Panel }
 import ./stage { Stage }
 import ./studio
 import ./top_bar { TopBar }
@@ -16,6 +17,7 @@ claim before studio.clear() { dialog.confirm returned true }
 view Page() {
   <main
     class="studio dark"
+    class.unfolded={panel.is_open}
     on.keydown={keys.press(event)}
     on.pointerdown={stage.land(event)}
     on.pointerup={stage.lift(event)}
@@ -33,6 +35,7 @@ view Page() {
       }
     </tabs.Panel>
     <Dock/>
+    if dancer.mode == :fan and panel.is_open { <Panel/> }
     <keys.Help/>
     <dialog.ConfirmDialog/>
     <toasts.ToastList/>

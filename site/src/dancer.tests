@@ -12,10 +12,16 @@ import ./workbench { table_with }
 
 with test_tabs
 
+// With the panel folded away, the fan is in the middle of the canvas.
+fn show_fan_alone(tab: BrowserTab) {
+  tab.click(role(:tab, "Fan"))
+  tab.click("Arrange")
+}
+
 fn open_fan() -> BrowserTab {
   tab = open_studio()
   draw_quill(tab)
-  tab.click(role(:tab, "Fan"))
+  show_fan_alone(tab)
   wait(1500ms)
   tab
 }
@@ -69,7 +75,7 @@ test "the air of a whirl sweeps the plumes back on the canvas, and they straight
   tab.set_reduced_motion(true)
   plume = Feather.grow(1, Shaft.through([at(-380, 0), at(380, 0)]), 1)
   tab.store(:local, "design", json.encode(table_with(plume)))
-  tab.click(role(:tab, "Fan"))
+  show_fan_alone(tab)
   wait(1500ms)
   expect outline(tab, Whirl()) == [false, true, true, false]
 
@@ -109,7 +115,7 @@ test "a fan of looped plumes isn't cut off at the foot of the canvas" {
   tab = open_studio()
   ring = List.filled_by(60, i => Point.toward(F64(i) / 9) * 60)
   tab.store(:local, "design", json.encode(table_with(Feather.grow(1, Shaft.through(ring), 1))))
-  tab.click(role(:tab, "Fan"))
+  show_fan_alone(tab)
   wait(2s)
   expect is_painted(tab, at(-150, 0)) and is_painted(tab, at(150, 0))
   expect not List.filled_by(13, i => at(50.0 * F64(i - 6), 318)).any(it => is_painted(tab, it))
@@ -131,7 +137,7 @@ test "a pull away from the pivot turns nothing, wherever on the jewel it starts"
   base = at(each(0.0, 2000.0), 0)
   quill = Feather.grow(1, Shaft.through([base, base + at(300, 0)]), 0)
   tab.store(:local, "design", json.encode(table_with(quill)))
-  tab.click(role(:tab, "Fan"))
+  show_fan_alone(tab)
   wait(1500ms)
   pivot = at(0, 176)
   for start in 0..5 {

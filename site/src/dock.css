@@ -1,5 +1,6 @@
 .dock {
   display: grid;
+  grid-area: 3 / 1;
   grid-template-columns: minmax(0, 1fr);
   justify-items: center;
   gap: 0.5rem;
@@ -97,6 +98,18 @@
 }
 
 .whirl:disabled { opacity: 0.35; }
+
+.fold {
+  align-self: center;
+  padding: 0.7rem 1.2rem;
+  font: italic 1.1rem var(--font-heading);
+}
+
+.fold[aria-expanded="true"] { background: var(--hairline); }
+
+@media (orientation: landscape) {
+  .beside-panel { margin-right: var(--panel-width); }
+}
 
 @media (max-width: 760px) {
   #hint {

@@ -4,6 +4,7 @@ import icons { Icon }
 import ./dancer
 import ./dye { Dye }
 import ./gesture { Tool }
+import ./panel
 import ./studio
 
 table icon_of(tool: Tool) -> icons.Drawing {
@@ -36,12 +37,19 @@ fn hint() -> Str {
 }
 
 pub view Dock() {
-  <footer class="dock">
+  <footer class="dock" class.beside-panel={dancer.mode == :fan and panel.is_open}>
     <p id="hint" role="status">{hint()}</p>
     <div class="trays">
       if dancer.mode == :fan {
         <button class="plain whirl" disabled={studio.is_empty} on.click={dancer.flick()}>
           <Icon name={icons.wind}/>"Whirl"
+        </button>
+        <button
+          class="plain pill fold"
+          aria-expanded={panel.is_open}
+          on.click={panel.fold_or_unfold()}
+        >
+          <Icon name={icons.sliders_horizontal}/>"Arrange"
         </button>
       } else {
         <div class="tray" role="group" aria-label="Tools">

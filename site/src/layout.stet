@@ -13,12 +13,20 @@ import ./whirl { Whirl }
 // A whirl changes `scale`, and `upright_scale` is what that comes back to.
 pub data Grip { pivot: Point, angle: F64, scale: F64, upright_scale: F64, gathered: F64 }
 
-pub fn Grip.new(camera: Camera, fan: Extent, whirl: Whirl, gathered: F64) -> Grip {
-  room = camera.size / camera.scale
+// `covered` is how many pixels of the canvas the fan keeps clear of, at the right and at the foot.
+pub fn Grip.new(
+  camera: Camera,
+  fan: Extent,
+  whirl: Whirl,
+  gathered: F64,
+  covered: Point = Point {},
+) -> Grip {
+  room = (camera.size - covered) / camera.scale
+  middle = covered / (-2.0 * camera.scale)
   upright_scale = min(room.x / (2.0 * fan.radius), room.y / (fan.above + fan.below))
   whirling_scale = min(room.x, 1.12 * room.y) / (2.0 * fan.radius)
   Grip {
-    pivot: Point { y: (fan.above - fan.below) / 2 * upright_scale * (1.0 - whirl.lift) },
+    pivot: middle + Point { y: (fan.above - fan.below) / 2 * upright_scale * (1.0 - whirl.lift) },
     angle: turn_between(0, whirl.angle),
     scale: mix(upright_scale, whirling_scale, whirl.lift),
     upright_scale,

@@ -25,7 +25,12 @@ live must_draw_back = not @is_held and @camera.misses_any(studio.shown)
 
 live fan_extent = extent_of(studio.shown)
 
-fn grip() -> Grip { Grip(@camera, @fan_extent, dancer.whirl, dancer.gathered) }
+// The panel lies over the canvas, since resizing that would move the view of the table.
+var covered = Point {}
+
+fn grip() -> Grip {
+  Grip(@camera, @fan_extent, dancer.whirl, dancer.gathered, covered: @covered)
+}
 
 fn point_of(event: PointerEvent) -> Point { @camera.to_table(Point { x: event.x, y: event.y }) }
 
@@ -94,8 +99,13 @@ fn reframe() {
   if @must_draw_back { @framing.draw_back(studio.shown) }
 }
 
+fn size_of(element: Element) -> Point {
+  Point { x: F64(element.client_width), y: F64(element.client_height) }
+}
+
 fn measure(canvas: HTMLCanvasElement) {
-  size = Point { x: F64(canvas.client_width), y: F64(canvas.client_height) }
+  size = size_of(canvas)
+  if document.get_element_by_id("room") is some(room) { @covered = size - size_of(room) }
   if size != @camera.size { @framing.resize(size, studio.shown) }
   reframe()
 }
@@ -159,4 +169,5 @@ pub view Stage() {
     on.pointermove={move(event)}
     on.mount={await animate(element)}
   ></canvas>
+  <div id="room"></div>
 }

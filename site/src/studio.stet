@@ -3,7 +3,7 @@ import storage
 import extra/undo { History }
 import widgets/dialog
 import widgets/toasts
-import ./design { Design, most_feathers }
+import ./design { Change, Design, most_feathers }
 import ./dye { Dye }
 import ./gesture { Gesture, Tool }
 import ./point { Point }
@@ -44,6 +44,8 @@ task tell_of_lost_design {
 pub live shown = @gesture?.design else @design
 pub live stub = @gesture.map(it => it.stub()) else []
 pub live is_empty = @shown.feathers.is_empty()
+pub live arrangement = @design.arrangement()
+pub live is_automatic = @design.by_hand is none
 pub live can_undo = @history.can_undo()
 pub live can_redo = @history.can_redo()
 
@@ -88,6 +90,8 @@ pub fn release() {
 }
 
 pub fn cancel() { @gesture = none }
+
+pub fn arrange(change: Change) { keep(@design.arranged(change), is_rearranged: false) }
 
 pub action ask_to_clear() {
   skip if running

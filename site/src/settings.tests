@@ -1,0 +1,65 @@
+import test_tabs { role }
+import ./arranging { enter, is_automatic, open_panel, refusals, settings }
+
+with test_tabs
+
+test "a value counts on Enter or on leaving its field, and each is one Undo step" {
+  set_time_limit(2m)
+  tab = open_panel()
+  expect ["Back", "Middle", "Front"].map(tier => settings(tab, tier))
+    == ["11 150 50", "11 150 39", "11 150 30"]
+  tab.type("Front ribs", "20")
+  expect tab.is_disabled("Undo") and is_automatic(tab)
+  tab.press("enter")
+  expect tab.is_focused("Front ribs") and not is_automatic(tab)
+  tab.type("Front spread", " 140 ")
+  tab.press("tab")
+  tab.click("Automatic")
+  expect settings(tab, "Front") == "11 150 30" and tab.is_focused("Automatic")
+  for before in ["20 140 30", "20 150 30", "11 150 30"] {
+    tab.click("Undo")
+    expect settings(tab, "Front") == before
+  }
+
+  expect tab.is_disabled("Undo") and is_automatic(tab)
+}
+
+test "a value that isn't allowed changes nothing, and the page gives the range" {
+  set_time_limit(2m)
+  tab = open_panel()
+  for typed in ["4", "48", "7.5", "", "-7", "1e1", "99999999999999999999"] {
+    enter(tab, "Front ribs", typed)
+    expect refusals(tab) == ["Ribs must be a whole number from 5 to 47."]
+    expect settings(tab, "Front") == "11 150 30" and tab.is_disabled("Undo")
+
+    // This is the value that it has, so it's no change either.
+    enter(tab, "Front ribs", "011")
+    expect refusals(tab) == [] and tab.is_disabled("Undo") and is_automatic(tab)
+  }
+
+  enter(tab, "Back spread", "181")
+  tab.type("Middle length", "14")
+  tab.press("tab")
+  expect refusals(tab) == [
+    "Spread must be a whole number from 20 to 180°.",
+    "Length must be a whole number from 15 to 90 cm.",
+  ]
+  enter(tab, "Front ribs", "5")
+  expect settings(tab, "Front") == "5 150 30" and refusals(tab) == []
+}
+
+test "typing in a field sets off no shortcut" {
+  set_time_limit(2m)
+  tab = open_panel()
+  enter(tab, "Back ribs", "9")
+  enter(tab, "Back length", "60")
+  tab.click("Undo")
+  tab.focus("Front ribs")
+  for key in ["d", "p", "s", "b", "m", "x", "f", "w", "?", "ctrl+shift+z", "ctrl+z", "ctrl+z"] {
+    tab.press(key)
+    expect tab.count(role(:dialog)) == 0 and tab.is_enabled("Undo") and tab.is_enabled("Redo")
+  }
+
+  tab.press_in("Automatic", "f")
+  expect not tab.is_visible("Automatic")
+}
