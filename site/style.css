@@ -68,7 +68,7 @@ canvas.mode-fan { cursor: grab; }
 
 #panel h3 {
   margin: 0;
-  font: italic 1.15rem var(--font-heading);
+  font: italic 1.15rem/1.75rem var(--font-heading);
 }
 
 .pill {

@@ -47,10 +47,10 @@ test "nor does a hand that shakes on the spot" {
 
 test "a second finger is ignored, and an interrupted stroke is dropped" {
   tab = open_studio()
-  tab.finger_down(css("canvas"), 400, 300)
-  tab.finger_move(css("canvas"), 600, 300)
-  tab.finger_down(css("canvas"), 400, 500, finger: 2)
-  tab.finger_move(css("canvas"), 900, 500, finger: 2)
+  tab.finger_down(css(".stage canvas"), 400, 300)
+  tab.finger_move(css(".stage canvas"), 600, 300)
+  tab.finger_down(css(".stage canvas"), 400, 500, finger: 2)
+  tab.finger_move(css(".stage canvas"), 900, 500, finger: 2)
   tab.finger_up(finger: 2)
   expect totals(tab) == "1 feather · 200 barbs"
   tab.cancel_touch()
@@ -107,7 +107,7 @@ test "every control fits on a phone, upright or on its side" {
     expect box.x >= 0.0 and box.x + box.width <= F64(width) and box.y + box.height <= F64(height)
   }
 
-  expect tab.bounding_box(css("canvas")).height > 0.5 * F64(height)
+  expect tab.bounding_box(css(".stage canvas")).height > 0.5 * F64(height)
 }
 
 test "the page survives being used at random" {

@@ -1,5 +1,5 @@
 // Helpers for page tests of the fan's panel.
-import test_tabs { BrowserTab, css, role }
+import test_tabs { BrowserTab, css, in_row, role }
 import ./hand { open_samples }
 
 // The Fan view of the five samples. These tests read the panel, and need few frames.
@@ -27,3 +27,15 @@ pub fn is_automatic(tab: BrowserTab) -> Bool {
 pub fn refusals(tab: BrowserTab) -> List<Text> {
   tab.texts(css("#panel [role=alert]")).filter(text => not text.is_empty())
 }
+
+// The dyes in Back, Middle, Front and Aside, in their order, with a dash for none.
+pub fn dyes(tab: BrowserTab) -> Text {
+  lists = ["Back", "Middle", "Front", "Aside"].map(place => {
+    tab.texts(css(".part[aria-label={place}] .feather b")).join(", ")
+  })
+
+  lists.map(list => if list.is_empty() { "-" } else { list }).join(" | ")
+}
+
+// Presses a button of the feather that has this dye.
+pub fn send(tab: BrowserTab, dye: Str, button: Str) { tab.click(in_row(dye, button)) }

@@ -54,7 +54,7 @@ test "the Whirl button turns the fan upside down on its way round" {
 // Whether there's paint at this distance from the pivot, at about this angle clockwise from the
 // fan's middle rib.
 fn is_painted_in_fan(tab: BrowserTab, turned: Whirl, distance: F64, angle: F64) -> Bool {
-  box = tab.bounding_box(css("canvas"))
+  box = tab.bounding_box(css(".stage canvas"))
   grip = Grip(Camera(at(box.width, box.height), Design()), extent_of(Design()), turned, 1)
   [-0.03, 0.0, 0.03].any(aside => {
     direction = Point.toward(grip.angle + angle + aside - pi / 2)

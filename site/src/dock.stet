@@ -32,6 +32,7 @@ fn hint() -> Str {
     :feathers if studio.was_too_short => "Press and drag a longer line, and it will grow barbs."
     :feathers => hint_for(studio.tool)
     :fan if studio.is_empty => "A fan needs feathers. Go back to Feathers, and draw a few."
+    :fan if studio.feathers_in_fan == 0 => "Every feather is set aside. Send one to a tier."
     :fan => "Drag the fan to wave it, or fling it round to see it flutter."
   }
 }
@@ -41,7 +42,11 @@ pub view Dock() {
     <p id="hint" role="status">{hint()}</p>
     <div class="trays">
       if dancer.mode == :fan {
-        <button class="plain whirl" disabled={studio.is_empty} on.click={dancer.flick()}>
+        <button
+          class="plain whirl"
+          disabled={studio.feathers_in_fan == 0}
+          on.click={dancer.flick()}
+        >
           <Icon name={icons.wind}/>"Whirl"
         </button>
         <button

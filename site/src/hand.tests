@@ -39,13 +39,13 @@ pub fn crook(radius: F64, turn: F64) -> List<Point> {
 }
 
 fn pixel_of(tab: BrowserTab, point: Point) -> Point {
-  box = tab.bounding_box(css("canvas"))
+  box = tab.bounding_box(css(".stage canvas"))
   at(box.width, box.height) / 2 + point * min(box.width / 800, box.height / 640)
 }
 
 pub fn point_at(tab: BrowserTab, point: Point) {
   pixel = pixel_of(tab, point)
-  tab.point_at(css("canvas"), pixel.x, pixel.y)
+  tab.point_at(css(".stage canvas"), pixel.x, pixel.y)
 }
 
 // Presses at the first corner and moves through the rest, in short steps if it takes its time over
@@ -74,7 +74,7 @@ pub fn draw_quill(tab: BrowserTab) { stroke(tab, [at(-260, 0), at(261.3, 0)]) }
 
 pub fn color_at(tab: BrowserTab, point: Point) -> TestColor {
   pixel = pixel_of(tab, point)
-  tab.color_at(css("canvas"), pixel.x, pixel.y)
+  tab.color_at(css(".stage canvas"), pixel.x, pixel.y)
 }
 
 pub fn is_painted(tab: BrowserTab, point: Point) -> Bool { color_at(tab, point).a > 60 }

@@ -38,7 +38,7 @@ test "whirling in the middle of a stroke keeps what's drawn so far" {
   point_at(tab, at(500, 0))
   tab.pointer_up()
   expect totals(tab) == "1 feather · 200 barbs"
-  expect tab.name_of(css("canvas")) == "A fan made from 1 feather"
+  expect tab.name_of(css(".stage canvas")) == "A fan made from 1 feather"
 }
 
 test "a shortcut after a stroke draws no ring round the table, but Tab does" {

@@ -1,6 +1,9 @@
 #panel {
   --background: var(--velvet);
   --border: var(--hairline);
+  --card: #1d1324;
+  --accent: var(--hairline);
+  --primary: var(--gold);
   --ring: var(--gold);
 
   position: relative;
@@ -48,6 +51,30 @@ h2 {
 }
 
 .part + .part { border-top: 1px solid var(--hairline); }
+
+/* A list reaches up behind its heading, so that a feather that's dropped there joins this tier. */
+.feathers {
+  margin-top: calc(-1 * var(--above));
+  padding-top: var(--above);
+}
+
+.part { --above: 2.15rem; }
+.part:has(:global(input)) { --above: 4.55rem; }
+
+.feathers :global(.sortable-row) {
+  gap: 0.1rem;
+  padding: 0.3rem 0.4rem 0.35rem 0.15rem;
+  border-radius: 0.7rem;
+}
+
+.feathers:not(:has(:global(li)))::before {
+  padding: 0.6rem;
+  border: 1px dashed var(--hairline);
+  border-radius: 0.7rem;
+  color: var(--muted-foreground);
+  content: "No feathers";
+  text-align: center;
+}
 
 @media (orientation: portrait) {
   #panel {

@@ -1,5 +1,7 @@
 // The panel in which the fan is arranged.
-import ./arrangement { Depth }
+import extra/sortable
+import ./arrangement { places }
+import ./rows { Row }
 import ./settings { Settings }
 import ./studio
 
@@ -8,6 +10,14 @@ pub var is_open = true
 pub fn fold_or_unfold() { @is_open = not @is_open }
 
 pub view Panel() {
+  live lists = places.map(place => studio.shown.feathers_in(place))
+  live board = sortable.board(
+    @lists,
+    feather => feather.id,
+    rows.name_of,
+    on.move: studio.arrange(:move(value.id, places[value.to.list], value.to.index)),
+  )
+
   <section id="panel" aria-labelledby="panel-title">
     <div class="title">
       <h2 id="panel-title">"Arrangement"</h2>
@@ -20,12 +30,24 @@ pub view Panel() {
       </button>
     </div>
     <div class="parts">
-      for depth in Depth.all {
-        <div class="part" role="group" aria-label={depth.label}>
-          <Settings
-            heading={depth.label}
-            settings={[:ribs(depth), :spread(depth), :length(depth)]}
-          />
+      for i, place in places key i {
+        <div class="part" role="group" aria-label={rows.label_of(place)}>
+          match place {
+            :tier(depth) => <Settings
+              heading={depth.label}
+              settings={[:ribs(depth), :spread(depth), :length(depth)]}
+            />
+            :aside => <h3>"Aside"</h3>
+          }
+          <sortable.Column
+            board={@board}
+            class="feathers"
+            index={i}
+            label={rows.label_of(place)}
+            by_handle_only={true}
+          >
+            view row(feather) { <Row feather={feather} place={place}/> }
+          </sortable.Column>
         </div>
       }
     </div>

@@ -3,7 +3,7 @@ import ./hand { at, hold_along, is_painted, open_samples, stroke }
 
 with test_tabs
 
-const canvas = css("canvas")
+const canvas = css(".stage canvas")
 
 // The pixels of a grid over the canvas at which there's paint, measured from the window's corner.
 fn painted_pixels(tab: BrowserTab, step: F64) -> List<(F64, F64)> {

@@ -1,5 +1,6 @@
 /* Its height is fixed, so that a refusal moves nothing out from under a click. */
 .heading {
+  z-index: 1;
   display: flex;
   align-items: center;
   justify-content: space-between;
@@ -18,6 +19,7 @@ p {
 }
 
 .fields {
+  z-index: 1;
   display: flex;
   flex-wrap: wrap;
   justify-content: space-between;

@@ -157,6 +157,13 @@ fn wipe(pen: CanvasRenderingContext2D) {
   pen.set_transform(density, 0, 0, density, width / 2, height / 2)
 }
 
+fn description() -> Text {
+  match dancer.mode {
+    :feathers => "A table with {studio.shown.feathers.size.with_noun("feather", "feathers")}"
+    :fan => "A fan made from {studio.feathers_in_fan.with_noun("feather", "feathers")}"
+  }
+}
+
 // A press gives the focus to the canvas, which has no ring and which Tab passes by. Otherwise the
 // panel around it would take the focus, and show its ring at the next shortcut.
 pub view Stage() {
@@ -164,7 +171,7 @@ pub view Stage() {
     class="tool-{studio.tool.name} mode-{dancer.mode.name}"
     role="img"
     tabindex="-1"
-    aria-label="{if dancer.mode == :fan { "A fan made from" } else { "A table with" }} {studio.shown.feathers.size.with_noun("feather", "feathers")}"
+    aria-label={description()}
     on.pointerdown={press(event)}
     on.pointermove={move(event)}
     on.mount={await animate(element)}

@@ -22,7 +22,7 @@ fn open_window() -> BrowserTab {
 }
 
 fn point_in_window(tab: BrowserTab, place: Point) {
-  tab.point_at(css("canvas"), place.x, place.y - tab.bounding_box(css("canvas")).y)
+  tab.point_at(css(".stage canvas"), place.x, place.y - tab.bounding_box(css(".stage canvas")).y)
 }
 
 fn hold(tab: BrowserTab, tool: Str, line: [Point]) {
@@ -39,7 +39,8 @@ fn use_tool(tab: BrowserTab, tool: Str, line: [Point]) {
 }
 
 fn shows_paint(tab: BrowserTab, place: Point) -> Bool {
-  tab.color_at(css("canvas"), place.x, place.y - tab.bounding_box(css("canvas")).y).a > 60
+  tab.color_at(css(".stage canvas"), place.x, place.y - tab.bounding_box(css(".stage canvas")).y).a
+    > 60
 }
 
 // Whether the pheasant's and the swan's tips are where they are at a first visit.
@@ -82,12 +83,12 @@ fn measure_scale(tab: BrowserTab) -> F64 {
 }
 
 fn scale_to_fit(tab: BrowserTab, design: Design) -> F64 {
-  Camera(at(1280, tab.bounding_box(css("canvas")).height.round()), design).scale
+  Camera(at(1280, tab.bounding_box(css(".stage canvas")).height.round()), design).scale
 }
 
 // Where the base of the uppermost feather is, in a view that just fits the design.
 fn top_base(tab: BrowserTab) -> Point {
-  (box, design) = (tab.bounding_box(css("canvas")), saved_design(tab))
+  (box, design) = (tab.bounding_box(css(".stage canvas")), saved_design(tab))
   base = design.feathers[design.feathers.size - 1].shaft.spine().at(0.02)
   at(640, box.y + box.height / 2) + base * scale_to_fit(tab, design)
 }

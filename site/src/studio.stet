@@ -45,6 +45,7 @@ pub live shown = @gesture?.design else @design
 pub live stub = @gesture.map(it => it.stub()) else []
 pub live is_empty = @shown.feathers.is_empty()
 pub live arrangement = @design.arrangement()
+pub live feathers_in_fan = @arrangement.size() - @arrangement.ids_in(:aside).size
 pub live is_automatic = @design.by_hand is none
 pub live can_undo = @history.can_undo()
 pub live can_redo = @history.can_redo()
