@@ -39,3 +39,7 @@ pub fn dyes(tab: BrowserTab) -> Text {
 
 // Presses a button of the feather that has this dye.
 pub fn send(tab: BrowserTab, dye: Str, button: Str) { tab.click(in_row(dye, button)) }
+
+pub fn listed(tab: BrowserTab) -> List<Text> { tab.texts(css("#panel tbody tr")) }
+
+pub fn total(tab: BrowserTab) -> Text { tab.texts(css("#total")).join("") }

@@ -1,6 +1,7 @@
 // The panel in which the fan is arranged.
 import extra/sortable
 import ./arrangement { places }
+import ./buying { ToBuy }
 import ./rows { Row }
 import ./settings { Settings }
 import ./studio
@@ -50,6 +51,7 @@ pub view Panel() {
           </sortable.Column>
         </div>
       }
+      <div class="part" role="group" aria-label="To buy"><ToBuy/></div>
     </div>
   </section>
 }

@@ -28,7 +28,7 @@ fn refusal_of(setting: Setting) -> Text {
   "{label_of(setting)} must be a whole number from {least} to {most}{unit_of(setting)}."
 }
 
-pub view Settings(heading: Str, settings: [Setting]) {
+pub view Settings(heading: Str, settings: [Setting], children: view() = view() {}) {
   var refused: Setting? = none
 
   task forget_refusal {
@@ -63,5 +63,6 @@ pub view Settings(heading: Str, settings: [Setting]) {
         {unit_of(setting)}
       </label>
     }
+    children()
   </div>
 }

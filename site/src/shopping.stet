@@ -9,8 +9,6 @@ import ./feather { Kind }
 pub data Article { dye: Dye, kind: Kind, length: Int }
 pub data Row { article: Article, count: Int }
 
-pub const headings: List<Text> = ["Count", "Dye", "Kind", "Length (cm)"]
-
 fn article_of(rib: Rib) -> Article {
   Article { dye: rib.feather.dye, kind: rib.feather.kind(), length: rib.length }
 }
@@ -47,7 +45,7 @@ fn tally(ribs: [Rib], fans: Int) -> List<Row> {
 // No cell holds anything that a person typed, so none can be taken for a formula.
 pub fn csv_of(rows: [Row]) -> Text {
   var writer = csv.Writer.for_programs(',')
-  writer.write_row(headings)
+  writer.write_row(["Count", "Dye", "Kind", "Length (cm)"])
   for row in rows {
     Article { dye, kind, length } = row.article
     writer.write_row(["{row.count}", dye.label, kind.label, "{length}"])

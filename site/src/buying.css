@@ -1,0 +1,23 @@
+.rows {
+  background: none;
+  font-size: 0.8rem;
+}
+
+.rows :global(:is(table, thead, tr, th, td)) {
+  height: auto;
+  border-color: var(--hairline);
+  background: none;
+  box-shadow: none;
+}
+
+.rows :global(:is(th, td)) { padding: 0.35rem 0.4rem; }
+
+#total {
+  margin: 0;
+  color: var(--gold);
+  font: italic 1.15rem var(--font-heading);
+}
+
+button { white-space: nowrap; }
+
+button:disabled { opacity: 0.35; }
