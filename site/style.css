@@ -89,6 +89,15 @@ canvas.mode-fan { cursor: grab; }
 
 .toasts { --toasts-inset: auto 1rem 9.5rem auto; }
 
+/* A toast that stays mustn't cover the panel. */
+@media (orientation: landscape) {
+  .studio:has(#panel) .toasts { --toasts-inset: auto calc(var(--panel-width) + 1rem) 9.5rem auto; }
+}
+
+@media (orientation: portrait) {
+  .studio:has(#panel) .toasts { --toasts-inset: 6.5rem 1rem auto auto; }
+}
+
 /* The dock is taller here, and a toast that stays mustn't cover its hint. */
 @media (max-width: 760px) and (min-height: 481px) {
   .toasts { --toasts-inset: auto 1rem 11.5rem auto; }

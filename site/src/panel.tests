@@ -1,5 +1,13 @@
+import json
 import test_tabs { BrowserTab, css, role, wait }
-import ./hand { at, hold_along, is_painted, open_samples, stroke }
+import ./arranging {
+  dyes, enter, is_automatic, listed, open_panel, refusals, send, settings, total,
+}
+import ./design { Design }
+import ./fan { ribs_of }
+import ./hand { at, clear_table, draw_quill, hold_along, is_painted, open_samples, stroke, totals }
+import ./point { Point }
+import ./samples { sample_design }
 
 with test_tabs
 
@@ -58,4 +66,158 @@ test "a visit to the panel leaves the view of the table as it was" {
   }
 
   expect before.size > 10 and painted_pixels(tab, F64(width) / 12) == before
+}
+
+// Takes some steps in the Feathers view, and comes back.
+fn on_table(tab: BrowserTab, steps: fn()) {
+  tab.click(role(:tab, "Feathers"))
+  steps()
+  tab.click(role(:tab, "Fan"))
+}
+
+fn near_tip_of(dye: Str) -> Point {
+  sample = sample_design().feathers.first_where(feather => feather.dye.label == dye)
+  (sample else panic("that's a sample's dye")).shaft.spine().at(0.9)
+}
+
+fn saved_design(tab: BrowserTab) -> Design {
+  Design.parse(tab.stored(:local, "design") else "") else panic("a design has been saved")
+}
+
+// The dye of each tier's middle rib, from the back.
+fn middles(tab: BrowserTab) -> Text {
+  ribs_of(saved_design(tab))
+    .filter(rib => rib.angle == 0.0)
+    .map(rib => rib.feather.dye.label)
+    .join(", ")
+}
+
+test "a feather that joins a tier raises its ribs, in the same Undo step" {
+  set_time_limit(2m)
+  tab = open_panel()
+  enter(tab, "Front ribs", "5")
+  send(tab, "Swan", "Front")
+  expect settings(tab, "Front") == "7 150 30" and total(tab) == "Total: 18 feathers"
+  expect listed(tab)[1..] == [
+    "2 Blue jay Sleek quill 30",
+    "1 Peacock Sleek quill 30",
+    "2 Pheasant Sleek quill 30",
+    "2 Swan Soft feather 30",
+  ]
+  enter(tab, "Front ribs", "6")
+  expect refusals(tab) == ["Ribs must be a whole number from 7 to 47."]
+  tab.click("Undo")
+  expect dyes(tab) == "Flamingo | Swan | Peacock, Blue jay, Pheasant | -"
+  expect settings(tab, "Front") == "5 150 30"
+}
+
+test "an arranged fan outlasts a Move and a reload, and Automatic follows the table again" {
+  set_time_limit(3m)
+  tab = open_panel()
+  send(tab, "Peacock", "Back")
+  expect listed(tab)[..2] == ["5 Flamingo Ostrich plume 50", "6 Peacock Sleek quill 50"]
+  send(tab, "Peacock", "Earlier")
+  arranged = listed(tab)
+  expect arranged == [
+    "6 Flamingo Ostrich plume 50",
+    "5 Peacock Sleek quill 50",
+    "11 Swan Soft feather 39",
+    "5 Blue jay Sleek quill 30",
+    "6 Pheasant Sleek quill 30",
+  ]
+  expect saved_design(tab).feathers == sample_design().feathers
+  on_table(tab, () => {
+    tab.click("Move")
+    stroke(tab, [near_tip_of("Pheasant"), near_tip_of("Pheasant") + at(40, -40)])
+    tab.reload()
+  })
+
+  expect listed(tab) == arranged and middles(tab) == "Peacock, Swan, Blue jay"
+  tab.click("Automatic")
+  expect listed(tab)[2..]
+    == ["4 Blue jay Sleek quill 30", "4 Peacock Sleek quill 30", "3 Pheasant Sleek quill 30"]
+  expect middles(tab) == "Flamingo, Swan, Pheasant"
+}
+
+test "a plucked feather leaves the arrangement, and a new one goes last in its kind's tier" {
+  set_time_limit(3m)
+  tab = open_panel()
+  send(tab, "Blue jay", "Aside")
+  on_table(tab, () => {
+    tab.click("Pluck")
+    stroke(tab, [near_tip_of("Blue jay")])
+    tab.click("Ember")
+    draw_quill(tab)
+  })
+
+  expect dyes(tab) == "Flamingo | Swan | Peacock, Pheasant, Ember | -"
+  expect listed(tab)[2..]
+    == ["4 Ember Sleek quill 30", "3 Peacock Sleek quill 30", "4 Pheasant Sleek quill 30"]
+  for _ in 0..2 { tab.click("Undo") }
+  expect dyes(tab) == "Flamingo | Swan | Peacock, Pheasant | Blue jay"
+  expect listed(tab)[2..] == ["5 Peacock Sleek quill 30", "6 Pheasant Sleek quill 30"]
+}
+
+test "ribs of one dye, kind and length share a row, whichever feather or tier they're from" {
+  set_time_limit(3m)
+  tab = open_panel()
+  on_table(tab, () => {
+    tab.click("Peacock")
+    draw_quill(tab)
+  })
+
+  expect listed(tab).filter(row => row.contains("Peacock")) == ["7 Peacock Sleek quill 30"]
+  tab.click(css(".part[aria-label=Front] li:first-child button", text: "Middle"))
+  enter(tab, "Middle length", "30")
+  expect listed(tab) == [
+    "11 Flamingo Ostrich plume 50",
+    "4 Blue jay Sleek quill 30",
+    "9 Peacock Sleek quill 30",
+    "4 Pheasant Sleek quill 30",
+    "5 Swan Soft feather 30",
+  ]
+}
+
+test "with every feather aside the fan is a bare handle, and Clear forgets that" {
+  set_time_limit(3m)
+  tab = open_panel()
+  for dye in ["Flamingo", "Swan", "Peacock", "Blue jay", "Pheasant"] { send(tab, dye, "Aside") }
+  tab.set_frame_rate(10)
+  wait(1s)
+  tab.set_frame_rate(1)
+  expect is_painted(tab, at(-192, 250))
+  expect not [at(-192, -100), at(-350, 60), at(-30, 60)].any(point => is_painted(tab, point))
+  expect tab.texts(css("#hint")) == ["Every feather is set aside. Send one to a tier."]
+  expect listed(tab) == [] and total(tab) == "Total: 0 feathers"
+  expect tab.is_disabled("Save the list") and tab.is_disabled("Whirl")
+  expect totals(tab) == "5 feathers · 1,824 barbs"
+  expect saved_design(tab).feathers == sample_design().feathers
+
+  clear_table(tab)
+  on_table(tab, () => draw_quill(tab))
+  expect is_automatic(tab) and dyes(tab) == "- | - | Flamingo | -"
+  expect settings(tab, "Front") == "11 150 50" and listed(tab) == ["11 Flamingo Sleek quill 50"]
+  for _ in 0..2 { tab.click("Undo") }
+  expect dyes(tab) == "- | - | - | Flamingo, Swan, Peacock, Blue jay, Pheasant"
+}
+
+test "a saved arrangement that breaks a rule is a design that can't be read" {
+  set_time_limit(2m)
+  tab = open_samples()
+  text = json.encode(sample_design().arranged(:send(4, :aside)))
+  tab.store(:local, "design", text.replace(`"aside":[4]`, `"aside":[]`), is_heard: false)
+  tab.reload()
+  tab.click(role(:tab, "Fan"))
+  expect tab.is_visible("Your saved design couldn't be read, so these are the samples.")
+  expect is_automatic(tab) and total(tab) == "Total: 33 feathers"
+
+  // The message stays, so it mustn't cover the panel.
+  (width, height) = each((1280, 800), (390, 844), (740, 360))
+  tab.resize(width, height)
+  expect not tab.bounding_box(css(".toast")).overlaps(tab.bounding_box(css("#panel")))
+}
+
+test "the panel survives being used at random" {
+  set_time_limit(3m)
+  open_panel().run_random_steps(40)
 }
