@@ -1,6 +1,10 @@
 // Helpers for page tests of the fan's panel.
 import test_tabs { BrowserTab, css, in_row, role }
+import ./arrangement { Depth }
+import ./design { Design }
+import ./feather { Feather }
 import ./hand { open_samples }
+import ./samples { sample_design }
 
 // The Fan view of the five samples. These tests read the panel, and need few frames.
 pub fn open_panel() -> BrowserTab {
@@ -43,3 +47,21 @@ pub fn send(tab: BrowserTab, dye: Str, button: Str) { tab.click(in_row(dye, butt
 pub fn listed(tab: BrowserTab) -> List<Text> { tab.texts(css("#panel tbody tr")) }
 
 pub fn total(tab: BrowserTab) -> Text { tab.texts(css("#total")).join("") }
+
+// A full table of the samples over again, with 8 in each tier and every setting at its most.
+pub fn largest_fan() -> Design {
+  var design = Design()
+  samples = sample_design().feathers
+  for i in 0..24 { design.put(Feather { ..samples[i % 5].value, id: i + 1 }) }
+  for i in 0..24 {
+    design = design.arranged(:send(i + 1, :tier(Depth.all[i / 8])))
+  }
+
+  for depth in Depth.all {
+    design = design.arranged(:set(:ribs(depth), 47))
+    design = design.arranged(:set(:spread(depth), 180))
+    design = design.arranged(:set(:length(depth), 90))
+  }
+
+  design
+}

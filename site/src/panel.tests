@@ -1,7 +1,7 @@
 import json
 import test_tabs { BrowserTab, css, role, wait }
 import ./arranging {
-  dyes, enter, is_automatic, listed, open_panel, refusals, send, settings, total,
+  dyes, enter, is_automatic, largest_fan, listed, open_panel, refusals, send, settings, total,
 }
 import ./design { Design }
 import ./fan { ribs_of }
@@ -66,6 +66,34 @@ test "a visit to the panel leaves the view of the table as it was" {
   }
 
   expect before.size > 10 and painted_pixels(tab, F64(width) / 12) == before
+}
+
+test "the largest fan is all in sight, and clear of the panel" {
+  set_time_limit(5m)
+  (width, height) = each((1280, 800), (390, 844), (740, 360))
+  tab = open_panel()
+  tab.resize(width, height)
+  tab.set_reduced_motion(true)
+  tab.store(:local, "design", json.encode(largest_fan()))
+
+  // Frames as slow as these repaint one picture each, and there are 48.
+  tab.set_frame_rate(10)
+  wait(6s)
+  expect total(tab) == "Total: 141 feathers"
+  expect not tab.overflows_horizontally(css("html, .parts, .feather"))
+
+  // A fan that ran off the canvas or under the panel would paint an edge of what's left.
+  (stage, panel) = (tab.bounding_box(canvas), tab.bounding_box(css("#panel")))
+  room = if width > height { at(panel.x, stage.height) } else { at(stage.width, panel.y - stage.y) }
+  corner = room - 1
+  for i in 0..100 {
+    along = corner * (F64(i) / 100)
+    expect not [at(along.x, 0), at(along.x, corner.y), at(0, along.y), at(corner.x, along.y)].any(
+      point => tab.color_at(canvas, point.x, point.y).a > 0
+    )
+  }
+
+  expect [0.2, 0.5, 0.8].all(share => tab.color_at(canvas, share * corner.x, corner.y / 2).a > 60)
 }
 
 // Takes some steps in the Feathers view, and comes back.

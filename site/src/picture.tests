@@ -1,4 +1,6 @@
+import json
 import test_tabs { BrowserTab, TestColor, becomes_true, role, wait }
+import ./arranging { largest_fan, open_panel, send }
 import ./hand { at, color_at, draw_quill, open_studio, stroke }
 import ./png { Png }
 
@@ -72,4 +74,31 @@ test "a picture of a whirling fan shows it upright, with its handle" with test_t
   (jewel, stem) = (pictured_at(picture, at(0, 166)), pictured_at(picture, at(0, 250)))
   expect jewel.r > 150 and jewel.g < jewel.b
   expect stem.r > stem.g > stem.b > 100
+}
+
+test "a picture shows the fan as it's arranged" with test_tabs {
+  set_time_limit(2m)
+  tab = open_panel()
+  for dye in ["Flamingo", "Peacock", "Blue jay", "Pheasant"] { send(tab, dye, "Aside") }
+  picture = saved_picture(tab)
+  (swan, flamingo) = (at(5, -50), at(5, -240))
+  expect pictured_at(picture, swan).b > 150 and is_velvet(pictured_at(picture, flamingo))
+}
+
+test "the largest fan is whole in its picture" with test_tabs {
+  set_time_limit(5m)
+  tab = open_panel()
+  tab.store(:local, "design", json.encode(largest_fan()))
+  picture = saved_picture(tab)
+  for x in 0..2400 {
+    expect [40, 1560].all(y => is_velvet(picture.color_at(x, y)))
+  }
+
+  for y in 0..1600 {
+    expect [40, 2360].all(x => is_velvet(picture.color_at(x, y)))
+  }
+
+  expect not [(400, 1100), (1200, 450), (2000, 1100)].any(
+    ((x, y)) => is_velvet(picture.color_at(x, y))
+  )
 }
