@@ -82,9 +82,7 @@ view Picture(feather: Frozen<Feather>) {
   task paint_picture {
     restart on feather
 
-    await next_draw()
-    canvas = document.get_element_by_id("picture-{feather.id}")?.as<HTMLCanvasElement>() else return
-    paint(canvas.get_context("2d") else return, feather.value)
+    paint_in_turn(feather.id)
   }
 
   <canvas
@@ -93,6 +91,17 @@ view Picture(feather: Frozen<Feather>) {
     height={picture_pixels}
     aria-hidden="true"
   ></canvas>
+}
+
+// One picture is painted in each frame, since a full table's would hold up the gathering fan.
+action paint_in_turn(id: Int) {
+  queue if running
+
+  await next_draw()
+  canvas = document.get_element_by_id("picture-{id}")?.as<HTMLCanvasElement>() else return
+  feather = studio.shown.find(id) else return
+  paint(canvas.get_context("2d") else return, feather.value)
+  _ = await Window.next_frame()
 }
 
 fn paint(pen: CanvasRenderingContext2D, feather: Feather) {
