@@ -8,7 +8,7 @@ pub data Pointer { id: Int, kind: Kind }
 pub type Pointers {
   pub readonly holder: Pointer? = none,
   is_pen_down: Bool = false,
-  fingers: Set<Int> = Set(),
+  pub readonly fingers: Set<Int> = Set(),
 }
   // While a pen is down every touch is a palm, and a palm never has the canvas.
   claim if @is_pen_down {

@@ -12,7 +12,7 @@ import ./pose { Air }
 import ./scene { Scene }
 import ./studio
 
-var pointers = Pointers()
+pub var pointers = Pointers()
 live is_held = @pointers.holder is not none
 pub var was_palm_lifted = false
 
@@ -41,9 +41,13 @@ fn pointer_of(event: PointerEvent) -> Pointer {
   }
 }
 
+pub fn is_palm(event: PointerEvent) -> Bool { @pointers.is_palm(pointer_of(event)) }
+
 // The page calls this for a press anywhere on it. A second call for one press does nothing more.
-pub fn land(event: PointerEvent) {
-  if not @pointers.land(pointer_of(event)) { return }
+pub fn land(event: PointerEvent) { land_pointer(pointer_of(event)) }
+
+pub fn land_pointer(pointer: Pointer) {
+  if not @pointers.land(pointer) { return }
   dancer.let_go()
   studio.cancel()
 }
@@ -82,7 +86,7 @@ fn move(event: PointerEvent) {
 
 // The page calls this for a release anywhere on it.
 pub fn lift(event: PointerEvent, is_canceled: Bool = false) {
-  @was_palm_lifted = @pointers.is_palm(pointer_of(event))
+  @was_palm_lifted = is_palm(event)
   if not @pointers.lift(pointer_of(event)) { return }
   dancer.let_go()
   if is_canceled { studio.cancel() } else { studio.release() }

@@ -1,0 +1,49 @@
+#!/usr/bin/env node
+// A pen outranks a touch in the fan's panel, whose rows can be dragged and which scrolls.
+import { setTimeout as sleep } from "node:timers/promises";
+import { closeChromium } from "./helpers/chromium.mjs";
+import { along, openTablet, report } from "./helpers/tablet.mjs";
+
+try {
+  const { evaluate, pen, touch, click, middleOf, samples, outcome, expectNoEffect } = await openTablet();
+  const palm = touch(1);
+  await click("Fan");
+
+  // These are the flamingo's buttons, which come first.
+  const [middle, front] = [await middleOf("Middle"), await middleOf("Front")];
+  await expectNoEffect("The pen's tap with a palm on a button", along(palm, [front]), along(pen, [middle]));
+
+  const [x, y] = await middleOf("Move Peacock sleek quill");
+  const dragDown = along(palm, [[x, y], [x, y + 100]]);
+  if ((await outcome(dragDown)).design === samples) report("A finger alone can't drag a row.");
+  await expectNoEffect("The pen's tap with a palm that drags a row", dragDown, along(pen, [middle]));
+
+  const pause = () => sleep(1000);
+  const tapThenPlace = [...along(palm, [[x, y]]), pause, ...along(palm, [[x, y + 100]]), pause];
+  if ((await outcome(tapThenPlace)).design === samples) report("A finger alone can't tap a row into place.");
+
+  const [, top] = await middleOf("Move Flamingo ostrich plume");
+  const penDrag = along(pen, [[x, top], [x, top + 150]]);
+  await expectNoEffect("The pen's drag with a palm on a handle", along(palm, [[x, y]]), penDrag);
+
+  const [penDown, penUp] = along(pen, [[300, 300]]);
+  const dropped = await outcome([...dragDown.slice(0, -1), penDown, penUp, dragDown.at(-1)]);
+  if (dropped.undos !== 0) report("A palm's drag outlasts the pen's tap on the fan.");
+
+  const field = await evaluate(`((box) => [box.x + 9, box.y + 9])(document.querySelector("input").getBoundingClientRect())`);
+  const isTyping = () => evaluate(`document.activeElement.tagName === "INPUT"`);
+  await outcome([penDown, ...along(palm, [field]), penUp]);
+  if (await isTyping()) report("A palm's tap puts the focus in a field.");
+
+  const scrolled = () => evaluate(`document.querySelector(".parts").scrollTop`);
+  const [land, ...slide] = along(palm, [[975, 620], [975, 560], [975, 500]]);
+  for (const start of [[penDown, land], [land, penDown]]) {
+    await outcome([...start, ...slide, penUp]);
+    if ((await scrolled()) !== 0) report("A palm scrolls the panel.");
+  }
+
+  await outcome([land, ...slide]);
+  if ((await scrolled()) === 0) report("A finger alone can't scroll the panel.");
+} finally {
+  await closeChromium();
+}
