@@ -87,6 +87,36 @@ canvas.mode-fan { cursor: grab; }
   color: var(--velvet);
 }
 
+dialog.confirm {
+  --ring: var(--gold);
+
+  border: 1px solid var(--faint-gold);
+  border-radius: 1rem;
+  background: var(--plum);
+}
+
+dialog.confirm::backdrop { background: rgb(20 13 23 / 0.65); }
+
+dialog.confirm h2 {
+  color: var(--gold);
+  font: italic 1.4rem var(--font-heading);
+}
+
+dialog.confirm p { color: #e6dbd0; }
+
+dialog.confirm button {
+  padding-inline: 1.2rem;
+  border: 1px solid var(--faint-gold);
+  border-radius: 2rem;
+  background: none;
+  color: var(--gold);
+}
+
+dialog.confirm button.danger {
+  background: var(--gold);
+  color: var(--velvet);
+}
+
 .toasts { --toasts-inset: auto 1rem 9.5rem auto; }
 
 /* A toast that stays mustn't cover the panel. */
