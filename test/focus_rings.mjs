@@ -5,6 +5,18 @@ import { closeChromium, openPage } from "./helpers/chromium.mjs";
 // This runs in the page. It says what has the focus, whether its ring shows, and what that crosses.
 function readFocus() {
   const overlap = (a, b) => a.left < b.right && b.left < a.right && a.top < b.bottom && b.top < a.bottom;
+
+  // The part of a box that shows, since the panel hides what's scrolled out of it.
+  function clipped(box, inside) {
+    if (inside === document.documentElement) return box;
+    if (getComputedStyle(inside).overflow === "visible") return clipped(box, inside.parentElement);
+    const frame = inside.getBoundingClientRect();
+    if (!overlap(box, frame)) return new DOMRect(-99, -99);
+    const [left, top] = [Math.max(box.left, frame.left), Math.max(box.top, frame.top)];
+    const [right, bottom] = [Math.min(box.right, frame.right), Math.min(box.bottom, frame.bottom)];
+    return clipped(new DOMRect(left, top, right - left, bottom - top), inside.parentElement);
+  }
+
   const element = document.activeElement;
   for (const animation of element.getAnimations()) animation.finish();
   const style = getComputedStyle(element);
@@ -17,14 +29,14 @@ function readFocus() {
     new DOMRect(ring.left, ring.bottom - width, ring.width, width),
     new DOMRect(ring.left, ring.top, width, ring.height),
     new DOMRect(ring.right - width, ring.top, width, ring.height),
-  ];
+  ].map((side) => clipped(side, element.parentElement));
 
   const crossed = [];
   const texts = document.createTreeWalker(document.body, NodeFilter.SHOW_TEXT);
   while (texts.nextNode()) {
     const range = new Range();
     range.selectNode(texts.currentNode);
-    const lines = [...range.getClientRects()];
+    const lines = [...range.getClientRects()].map((line) => clipped(line, texts.currentNode.parentElement));
     if (lines.some((line) => sides.some((side) => overlap(line, side)))) crossed.push(range.toString());
   }
 
@@ -61,12 +73,13 @@ async function check(width, height) {
 
     // This is enough presses to go right round the page.
     const stops = new Map();
-    for (let i = 0; i < 25; i++) {
+    for (let i = 0; i < 75; i++) {
       const focus = await press("Tab");
       if (focus.isOnPage) stops.set(focus.name, focus);
     }
 
     if (!stops.has("tabpanel")) report("Tab never reaches the table");
+    if (shortcut === "f" && !stops.has("Save the list")) report("Tab never reaches the end of the panel");
     for (const { name, isShown, crossed } of stops.values()) {
       if (!isShown) report(`"${name}" doesn't show that it has the focus`);
       for (const text of crossed) report(`the ring of "${name}" crosses "${text}"`);
