@@ -10,7 +10,10 @@
   box-shadow: none;
 }
 
-.rows :global(:is(th, td)) { padding: 0.35rem 0.4rem; }
+.rows :global(:is(th, td)) { padding: 0.35rem 0.2rem; }
+
+/* The words wrap, so that a phone cuts off no number. */
+.rows :global(:is(th, td, th *)) { white-space: normal; }
 
 #total {
   margin: 0;

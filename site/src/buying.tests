@@ -53,15 +53,19 @@ test "Fans multiplies the counts, and three Undos give the automatic fan" {
   expect tab.value("Fans") == "1" and total(tab) == "Total: 33 feathers"
 }
 
-test "the longest list shows all of its 24 rows" {
+test "the longest list shows all of its 24 rows, and cuts off no number on a phone" {
   set_time_limit(2m)
   var design = Design()
   for i, feather in design_of(List.filled_by(24, i => F64(i / 8) / 2)).feathers {
-    design.put(Feather { ..feather.value, dye: Dye.all[i % 8] })
+    design.put(Feather { ..feather.value, dye: Dye.all[1 + i % 8] })
   }
 
   tab = open_panel()
   tab.store(:local, "design", json.encode(design))
   enter(tab, "Fans", "99")
   expect listed(tab).size == 24 and total(tab) == "Total: 4,455 feathers"
+  for (width, height) in [(340, 700), (568, 320)] {
+    tab.resize(width, height)
+    expect not tab.overflows_horizontally(css(".part, .rows, .feather, .places"))
+  }
 }

@@ -132,6 +132,8 @@
     font-size: 0.9rem;
   }
 
+  .beside-panel #hint { font-size: min(0.9rem, 2.2vw); }
+
   .trays {
     flex-wrap: nowrap;
     min-height: 3.3rem;

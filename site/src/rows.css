@@ -68,3 +68,13 @@ button[aria-pressed="true"] {
   background: var(--hairline);
   color: var(--gold);
 }
+
+/* The panel is at its narrowest on a small phone that's on its side. */
+@media (max-width: 700px) and (orientation: landscape) {
+  .feather { grid-template-areas: "picture name steps" "places places places"; }
+
+  canvas {
+    width: 2rem;
+    height: 2rem;
+  }
+}

@@ -47,3 +47,8 @@ input {
   font-size: 16px;
   text-align: center;
 }
+
+input::selection {
+  background: var(--gold);
+  color: var(--velvet);
+}
