@@ -111,9 +111,20 @@ pub fn Arrangement.count_of(self, id: Int) -> Int {
 
 // Whether each of these feathers is in exactly one place, and nothing else is in any.
 pub fn Arrangement.holds_just(self, feathers: [Frozen<Feather>]) -> Bool {
+  claim result
+    == (@size() == feathers.size and every id: Int {
+      @count_of(id) == Int(feathers.any(feather => feather.id == id))
+    })
+
   @size() == feathers.size
     and feathers.all(feather => @count_of(feather.id) == 1)
-    and places.all(place => @ids_in(place).all(id => feathers.any(feather => feather.id == id)))
+    and @all_ids().all(id => feathers.any(feather => feather.id == id))
+}
+
+fn Arrangement.all_ids(self) -> List<Int> {
+  claim every id: Int { result.has(id) == (@count_of(id) > 0) }
+
+  @back.ids + @middle.ids + @front.ids + @aside
 }
 
 // Puts a feather after `index` others in a place, or else last.
@@ -154,6 +165,12 @@ pub fn Arrangement.move(edit self, id: Int, place: Place, index: Size = most_ids
   proved require @size() <= most_ids and @count_of(id) <= 1
   claim every other: Int { @count_of(other) == (old self).count_of(other) }
   claim @size() == (old self).size()
+
+  // The ribs rise only as far as they must, and never fall.
+  claim every depth: Depth {
+    tier = @tier(depth)
+    tier.rib_count == max((old self).tier(depth).rib_count, 2 * tier.ids.size - 1)
+  }
 
   if @count_of(id) == 0 { return }
   @remove(id)

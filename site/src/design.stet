@@ -24,6 +24,7 @@ pub type Design {
   }
   // Whatever is on the table can be read back once it's saved.
   claim every feather in @feathers { can_be_drawn(feather.value) }
+  // Every feather is in exactly one tier or aside.
   claim if @by_hand is some(arrangement) { arrangement.holds_just(@feathers) }
 
 pub Design is Json { by_hand as "arrangement" }
@@ -85,6 +86,8 @@ pub fn Design.put(edit self, take feather: Feather) {
     identical(@feathers[i].value, if was.id == feather.id { old feather } else { was.value })
   }
 
+  claim if (old self).has(feather.id) { identical(@by_hand, old @by_hand) }
+
   match @feathers.find_where(other => other.id == feather.id) {
     some(i) => @feathers[i] = Frozen.of(feather)
     none => {
@@ -115,12 +118,16 @@ pub fn Design.remove(edit self, id: Int) {
 
   @feathers.retain(feather => feather.id != id)
   if edit @by_hand is some(arrangement) { arrangement.remove(id) }
+  prove @feathers.size == old @feathers.size - Int((old self).has(id))
+  prove every other: Int {
+    @feathers.any(feather => feather.id == other) == (other != id and (old self).has(other))
+  }
 }
 
 // Strokes every feather that's in the finger's way.
 pub fn Design.preened(self, from: Point, to: Point) -> Design {
   claim result.barb_count() == @barb_count()
-  claim result.feathers.size == @feathers.size
+  claim result.feathers.size == @feathers.size and identical(result.by_hand, @by_hand)
   claim every i, feather in result.feathers {
     is_preened_from(feather.value, @feathers[i].value, from, to)
   }
@@ -137,6 +144,7 @@ pub fn Design.preened(self, from: Point, to: Point) -> Design {
 
 pub fn Design.arrangement(self) -> Arrangement {
   claim result.holds_just(@feathers)
+  claim if @by_hand is some(chosen) { identical(result, chosen) }
 
   @by_hand else Arrangement.automatic(@feathers)
 }

@@ -12,17 +12,64 @@ pub data Rib { feather: Frozen<Feather>, angle: F64, length: Int, scale: F64, is
 
 // The ribs from back to front.
 pub fn ribs_of(design: Design) -> List<Rib> {
+  spec arranged = design.arrangement()
+
+  // Each feather in a tier gets a rib, and none that's aside does.
+  claim every depth: Depth {
+    every id in arranged.tier(depth).ids {
+      any rib in result { rib.feather.id == id }
+    }
+  }
+
+  claim every rib in result { not arranged.ids_in(:aside).has(rib.feather.id) }
+
+  // Every rib off the middle has its mirror image, and the tiers in use have all their ribs.
+  claim every rib in result { has_mirror_image(rib, result) }
+  claim result.size
+    == ribs_wanted(arranged.tier(:back))
+      + ribs_wanted(arranged.tier(:middle))
+      + ribs_wanted(arranged.tier(:front))
+
   arrangement = design.arrangement()
-  var ribs = List<Rib>()
-  for depth in Depth.all { ribs.append(ribs_in(arrangement.tier(depth), design)) }
-  ribs
+  prove every id in arrangement.ids_in(:aside) {
+    arrangement.count_of(id) == 1 and every depth: Depth { not arrangement.tier(depth).ids.has(id) }
+  }
+
+  ribs_in(arrangement.tier(:back), design)
+    + ribs_in(arrangement.tier(:middle), design)
+    + ribs_in(arrangement.tier(:front), design)
+}
+
+spec fn ribs_wanted(tier: Tier) -> Int {
+  if tier.ids.is_empty() { 0 } else { tier.rib_count }
+}
+
+// An upright rib is its own.
+spec fn has_mirror_image(rib: Rib, ribs: [Rib]) -> Bool {
+  rib.angle == 0.0 or any other in ribs {
+    identical(other, Rib { ..rib, angle: -rib.angle, is_mirrored: not rib.is_mirrored })
+  }
 }
 
 // The first feather takes the middle rib or the innermost pair, and lies over its neighbors.
 fn ribs_in(tier: Tier, design: Design) -> List<Rib> {
+  claim every id in tier.ids {
+    any rib in result { rib.feather.id == id }
+  }
+
+  claim every rib in result {
+    tier.ids.has(rib.feather.id) and has_mirror_image(rib, result)
+  }
+
+  claim result.size == ribs_wanted(tier)
+
   var ribs = List<Rib>()
   if tier.ids.is_empty() { return ribs }
-  for slot in reverse 0..(tier.rib_count + 1) / 2 {
+  slots = (tier.rib_count + 1) / 2
+  for slot in reverse 0..slots {
+    invariant every rib in ribs { has_mirror_image(rib, ribs) }
+    invariant ribs.size == if slot == 0 { tier.rib_count } else { 2 * (slots - slot) }
+
     feather =
       design.find(tier.ids[slot % tier.ids.size]) else panic("a tier's feathers are on the table")
     half_gaps = 2 * slot + 1 - tier.rib_count % 2
@@ -36,6 +83,8 @@ fn ribs_in(tier: Tier, design: Design) -> List<Rib> {
 
 // The rib that's this many halves of a gap to the right of upright.
 fn rib_of(feather: Frozen<Feather>, tier: Tier, half_gaps: Int) -> Rib {
+  claim identical(result.feather, feather) and (half_gaps != 0 or result.angle == 0.0)
+
   degrees = F64(tier.spread * half_gaps) / F64(2 * max(tier.rib_count - 1, 1))
 
   // A saved shaft may have no length at all.

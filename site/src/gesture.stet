@@ -45,6 +45,7 @@ pub type Gesture {
     :move => has_moved(@before, @design, @held?.id)
     :pluck => has_plucked(@before, @design, @held?.id)
   }
+  // Only a feather that's drawn or plucked alters an arrangement.
   claim @tool is :draw | :pluck or identical(@design.by_hand, @before.by_hand)
   claim if @held is some(held) {
     any feather in @before.feathers { identical(feather, held) }
