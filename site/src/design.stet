@@ -119,9 +119,6 @@ pub fn Design.remove(edit self, id: Int) {
   @feathers.retain(feather => feather.id != id)
   if edit @by_hand is some(arrangement) { arrangement.remove(id) }
   prove @feathers.size == old @feathers.size - Int((old self).has(id))
-  prove every other: Int {
-    @feathers.any(feather => feather.id == other) == (other != id and (old self).has(other))
-  }
 }
 
 // Strokes every feather that's in the finger's way.

@@ -9,10 +9,6 @@ import ./feather { Kind }
 pub data Article { dye: Dye, kind: Kind, length: Int }
 pub data Row { article: Article, count: Int }
 
-fn article_of(rib: Rib) -> Article {
-  Article { dye: rib.feather.dye, kind: rib.feather.kind(), length: rib.length }
-}
-
 pub fn rows_to_buy(design: Design) -> List<Row> {
   spec ribs = ribs_of(design)
   spec fans = design.arrangement().fans
@@ -20,8 +16,7 @@ pub fn rows_to_buy(design: Design) -> List<Row> {
   // The list counts exactly the ribs in the fan, times the number of fans.
   claim result.sum(row => row.count) == fans * ribs.size
   claim every article: Article {
-    result.sum(row => if row.article == article { row.count } else { 0 })
-      == fans * ribs.count(rib => article_of(rib) == article)
+    count_in(result, article) == fans * ribs_sold_as(ribs, article)
   }
 
   var rows = tally(ribs_of(design), design.arrangement().fans)
@@ -29,10 +24,26 @@ pub fn rows_to_buy(design: Design) -> List<Row> {
   rows
 }
 
+spec fn count_in(rows: [Row], article: Article) -> Int {
+  rows.sum(row => if row.article == article { row.count } else { 0 })
+}
+
+spec fn ribs_sold_as(ribs: [Rib], article: Article) -> Int {
+  ribs.count(
+    rib => (rib.feather.dye, rib.feather.kind(), rib.length)
+      == (article.dye, article.kind, article.length)
+  )
+}
+
 fn tally(ribs: [Rib], fans: Int) -> List<Row> {
+  claim result.sum(row => row.count) == fans * ribs.size
+  claim every article: Article {
+    count_in(result, article) == fans * ribs_sold_as(ribs, article)
+  }
+
   var rows = List<Row>()
   for rib in ribs {
-    article = article_of(rib)
+    article = Article { dye: rib.feather.dye, kind: rib.feather.kind(), length: rib.length }
     match rows.find_where(row => row.article == article) {
       some(i) => rows[i].count += fans
       none => rows.push(Row { article, count: fans })
