@@ -86,3 +86,14 @@ test "an empty tier keeps its settings, and other tabs follow" {
   expect settings(second, "Back") == "20 150 50" and settings(second, "Middle") == "11 150 39"
   expect totals(second) == "5 feathers · 1,824 barbs"
 }
+
+test "on a phone, a feather that's moved is kept in sight" {
+  set_time_limit(2m)
+  tab = open_panel()
+  tab.resize(390, 700)
+  for button in ["Later", "Later", "Back", "Aside"] {
+    tab.press_in(in_row("Peacock", button), "enter")
+    (focus, shown) = (tab.bounding_box(css(":focus")), tab.bounding_box(css(".parts")))
+    expect shown.y <= focus.y and focus.y + focus.height <= shown.y + shown.height
+  }
+}

@@ -24,6 +24,16 @@ test "a value counts on Enter or on leaving its field, and each is one Undo step
   expect tab.is_disabled("Undo") and is_automatic(tab)
 }
 
+test "a value counts when its field is left by a press that takes the panel away" {
+  set_time_limit(2m)
+  (away, back) = each(("Arrange", "Arrange"), ("Feathers", "Fan"))
+  tab = open_panel()
+  tab.type("Back length", "70")
+  if each(true, false) { tab.click(away) } else { tab.tap(away) }
+  tab.click(back)
+  expect settings(tab, "Back") == "11 150 70"
+}
+
 test "a value that isn't allowed changes nothing, and the page gives the range" {
   set_time_limit(2m)
   tab = open_panel()

@@ -92,6 +92,7 @@ pub fn release() {
 
 pub fn cancel() { @gesture = none }
 
+// No feather moves on the table, so the view has no cause to come in.
 pub fn arrange(change: Change) { keep(@design.arranged(change), is_rearranged: false) }
 
 pub action ask_to_clear() {
