@@ -25,7 +25,7 @@ The label counts the barbs, clumps and gaps of the feather that you point at, an
 
 **Fan** repeats your feathers in mirrored tiers. A long fan, or one of tight curls, is drawn smaller, so that it fits. Drag it, fling it or press Whirl. The download button saves either view as a picture.
 
-The fan's panel has three tiers, Back, Middle and Front, and a place called Aside. Send a feather to another tier, where it goes last, move it earlier or later, or set it aside. Below them is the list of feathers to buy, which can be saved as plume-list.csv.
+The fan's panel has three tiers, Back, Middle and Front, and a place called Aside. A feather's buttons send it to another tier, where it goes last, move it earlier or later, or set it aside. Its handle takes it straight to any place, by a drag or by Space and the arrow keys. Below them is the list of feathers to buy, which can be saved as plume-list.csv. Arrange folds the panel away, and brings it back.
 
 | Setting | Whole numbers | When automatic |
 |-|-|-|
@@ -38,7 +38,7 @@ The table holds 24 feathers, and is kept in your browser. If another tab changes
 
 ## The rules
 
-- **A pen outranks a touch.** When a pen comes down, anywhere on the page, a touch's gesture is dropped whole and leaves no Undo step. In the Fan view, the touch loses the fan. A touch that has been down together with a pen does nothing more, on the canvas or on a button, even once the pen has lifted. A palm that lands and lifts with no pen can't be told from a finger, and acts as one.
+- **A pen outranks a touch.** When a pen comes down, anywhere on the page, a touch's gesture is dropped whole and leaves no Undo step. In the Fan view, the touch loses the fan, or the row that it was dragging. A touch that has been down together with a pen does nothing more, on the canvas, on a button or in the panel, even once the pen has lifted. A palm that lands and lifts with no pen can't be told from a finger, and acts as one. One that's already scrolling the panel when the pen lands belongs to the browser, and goes on.
 - **The view draws back if none of a feather's barbs is left in sight,** but never during a gesture. Once it has, it comes in again after each Undo, Redo, Clear, Move or Pluck: as close as shows every feather whole, but no closer than it was before it first drew back. A view that hasn't drawn back, or has come all the way in, holds still. A resize or a reload fits the view to the feathers, and one that's still drawn back can then come in to the usual size.
 - **An open gap slackens the seven hooks on each side,** whatever opened it, and a bend opens the most strained of the rest. So a split vane gains fewer gaps from a bend, and a ruffled one may gain none.
 - **Down takes a bend's strain.** Where the greatest strain falls between two barbs that were never hooked, no hook has to open, so a plume may bend with no gap.
@@ -49,10 +49,11 @@ The table holds 24 feathers, and is kept in your browser. If another tab changes
 - **A tier's first feather takes the middle rib,** or the innermost pair if the count is even. The next ones take mirrored pairs outward, and then the order repeats. Ribs are evenly spaced, and a lone one stands upright. They rise if a feather that joins needs them to, and never fall by themselves. An empty tier has none in the fan, but keeps its settings.
 - **A typed value counts on Enter, or on leaving its field.** One that isn't allowed changes nothing, and the page gives the range. Typing sets off no shortcut.
 - **The list to buy has a row for each dye, kind and length.** The longest come first, and then they go alphabetically by dye, and by kind.
+- **The fan keeps clear of the panel,** which is beside it, or below it in an upright window. The panel lies over the canvas, so opening it doesn't move the view of the table. With every feather aside, there's nothing to whirl and no list to save.
 - **The arrangement is saved with the design.** An older save opens as automatic, and one whose arrangement breaks these rules counts as a design that can't be read.
 - **The six tools need a pointer.** The keyboard can choose a tool, undo, clear, save a picture, and arrange and whirl the fan, but it can't use a tool or choose the feather for the label.
 
-These are proved, in [app.stet](site/src/app.stet), [vane.stet](site/src/vane.stet), [strain.stet](site/src/strain.stet), [feather.stet](site/src/feather.stet), [preening.stet](site/src/preening.stet), [design.stet](site/src/design.stet), [gesture.stet](site/src/gesture.stet) with [jobs.stet](site/src/jobs.stet), [pointers.stet](site/src/pointers.stet), [framing.stet](site/src/framing.stet) and [pose.stet](site/src/pose.stet). A proof covers every call that returns, and doesn't rule out a panic.
+These are proved, in [app.stet](site/src/app.stet), [vane.stet](site/src/vane.stet), [strain.stet](site/src/strain.stet), [feather.stet](site/src/feather.stet), [preening.stet](site/src/preening.stet), [design.stet](site/src/design.stet), [arrangement.stet](site/src/arrangement.stet), [fan.stet](site/src/fan.stet), [shopping.stet](site/src/shopping.stet), [gesture.stet](site/src/gesture.stet) with [jobs.stet](site/src/jobs.stet), [pointers.stet](site/src/pointers.stet), [framing.stet](site/src/framing.stet) and [pose.stet](site/src/pose.stet). A proof covers every call that returns, and doesn't rule out a panic.
 
 | Rule | What's proved | What's only tested |
 |-|-|-|
@@ -64,14 +65,19 @@ These are proved, in [app.stet](site/src/app.stet), [vane.stet](site/src/vane.st
 | Preening never changes the number of barbs. | Just that, for one feather, for the whole table and for a whole stroke. | Nothing more. |
 | Preening only changes what it touches. | It leaves the shaft and the down as they were. Given a step of the finger, a barb only changes if it's found within 26 of that, and a joint only if a barb beside it is. | Following the pointer, finding those barbs, and which way the finger is going. That it does change them. |
 | Mending closes gaps, and ruffling never does. | Mending a barb lays it flat and closes the gaps beside it, and ruffling one stands it up and can only open its hook. Neither touches any other. | That ruffling does break a vane into tufts. |
-| A tool does nothing but its own job. | Draw adds one feather at most, on top, with a shaft of 35 or more. Split only opens hooks. Bend and Move change only the feather that's held, and keep its length. Bend keeps its base too, and Move its shape and its vanes. Pluck takes that feather and no other. | That Draw, Split, Bend and Move do anything, and finding the feather under the pointer. |
+| A tool does nothing but its own job. | Draw adds one feather at most, on top, with a shaft of 35 or more. Split only opens hooks. Bend and Move change only the feather that's held, and keep its length. Bend keeps its base too, and Move its shape and its vanes. Pluck takes that feather and no other. Preen, Split, Bend and Move leave an arrangement that was made by hand as it was. | That Draw, Split, Bend and Move do anything, finding the feather under the pointer, and where a new feather goes in an arrangement. |
 | The table holds 24 feathers, and no two share an id. | Every design keeps to that, and the page never starts a drawing on a full table. | That it takes the 24th, and says why it won't take more. |
 | No tool makes a design that loading would refuse. | Every design keeps to the limits on ids and sizes that loading checks. Draw, Bend and Move check them at each step, and skip a step that would pass one. | Writing a design as text and reading it back. |
-| A pen outranks a touch. | A pen that comes down frees the canvas from any touch, and a free canvas is only refused to a palm. Every touch that's down with a pen is a palm, and stays one until it lands afresh. A touch that lands with no pen down isn't one. | That the page reports each pointer, drops the touch's gesture and stops a palm's click. The three palm scripts in [test/](test) try that with Chromium's emulated pen and touches, and not on a real tablet. |
+| Every feather is in exactly one tier or aside. | Just that, for every design, automatic or not, and nothing else is in any of them. | Which place a feather goes to, its order there, and that the panel shows it. |
+| Each feather in a tier gets a rib, and every rib off the middle has its mirror image. | Just that. Also, a feather that's aside gets none, and the fan has as many ribs as its tiers in use are set to, together. | Which rib each feather takes and at what angle, which is compared with a plain model. The ribs' lengths, and that the canvas shows them. |
+| The list counts exactly the ribs in the fan, times the number of fans. | Just that, in total and for each dye, kind and length. | That those share one row, the rows' order, and the panel's table and total, and the saved file. |
+| Arranging never changes a feather, or where it lies. | Any change to the arrangement gives a design with the same feathers, in the same pile. | That the panel's controls make the right change, and no other. |
+| A setting stays in its range. | Every tier's settings and Fans are in range. A value is taken if it's in range, and only then, and changes no other setting. Moving a feather raises the ribs only as far as they must go, and never lowers them. | Reading what's typed, the range that the page gives, and the automatic settings. |
+| A pen outranks a touch. | A pen that comes down frees the canvas from any touch, and a free canvas is only refused to a palm. Every touch that's down with a pen is a palm, and stays one until it lands afresh. A touch that lands with no pen down isn't one. | That the page reports each pointer, drops the touch's gesture or its drag in the panel, and stops a palm's click and its scrolling. The four palm scripts in [test/](test) try that with Chromium's emulated pen and touches, and not on a real tablet. |
 | The view comes in no closer than it was. | Drawing back and coming in both keep the scale to come back to. Coming in never passes it, and leaves alone a view that hasn't drawn back. | That it does come in, how far, and when, and what a resize or a reload does. |
 | Clear asks first. | The page only calls its Clear after a yes to a question. | The question's words and focus, Cancel, the shortcuts, and another tab's change. |
 
-A saved design is checked at run time, each time that it's read: for the order of its roots, a joint between each two, the limit of 24, distinct ids, and sizes that can be drawn.
+A saved design is checked at run time, each time that it's read: for the order of its roots, a joint between each two, the limit of 24, distinct ids, sizes that can be drawn, and an arrangement that has each feather once and every setting in range.
 
 Stroking along a shaft toward its tip never harms that feather, and stroking backward along it never mends it. That's only tested, on generated curls and strokes in [gesture.tests](site/src/gesture.tests).
 
@@ -79,20 +85,21 @@ Stroking along a shaft toward its tip never harms that feather, and stroking bac
 - A finger that touches the shaft, within 26, takes the way to the tip from the stretch that it's on, for every barb that it touches. So does one that has run off an end, until another stretch is nearer. Further out on the vane, each barb goes by the place where it grows, so a stroke midway between the arms of a wide hairpin mends one and ruffles the other. A stroke across the shaft does nothing.
 - Where a shaft crosses itself, doubles back to within 40 of itself, or hooks round by over 135 degrees within 40, the way to the tip is a guess, and the first point may not hold. The finger goes by the nearest stretch and any others within 15, so a stroke that strays or leaps may ruffle some barbs there. A finger that keeps right on the shaft, in steps of up to 8, still never harms it going up or mends it going down.
 
-The rest is only tested too: how pace becomes softness, the fan with its framing and its whirling, keeping feathers in sight, Undo, saving and the message about a design that can't be read, and the page itself, whose tests draw with a pointer and read pixels back from the canvas and from saved pictures. They see a whirl sweep the plumes back on the canvas, but the barbs' fluttering is only tested before it's painted. [One script](test/focus_rings.mjs) measures the focus rings, and [another](test/lost_release.mjs) sees that a stroke is kept if the page never hears the button being let go, as when a context menu opens.
+The rest is only tested too: how pace becomes softness, the fan's framing and its whirling, keeping feathers in sight, Undo, saving and the message about a design that can't be read, and the page itself, whose tests draw with a pointer and read pixels back from the canvas and from saved pictures. They see a whirl sweep the plumes back on the canvas, but the barbs' fluttering is only tested before it's painted. [One script](test/focus_rings.mjs) measures the focus rings, and [another](test/lost_release.mjs) sees that a stroke is kept if the page never hears the button being let go, as when a context menu opens.
 
 ## The code
 
-It's all in site/src, with each file's tests beside it. The tests' helpers are hand, workbench and png, and proofs/ has what the prover saved from its longer searches.
+It's all in site/src, with each file's tests beside it. The tests' helpers are hand, arranging, workbench and png, and proofs/ has what the prover saved from its longer searches.
 
 | Part | Files |
 |-|-|
-| The rules | vane, strain, feather, shaft, stroke, preening, design, gesture, jobs, pointers |
+| The rules | vane, strain, feather, shaft, stroke, preening, design, arrangement, shopping, gesture, jobs, pointers |
 | Shape and movement | posture, pose, motion, fan, whirl, layout, camera, framing |
 | Painting | dye, paint, handle, sprite, scene, picture |
 | State | studio for the design, and dancer for the fan |
 | Views | app, top_bar, stage, label, dock, keys |
+| The fan's panel | panel, settings, rows, buying, palms |
 
 Each feather is painted on a canvas of its own, and a slow device repaints fewer of them in each frame.
 
-The page uses Stet's look, icons, tabs, dialog, toasts, tooltips, shortcuts and extra/undo. It leaves out extra/zoomable and extra/gestures, since a drag here has to draw and not pan, and the table fits itself to the window. It has no menus, since every tool and dye fits in view.
+The page uses Stet's look, icons, tabs, dialog, toasts, tooltips, shortcuts, extra/undo, extra/sortable and extra/data_table. It leaves out extra/zoomable and extra/gestures, since a drag here has to draw and not pan, and the table fits itself to the window. It has no menus, since every tool, dye and tier fits in view. The panel isn't one of extra/panes, since a pane would resize the canvas, and so move the view of the table.
