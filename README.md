@@ -19,7 +19,9 @@ Use a mouse, a pen or a finger. Press `?` for the keyboard's shortcuts. Tab show
 | Preen | Stroke toward the tip to mend every feather under your finger, or backward to ruffle them. |
 | Split | Tap a vane, or drag along it, to open gaps. |
 | Bend | Pull a feather aside. Gaps open on the outside of a tight bend, and stay until they're preened. |
-| Move, Pluck | Lay a feather somewhere else, or take it away. |
+| Move | Lay a feather somewhere else. |
+| Copy | Tap a feather to lay a copy of it on top of the pile, 40 units to the right, in the chosen dye. |
+| Pluck | Take a feather away. |
 
 The label counts the barbs, clumps and gaps of the feather that you point at, and charts its clumps. A gap is a hook that has come apart. Down has few hooks to begin with, so preening smooths a plume but never turns it into a quill, and even a quill has a few small clumps at its base.
 
@@ -43,15 +45,17 @@ The table holds 24 feathers, and is kept in your browser. If another tab changes
 - **An open gap slackens the seven hooks on each side,** whatever opened it, and a bend opens the most strained of the rest. So a split vane gains fewer gaps from a bend, and a ruffled one may gain none.
 - **Down takes a bend's strain.** Where the greatest strain falls between two barbs that were never hooked, no hook has to open, so a plume may bend with no gap.
 - **Preening doesn't guess on a hairpin.** Where two stretches run opposite ways under the finger it does nothing, so a stroke along a narrow hairpin leaves some of it unmended.
+- **A copy differs from its original only in its dye and its place,** though its wisps stray in their own way. A press makes one copy, of the uppermost feather there, and is one Undo step. The label turns to the copy, until you point at another feather. On a full table a press on a feather says why there's no copy, and a press on the bare table never does anything.
+- **Choosing a dye chooses Draw,** unless Copy is chosen.
 - **Clear asks first,** and says how many feathers would go. Cancel has the focus. Cancel or Escape changes nothing, and keeps Redo, and confirming is one Undo step. Shortcuts do nothing while it asks, and a gesture that's under way is finished first. If another tab changes the design meanwhile, the question closes and clears nothing.
 - **If a saved design can't be read, the page says so,** and that these are the samples. The message stays until it's dismissed or the table is changed. A first visit shows none, and nor does a table that was saved empty. It also shows if the saved design is erased while the page is open. One that's erased while the page is closed can't be told from a first visit.
-- **The fan is automatic until you change it.** Plumes are then in Back, soft feathers in Middle and quills in Front, with the uppermost on the table first. Your first change keeps everything else as it stands. After that a new feather goes last in its kind's tier, a plucked one leaves, and no other tool alters the arrangement. Automatic and Clear forget it, but plucking the last feather doesn't. Each change is one Undo step. Typing the value that a field already has is no change, so it leaves the fan automatic.
+- **The fan is automatic until you change it.** Plumes are then in Back, soft feathers in Middle and quills in Front, with the uppermost on the table first. Your first change keeps everything else as it stands. After that a drawn feather goes last in its kind's tier, a copy comes right after its original, in a tier or aside, a plucked one leaves, and no other tool alters the arrangement. Automatic and Clear forget it, but plucking the last feather doesn't. Each change is one Undo step. Typing the value that a field already has is no change, so it leaves the fan automatic.
 - **A tier's first feather takes the middle rib,** or the innermost pair if the count is even. The next ones take mirrored pairs outward, and then the order repeats. Ribs are evenly spaced, and a lone one stands upright. They rise if a feather that joins needs them to, and never fall by themselves. An empty tier has none in the fan, but keeps its settings.
 - **A typed value counts on Enter, or on leaving its field.** One that isn't allowed changes nothing, and the page gives the range. Typing sets off no shortcut.
 - **The list to buy has a row for each dye, kind and length.** The longest come first, and then they go alphabetically by dye, and by kind.
 - **The fan keeps clear of the panel,** which is beside it, or below it in an upright window. The panel lies over the canvas, so opening it doesn't move the view of the table. With every feather aside, there's nothing to whirl and no list to save.
 - **The arrangement is saved with the design.** An older save opens as automatic, and one whose arrangement breaks these rules counts as a design that can't be read.
-- **The six tools need a pointer.** The keyboard can choose a tool, undo, clear, save a picture, and arrange and whirl the fan, but it can't use a tool or choose the feather for the label.
+- **The seven tools need a pointer.** The keyboard can choose a tool, undo, clear, save a picture, and arrange and whirl the fan, but it can't use a tool or choose the feather for the label.
 
 These are proved, in [app.stet](site/src/app.stet), [vane.stet](site/src/vane.stet), [strain.stet](site/src/strain.stet), [feather.stet](site/src/feather.stet), [preening.stet](site/src/preening.stet), [design.stet](site/src/design.stet), [arrangement.stet](site/src/arrangement.stet), [fan.stet](site/src/fan.stet), [shopping.stet](site/src/shopping.stet), [gesture.stet](site/src/gesture.stet) with [jobs.stet](site/src/jobs.stet), [pointers.stet](site/src/pointers.stet), [framing.stet](site/src/framing.stet) and [pose.stet](site/src/pose.stet). A proof covers every call that returns, and doesn't rule out a panic.
 
