@@ -147,6 +147,15 @@ pub fn Arrangement.insert(edit self, id: Int, place: Place, index: Size = most_i
   }
 }
 
+// Puts a feather right after another, wherever that one is.
+pub fn Arrangement.insert_after(edit self, id: Int, earlier: Int) {
+  proved require @size() < most_ids and @count_of(earlier) == 1
+
+  place = places.first_where(it => @ids_in(it).has(earlier)) else panic("it's in one place")
+  index = @ids_in(place).find(earlier) else panic("it's in this place")
+  @insert(id, place, index: index + 1)
+}
+
 pub fn Arrangement.remove(edit self, id: Int) {
   claim every other: Int {
     @count_of(other) == if other == id { 0 } else { (old self).count_of(other) }

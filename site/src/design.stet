@@ -2,6 +2,7 @@
 // arranged in the fan.
 import json { Json }
 import ./arrangement { Arrangement, Place, Setting, usual_depth }
+import ./dye { Dye }
 import ./feather { Feather }
 import ./point { Point }
 import ./preening { is_on, is_preened_from, preen }
@@ -10,6 +11,9 @@ import ./preening { is_on, is_preened_from, preen }
 pub const most_feathers = 24
 
 const id_limit = 1_000_000_000
+
+// How far to the right of its original a copy lies.
+const copy_offset = 40.0
 
 // The feathers are frozen so that copies of a design can share them. `by_hand` is none while the
 // fan is automatic.
@@ -111,6 +115,20 @@ pub fn Design.put_on_top(edit self, take feather: Feather) {
   id = feather.id
   @feathers.retain(other => other.id != id)
   @feathers.push(Frozen.of(feather))
+}
+
+// Lays a copy of a feather on top, and right after it in an arrangement that was made by hand.
+// Returns the copy's id, or none if the table is full or the copy would lie too far out.
+pub fn Design.add_copy(edit self, original: Feather, dye: Dye) -> Int? {
+  proved require @has(original.id)
+
+  id = @next_id()
+  var feather = Feather { ..original, id, dye }
+  feather.shaft.base.x += copy_offset
+  if @is_full() or not can_be_drawn(feather) { return none }
+  if edit @by_hand is some(arrangement) { arrangement.insert_after(id, original.id) }
+  @feathers.push(Frozen.of(feather))
+  id
 }
 
 pub fn Design.remove(edit self, id: Int) {

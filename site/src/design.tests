@@ -1,10 +1,10 @@
 import random
-import ./arrangement { places }
+import ./arrangement { Depth, places }
 import ./gesture { Gesture, Tool }
 import ./hand { at }
 import ./samples { sample_design }
 import ./shaft { Shaft }
-import ./workbench { any_feather, any_line, drawn, stroked, table_with }
+import ./workbench { any_change, any_feather, any_line, design_of, drawn, stroked, table_with }
 
 expect Design.parse(json.encode(sample_design())) == sample_design()
 
@@ -114,6 +114,48 @@ test "a stroke that starts as a quill and ends as a plume only adds ribs to Back
   expect ids_by_place(gesture.design) == [[flamingo, 6], [swan], [peacock, jay, pheasant], []]
   expect gesture.design.arrangement().value_of(:ribs(:front)) == 5
   expect gesture.design.arrangement().value_of(:ribs(:back)) == 3
+}
+
+fn with_copy(take design: Design, id: Int) -> Design {
+  original = copy design.find(id) else panic("it's on the table")
+  _ = design.add_copy(original.value, :ember)
+  design
+}
+
+test "a copy lies on top and 40 to the right, in its own dye, and the fan stays automatic" {
+  (before, after) = (sample_design(), with_copy(sample_design(), jay))
+  original = before.feathers[3].value
+  shaft = Shaft { ..original.shaft, base: at(-110, 295) }
+  expect after.feathers[..5] == before.feathers and after.by_hand is none
+  expect after.feathers[5].value == Feather { ..original, id: 6, dye: :ember, shaft }
+}
+
+test "a copy comes right after its original in any arrangement, and raises the ribs if it must" (
+  seed: u32,
+) {
+  set_time_limit(2m)
+  var rng = random.new(seed)
+  var design = design_of(List.filled_by(1 + rng.below(23), _ => rng.float()))
+  for _ in 0..rng.below(40) { design = design.arranged(any_change(edit rng, design)) }
+  design = design.arranged(:set(:fans, 2))
+  (original, added) = (1 + rng.below(design.feathers.size), design.feathers.size + 1)
+  after = with_copy(design, original)
+  expect ids_by_place(after) == ids_by_place(design).map(ids => {
+    ids.flat_map(id => if id == original { [id, added] } else { [id] })
+  })
+
+  for depth in Depth.all {
+    (tier, was) = (after.arrangement().tier(depth), design.arrangement().tier(depth))
+    expect tier.rib_count == max(was.rib_count, 2 * tier.ids.size - 1)
+    expect tier.spread == was.spread and tier.length == was.length
+  }
+
+  expect after.arrangement().fans == 2 and Design.parse(json.encode(after)) == after
+}
+
+test "a table takes a copy as its 24th feather, but not as its 25th" {
+  full = with_copy(design_of(List.filled(23, 0.0)), 1)
+  expect full.feathers.size == 24 and with_copy(full, 1) == full
 }
 
 test "an arrangement is saved, and a design from before there were any is automatic" {
