@@ -50,6 +50,7 @@ canvas.tool-preen {
 
 canvas.tool-bend { cursor: grab; }
 canvas.tool-move { cursor: move; }
+canvas.tool-copy { cursor: copy; }
 canvas.tool-pluck { cursor: pointer; }
 canvas.mode-fan { cursor: grab; }
 

@@ -53,7 +53,7 @@ try {
   await outcome(() => release(drag));
   const samples = await saved();
 
-  const keys = { Draw: "d", Preen: "p", Split: "s", Bend: "b", Move: "m", Pluck: "x" };
+  const keys = { Draw: "d", Preen: "p", Split: "s", Bend: "b", Move: "m", Copy: "c", Pluck: "x" };
   for (const [tool, key] of Object.entries(keys)) {
     await press(key);
     for (const [gesture, line] of Object.entries({ drag, press: drag.slice(0, 1) })) {

@@ -5,7 +5,7 @@ import { along, eye, openTablet, plume } from "./helpers/tablet.mjs";
 
 try {
   const { pen, touch, click, expectNoEffect } = await openTablet();
-  for (const tool of ["Draw", "Preen", "Split", "Bend", "Move", "Pluck"]) {
+  for (const tool of ["Draw", "Preen", "Split", "Bend", "Move", "Copy", "Pluck"]) {
     await click(tool);
     await expectNoEffect(`${tool} beside a palm`, along(touch(1), [[950, 400], plume]), along(pen, [eye, [580, 400]]));
   }

@@ -46,6 +46,7 @@ test "and so can what they make of a design that's at a limit" {
   feather = each(
     Feather { ..quill, id: 999_999_999 },
     Feather { ..quill, shaft: Shaft { ..quill.shaft, base: at(0, 9_999_990) } },
+    Feather { ..quill, shaft: Shaft { ..quill.shaft, base: at(9_999_990, 0) } },
     Feather { ..quill, shaft: quill.shaft.turned_by(_ => 99_999.9) },
   )
   tip = feather.shaft.spine().at(1)
@@ -86,7 +87,7 @@ test "a change that's refused, or that changes nothing, leaves the fan automatic
   expect sample_design().arranged(change) == sample_design()
 }
 
-test "only Draw and Pluck alter an arrangement" {
+test "only Draw, Copy and Pluck alter an arrangement" {
   design = sample_design().arranged(:send(peacock, :tier(:back)))
   on_pheasant = design.feathers[2].shaft.spine().at(0.9)
   tool = each(Tool.preen, :split, :bend, :move)

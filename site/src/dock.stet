@@ -13,6 +13,7 @@ table icon_of(tool: Tool) -> icons.Drawing {
   :split => icons.split
   :bend  => icons.spline
   :move  => icons.move
+  :copy  => icons.copy_icon
   :pluck => icons.eraser
 }
 
@@ -22,6 +23,7 @@ table hint_for(tool: Tool) -> Str {
   :split => "Tap a vane, or drag along it, to pull its hooks apart."
   :bend  => "Pull a feather aside by its tip, and watch gaps open where the bend is tightest."
   :move  => "Drag a feather to lay it somewhere else, on top of the others."
+  :copy  => "Choose a dye, and tap a feather to lay a copy of it in that dye."
   :pluck => "Tap a feather to take it off the table."
 }
 

@@ -3,7 +3,9 @@
 import ./design { Design, can_be_drawn }
 import ./dye { Dye }
 import ./feather { Feather }
-import ./jobs { bends_add_up, has_bent, has_drawn, has_moved, has_plucked, has_preened, has_split }
+import ./jobs {
+  bends_add_up, has_bent, has_copied, has_drawn, has_moved, has_plucked, has_preened, has_split,
+}
 import ./point { Point }
 import ./preening { split_at }
 import ./shaft { Shaft }
@@ -20,6 +22,7 @@ pub table Tool | label: Str | stride: F64 {
   split        | "Split"    | 30.0
   bend         | "Bend"     | 2.0
   move         | "Move"     | 1.0
+  copy         | "Copy"     | 1.0
   pluck        | "Pluck"    | 1.0
 }
 
@@ -43,10 +46,11 @@ pub type Gesture {
     :split => has_split(@before, @design)
     :bend => has_bent(@before, @design, @held?.id)
     :move => has_moved(@before, @design, @held?.id)
+    :copy => has_copied(@before, @design, @held, @dye)
     :pluck => has_plucked(@before, @design, @held?.id)
   }
-  // Only a feather that's drawn or plucked alters an arrangement.
-  claim @tool is :draw | :pluck or identical(@design.by_hand, @before.by_hand)
+  // Only a feather that's drawn, copied or plucked alters an arrangement.
+  claim @tool is :draw | :copy | :pluck or identical(@design.by_hand, @before.by_hand)
   claim if @held is some(held) {
     any feather in @before.feathers { identical(feather, held) }
   }
@@ -57,11 +61,12 @@ pub fn Gesture.new(design: Design, tool: Tool, dye: Dye, at: Point, time: F64) -
   claim identical(result.held, design.feather_at(at))
 
   held = design.feather_at(at)
-  subject = if tool == :draw { some(design.next_id()) } else { held?.id }
-  var remaining = copy design
-  if tool == :pluck and subject is some(id) { remaining.remove(id) }
+  var subject = if tool == :draw { some(design.next_id()) } else { held?.id }
+  var pressed = copy design
+  if tool == :copy and held is some(original) { subject = pressed.add_copy(original.value, dye) }
+  if tool == :pluck and subject is some(id) { pressed.remove(id) }
   var gesture = Gesture {
-    design: remaining,
+    design: pressed,
     subject,
     tool,
     dye,
@@ -89,7 +94,7 @@ pub fn Gesture.extend(edit self, to: Point, time: F64) {
     :split => @split(to)
     :bend => @bend(to)
     :move => @move(to)
-    :pluck => {}
+    :copy | :pluck => {}
   }
 
   @last = to

@@ -1,7 +1,9 @@
 // Helpers for page tests, which work in the table's units.
 import math { pi }
 import test_tabs { BrowserTab, TestColor, css, open_blank_tab, wait }
+import ./design { Design }
 import ./point { Point }
+import ./samples { sample_design }
 
 pub fn open_samples() -> BrowserTab {
   tab = open_blank_tab()
@@ -80,3 +82,12 @@ pub fn color_at(tab: BrowserTab, point: Point) -> TestColor {
 pub fn is_painted(tab: BrowserTab, point: Point) -> Bool { color_at(tab, point).a > 60 }
 
 pub fn totals(tab: BrowserTab) -> Text { tab.texts(css("#totals")).join("") }
+
+pub fn near_tip_of(dye: Str) -> Point {
+  sample = sample_design().feathers.first_where(feather => feather.dye.label == dye)
+  (sample else panic("that's a sample's dye")).shaft.spine().at(0.9)
+}
+
+pub fn saved_design(tab: BrowserTab) -> Design {
+  Design.parse(tab.stored(:local, "design") else "") else panic("a design has been saved")
+}

@@ -1,5 +1,6 @@
 // What each tool may do to the table in the course of a whole gesture. These are only for proofs.
 import ./design { Design }
+import ./dye { Dye }
 import ./feather { Feather, Side }
 
 // Draw adds one feather at most, on top of the others and with an id of its own. It's never a
@@ -73,6 +74,18 @@ spec fn is_moved_from(feather: Feather, was: Feather) -> Bool {
   identical(feather, Feather { ..was, shaft: feather.shaft })
     and identical(feather.shaft.length, was.shaft.length)
     and identical(feather.shaft.headings, was.shaft.headings)
+}
+
+// Copy adds one feather at most, on top, which has the vanes of the one that's held.
+pub spec fn has_copied(before: Design, after: Design, held: Frozen<Feather>?, dye: Dye) -> Bool {
+  original = held else return identical(after, before)
+  if identical(after, before) { return true }
+  count = before.feathers.size
+  after.feathers.size == count + 1
+    and identical(after.feathers[..count], before.feathers[..])
+    and after.feathers[count].dye == dye
+    and identical(after.feathers[count].left, original.left)
+    and identical(after.feathers[count].right, original.right)
 }
 
 // Pluck takes away the feather that's held, and no other.

@@ -13,6 +13,7 @@ const commands: List<Command<Shortcut>> = [
   Command { id: :tool(:split), label: "Split", keys: "s" },
   Command { id: :tool(:bend), label: "Bend", keys: "b" },
   Command { id: :tool(:move), label: "Move", keys: "m" },
+  Command { id: :tool(:copy), label: "Copy", keys: "c" },
   Command { id: :tool(:pluck), label: "Pluck", keys: "x" },
   Command { id: :fan, label: "Gather the fan, or lay it out again", keys: "f" },
   Command { id: :whirl, label: "Whirl the fan", keys: "w" },

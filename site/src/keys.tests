@@ -8,7 +8,8 @@ test "each tool's key chooses it, even from the fan" {
   tab.press("f")
   expect tab.is_visible("Whirl")
   for (key, tool) in [
-    ("p", "Preen"), ("s", "Split"), ("b", "Bend"), ("m", "Move"), ("x", "Pluck"), ("d", "Draw"),
+    ("p", "Preen"), ("s", "Split"), ("b", "Bend"), ("m", "Move"), ("c", "Copy"), ("x", "Pluck"),
+    ("d", "Draw"),
   ] {
     tab.press(key)
     expect tab.texts(css(".tool[aria-pressed=true]")) == [tool]
@@ -61,6 +62,8 @@ test "the shortcuts can be listed" {
   tab = open_studio()
   tab.click("Shortcuts")
   expect tab.has_text(role(:dialog), "Whirl the fan")
+  expect tab.texts(css("dialog dt"))[4..7] == ["Move", "Copy", "Pluck"]
+  expect tab.texts(css("dialog dd"))[4..7] == ["M", "C", "X"]
   tab.press("escape")
   expect tab.count(role(:dialog)) == 0
 }

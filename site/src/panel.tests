@@ -3,10 +3,11 @@ import test_tabs { BrowserTab, css, role, wait }
 import ./arranging {
   dyes, enter, is_automatic, largest_fan, listed, open_panel, refusals, send, settings, total,
 }
-import ./design { Design }
 import ./fan { ribs_of }
-import ./hand { at, clear_table, draw_quill, hold_along, is_painted, open_samples, stroke, totals }
-import ./point { Point }
+import ./hand {
+  at, clear_table, draw_quill, hold_along, is_painted, near_tip_of, open_samples, saved_design,
+  stroke, totals,
+}
 import ./samples { sample_design }
 
 with test_tabs
@@ -101,15 +102,6 @@ fn on_table(tab: BrowserTab, steps: fn()) {
   tab.click(role(:tab, "Feathers"))
   steps()
   tab.click(role(:tab, "Fan"))
-}
-
-fn near_tip_of(dye: Str) -> Point {
-  sample = sample_design().feathers.first_where(feather => feather.dye.label == dye)
-  (sample else panic("that's a sample's dye")).shaft.spine().at(0.9)
-}
-
-fn saved_design(tab: BrowserTab) -> Design {
-  Design.parse(tab.stored(:local, "design") else "") else panic("a design has been saved")
 }
 
 // The dye of each tier's middle rib, from the back.

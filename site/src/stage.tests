@@ -3,7 +3,7 @@ import json
 import test_tabs { BrowserTab, css, wait }
 import ./camera { Camera }
 import ./design { Design }
-import ./hand { at, clear_table, open_samples, totals }
+import ./hand { at, clear_table, open_samples, saved_design, totals }
 import ./samples { sample_design }
 import ./workbench { stroked }
 
@@ -70,10 +70,6 @@ test "a view that hasn't drawn back holds still when a feather is plucked" {
   tab = open_window()
   use_tool(tab, "Pluck", [pink_plume])
   expect totals(tab) == "4 feathers · 1,486 barbs" and is_as_at_first(tab)
-}
-
-fn saved_design(tab: BrowserTab) -> Design {
-  Design.parse(tab.stored(:local, "design") else "") else panic("a design has been saved")
 }
 
 // The view's pixels to a unit. It finds that by drawing a feather, so it comes last in a test.
@@ -163,13 +159,13 @@ test "the view waits for the end of a gesture, to draw back or to come in" {
   expect is_as_at_first(tab)
 }
 
-test "the other four tools don't bring the view in" {
+test "the other five tools don't bring the view in" {
   set_time_limit(2m)
   tab = open_window()
   use_tool(tab, "Move", [peacock_base, top_edge])
   wanted = scale_to_fit(tab, saved_design(tab))
   tab.store(:local, "design", json.encode(sample_design()))
-  for tool in ["Split", "Preen", "Bend", "Draw"] {
+  for tool in ["Split", "Preen", "Copy", "Bend", "Draw"] {
     before = saved_design(tab)
     use_tool(tab, tool, [at(612, 320), at(612, 420)])
     expect saved_design(tab) != before

@@ -60,7 +60,7 @@ pub fn choose_tool(chosen: Tool) {
 
 pub fn choose_dye(chosen: Dye) {
   @dye = chosen
-  choose_tool(:draw)
+  if @tool != :copy { choose_tool(:draw) }
 }
 
 pub fn hover(at: Point) {
@@ -69,14 +69,15 @@ pub fn hover(at: Point) {
 
 pub fn press(at: Point, time: F64) {
   (chosen, on_table) = (@tool, @design)
-  if chosen == :draw and on_table.is_full() {
+  if on_table.is_full()
+      and (chosen == :draw or (chosen == :copy and on_table.feather_at(at) is not none)) {
     toasts.show("The table holds {most_feathers} feathers. Pluck one to make room.")
     return
   }
 
   @gesture = Gesture(on_table, chosen, @dye, at, time)
   @was_too_short = false
-  hover(at)
+  if chosen == :copy and @gesture?.subject is some(id) { @in_hand_id = id } else { hover(at) }
 }
 
 pub fn drag(to: Point, time: F64) {

@@ -61,6 +61,21 @@ test "the table takes 24 feathers, and says why it won't take more" {
   expect tab.is_visible("The table holds 24 feathers. Pluck one to make room.")
 }
 
+test "Copy says so too, but not for a press on the bare table" {
+  set_time_limit(2m)
+  tab = open_studio()
+  tab.store(:local, "design", saved_text(23))
+  tab.click("Copy")
+  stroke(tab, [at(50, 0)])
+  stroke(tab, [at(0, 200)])
+  expect totals(tab) == "24 feathers · 4,800 barbs" and tab.count(css(".toast")) == 0
+  stroke(tab, [at(50, 0)])
+  expect tab.is_visible("The table holds 24 feathers. Pluck one to make room.")
+  expect totals(tab) == "24 feathers · 4,800 barbs"
+  tab.click("Undo")
+  expect totals(tab) == "23 feathers · 4,600 barbs" and tab.is_disabled("Undo")
+}
+
 test "a feather that's drawn beside one with the highest id is still there after a reload" {
   set_time_limit(2m)
   tab = open_studio()
