@@ -159,6 +159,16 @@ test "the view waits for the end of a gesture, to draw back or to come in" {
   expect is_as_at_first(tab)
 }
 
+test "the view draws back for a copy that's laid out of sight" {
+  set_time_limit(2m)
+  tab = open_window()
+  use_tool(tab, "Draw", [at(1250, 400), at(1250, 300)])
+  expect is_as_at_first(tab)
+  use_tool(tab, "Copy", [at(1250, 350)])
+  wanted = scale_to_fit(tab, saved_design(tab))
+  expect not is_as_at_first(tab) and measure_scale(tab).is_near(wanted, 0.001)
+}
+
 test "the other five tools don't bring the view in" {
   set_time_limit(2m)
   tab = open_window()
