@@ -7,9 +7,9 @@
   padding: 0 0.5rem 0.9rem;
 }
 
+/* The trays shrink and don't wrap, since a second row would resize the canvas between the views. */
 .trays {
   display: flex;
-  flex-wrap: wrap;
   justify-content: center;
   gap: 0.4rem 0.75rem;
   max-width: 100%;
@@ -117,7 +117,10 @@
     font-size: 1rem;
   }
 
-  .trays { min-height: 7.5rem; }
+  .trays {
+    flex-wrap: wrap;
+    min-height: 7.5rem;
+  }
 }
 
 /* A phone on its side has no height to spare, so the trays squeeze into one row. */

@@ -285,3 +285,30 @@ test "a copy has its own dye's markings, and is preened apart from its original"
   stroke(tab, [line[36]])
   expect totals(tab) == "7 feathers · 2,636 barbs" and counts(tab) == mended
 }
+
+test "all seven tools and all nine dyes are in sight on a phone, and big enough to tap" {
+  set_time_limit(2m)
+  (width, height) = each((390, 844), (844, 390), (320, 568), (568, 320))
+  tab = open_samples()
+  tab.resize(width, height)
+  tab.click("Copy")
+  boxes = tab.bounding_boxes(css(".tool, .swatch"))
+  expect boxes.size == 7 + 9 and not tab.overflows_horizontally(css("html, .tray, .tool"))
+  for i, box in boxes {
+    expect box.x >= 0.0 and box.x + box.width <= F64(width) and box.y + box.height <= F64(height)
+    expect box.width >= 24.0 and not boxes[..i].any(other => other.overlaps(box))
+  }
+}
+
+// A dock that changed its height would resize the canvas, and so move the view of the table.
+test "the dock is as tall for the tools as it is for the fan, on an upright tablet too" {
+  set_time_limit(2m)
+  tab = open_samples()
+  for width in [390, 760, 761, 768, 800, 820, 1024] {
+    tab.resize(width, 1024)
+    height = tab.bounding_box(css(".dock")).height
+    tab.press("f")
+    expect tab.bounding_box(css(".dock")).height == height
+    tab.press("f")
+  }
+}
