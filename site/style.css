@@ -88,24 +88,29 @@ canvas.mode-fan { cursor: grab; }
   color: var(--velvet);
 }
 
-dialog.confirm {
+/* #notices has Stet's own messages, such as that a change couldn't be saved. */
+dialog, .toast, #notices {
   --ring: var(--gold);
+  --border: var(--hairline);
 
   border: 1px solid var(--faint-gold);
   border-radius: 1rem;
   background: var(--plum);
-}
-
-dialog.confirm::backdrop { background: rgb(20 13 23 / 0.65); }
-
-dialog.confirm h2 {
   color: var(--gold);
-  font: italic 1.4rem var(--font-heading);
 }
 
-dialog.confirm p { color: #e6dbd0; }
+dialog::backdrop { background: rgb(20 13 23 / 0.65); }
 
-dialog.confirm button {
+dialog h2 { font: italic 1.4rem var(--font-heading); }
+
+dialog :is(p, dt) { color: #e6dbd0; }
+
+:is(dialog, .toast) kbd {
+  border-color: var(--faint-gold);
+  color: var(--gold);
+}
+
+:is(dialog, .toast) button:where(:not(.toast-dismiss)) {
   padding-inline: 1.2rem;
   border: 1px solid var(--faint-gold);
   border-radius: 2rem;
@@ -113,9 +118,14 @@ dialog.confirm button {
   color: var(--gold);
 }
 
-dialog.confirm button.danger {
+dialog button.danger {
   background: var(--gold);
   color: var(--velvet);
+}
+
+.toast-dismiss {
+  background: none;
+  color: var(--gold);
 }
 
 .toasts { --toasts-inset: auto 1rem 9.5rem auto; }
