@@ -12,6 +12,9 @@
 
 .rows :global(:is(th, td)) { padding: 0.35rem 0.2rem; }
 
+/* Count is set to the right and Dye to the left, so they need more room between them. */
+.rows :global(:is(th, td):nth-child(2)) { padding-left: 1rem; }
+
 /* The words wrap, so that a phone cuts off no number. */
 .rows :global(:is(th, td, th *)) { white-space: normal; }
 

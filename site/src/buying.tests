@@ -69,3 +69,12 @@ test "the longest list shows all of its 24 rows, and cuts off no number on a pho
     expect not tab.overflows_horizontally(css(".part, .rows, .feather, .places"))
   }
 }
+
+test "Count doesn't run up against Dye" {
+  set_time_limit(2m)
+  (width, height) = each((1280, 800), (390, 844))
+  tab = open_panel()
+  tab.resize(width, height)
+  words = tab.bounding_boxes(css("#panel th > :first-child"))
+  expect words.size == 4 and words[1].x - (words[0].x + words[0].width) >= 16.0
+}
