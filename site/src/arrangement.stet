@@ -135,6 +135,11 @@ pub fn Arrangement.insert(edit self, id: Int, place: Place, index: Size = most_i
   }
 
   claim @size() == (old self).size() + 1
+  claim every other: Place {
+    was = (old self).ids_in(other)
+    cut = min(index, was.size)
+    @ids_in(other) == if other == place { was[..cut] + [id] + was[cut..] } else { was }
+  }
 
   at = min(index, @ids_in(place).size)
   match place {
@@ -150,10 +155,29 @@ pub fn Arrangement.insert(edit self, id: Int, place: Place, index: Size = most_i
 // Puts a feather right after another, wherever that one is.
 pub fn Arrangement.insert_after(edit self, id: Int, earlier: Int) {
   proved require @size() < most_ids and @count_of(earlier) == 1
+  claim @is_inserted_after(old self, id, earlier)
 
   place = places.first_where(it => @ids_in(it).has(earlier)) else panic("it's in one place")
   index = @ids_in(place).find(earlier) else panic("it's in this place")
+  prove every other: Place { other == place or not @ids_in(other).has(earlier) }
   @insert(id, place, index: index + 1)
+}
+
+// Whether every place has the feathers that it had, in their order, with `id` right after
+// `earlier`.
+pub spec fn Arrangement.is_inserted_after(
+  self,
+  before: Arrangement,
+  id: Int,
+  earlier: Int,
+) -> Bool {
+  every place: Place {
+    was = before.ids_in(place)
+    match was.find(earlier) {
+      some(i) => @ids_in(place) == was[..i + 1] + [id] + was[i + 1..]
+      none => @ids_in(place) == was
+    }
+  }
 }
 
 pub fn Arrangement.remove(edit self, id: Int) {

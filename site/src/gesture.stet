@@ -58,7 +58,7 @@ pub type Gesture {
 pub fn Gesture.new(design: Design, tool: Tool, dye: Dye, at: Point, time: F64) -> Gesture {
   proved require tool != :draw or not design.is_full()
   claim identical(result.before, design) and result.tool == tool
-  claim identical(result.held, design.feather_at(at))
+  claim identical(result.held, design.feather_at(at)) and result.dye == dye
 
   held = design.feather_at(at)
   var subject = if tool == :draw { some(design.next_id()) } else { held?.id }
@@ -83,6 +83,7 @@ pub fn Gesture.new(design: Design, tool: Tool, dye: Dye, at: Point, time: F64) -
 
 pub fn Gesture.extend(edit self, to: Point, time: F64) {
   claim identical(@before, old @before) and identical(@held, old @held) and @tool == old @tool
+  claim @dye == old @dye
 
   // A gap that opens in the middle of a drag stays open too.
   claim if @tool == :bend { has_bent(old @design, @design, @held?.id) }

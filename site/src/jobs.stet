@@ -2,6 +2,7 @@
 import ./design { Design }
 import ./dye { Dye }
 import ./feather { Feather, Side }
+import ./point { Point }
 
 // Draw adds one feather at most, on top of the others and with an id of its own. It's never a
 // mere speck.
@@ -76,16 +77,29 @@ spec fn is_moved_from(feather: Feather, was: Feather) -> Bool {
     and identical(feather.shaft.headings, was.shaft.headings)
 }
 
-// Copy adds one feather at most, on top, which has the vanes of the one that's held.
+// Copy adds one copy of the feather that's held, on top, and changes none that was there. It only
+// adds nothing on a full table, or where the copy would lie further out than a design may reach.
 pub spec fn has_copied(before: Design, after: Design, held: Frozen<Feather>?, dye: Dye) -> Bool {
   original = held else return identical(after, before)
-  if identical(after, before) { return true }
   count = before.feathers.size
+  base = Point { ..original.shaft.base, x: original.shaft.base.x + 40.0 }
+  if count == 24 or not (base.length() < 10_000_000.0) { return identical(after, before) }
   after.feathers.size == count + 1
     and identical(after.feathers[..count], before.feathers[..])
-    and after.feathers[count].dye == dye
-    and identical(after.feathers[count].left, original.left)
-    and identical(after.feathers[count].right, original.right)
+    and is_copied_from(after.feathers[count].value, original.value, dye, base)
+    and match (after.by_hand, before.by_hand) {
+      (none, none) => true
+      (some(now), some(was)) => now.is_inserted_after(was, after.feathers[count].id, original.id)
+      else => false
+    }
+}
+
+// The vanes hold all of a feather's barbs, clumps, gaps and ruffles.
+spec fn is_copied_from(feather: Feather, original: Feather, dye: Dye, base: Point) -> Bool {
+  identical(feather, Feather { ..original, id: feather.id, dye, shaft: feather.shaft })
+    and identical(feather.shaft.base, base)
+    and identical(feather.shaft.length, original.shaft.length)
+    and identical(feather.shaft.headings, original.shaft.headings)
 }
 
 // Pluck takes away the feather that's held, and no other.
