@@ -69,9 +69,12 @@ These are proved, in [app.stet](site/src/app.stet), [vane.stet](site/src/vane.st
 | Preening never changes the number of barbs. | Just that, for one feather, for the whole table and for a whole stroke. | Nothing more. |
 | Preening only changes what it touches. | It leaves the shaft and the down as they were. Given a step of the finger, a barb only changes if it's found within 26 of that, and a joint only if a barb beside it is. | Following the pointer, finding those barbs, and which way the finger is going. That it does change them. |
 | Mending closes gaps, and ruffling never does. | Mending a barb lays it flat and closes the gaps beside it, and ruffling one stands it up and can only open its hook. Neither touches any other. | That ruffling does break a vane into tufts. |
-| A tool does nothing but its own job. | Draw adds one feather at most, on top, with a shaft of 35 or more. Split only opens hooks. Bend and Move change only the feather that's held, and keep its length. Bend keeps its base too, and Move its shape and its vanes. Pluck takes that feather and no other. Preen, Split, Bend and Move leave an arrangement that was made by hand as it was. | That Draw, Split, Bend and Move do anything, finding the feather under the pointer, and where a new feather goes in an arrangement. |
+| A copy starts with just its original's barbs, clumps, gaps and ruffles. | A press on a feather with Copy adds exactly one on top, however the drag goes on. It has that feather's two vanes, barb for barb and joint for joint, and its shape and softness. It's in the dye that the gesture was given, and 40 to the right. It's only refused on a full table, or past the limits that loading checks. | Finding the feather under the pointer, that the page passes on the chosen dye, and the label and the markings that show. |
+| Copying changes no feather that's already on the table. | Just that, and they keep their order in the pile. A press that finds no feather changes nothing. | That it's one Undo step. |
+| A copy comes right after its original. | Just that, in a fan that was arranged by hand, in a tier or aside. Every other feather keeps its place and its order, and an automatic fan stays automatic. | That the ribs only rise if they must, and that the other settings stay. |
+| A tool does nothing but its own job. | Draw adds one feather at most, on top, with a shaft of 35 or more. Split only opens hooks. Bend and Move change only the feather that's held, and keep its length. Bend keeps its base too, and Move its shape and its vanes. Pluck takes that feather and no other. Preen, Split, Bend and Move leave an arrangement that was made by hand as it was. | That Draw, Split, Bend and Move do anything, finding the feather under the pointer, and where a drawn feather goes in an arrangement. |
 | The table holds 24 feathers, and no two share an id. | Every design keeps to that, and the page never starts a drawing on a full table. | That it takes the 24th, and says why it won't take more. |
-| No tool makes a design that loading would refuse. | Every design keeps to the limits on ids and sizes that loading checks. Draw, Bend and Move check them at each step, and skip a step that would pass one. | Writing a design as text and reading it back. |
+| No tool makes a design that loading would refuse. | Every design keeps to the limits on ids and sizes that loading checks. Draw, Bend, Move and Copy check them at each step, and skip a step that would pass one. | Writing a design as text and reading it back. |
 | Every feather is in exactly one tier or aside. | Just that, for every design, automatic or not, and nothing else is in any of them. | Which place a feather goes to, its order there, and that the panel shows it. |
 | Each feather in a tier gets a rib, and every rib off the middle has its mirror image. | Just that. Also, a feather that's aside gets none, and the fan has as many ribs as its tiers in use are set to, together. | Which rib each feather takes and at what angle, which is compared with a plain model. The ribs' lengths, and that the canvas shows them. |
 | The list counts exactly the ribs in the fan, times the number of fans. | Just that, in total and for each dye, kind and length. | That those share one row, the rows' order, and the panel's table and total, and the saved file. |
@@ -89,7 +92,7 @@ Stroking along a shaft toward its tip never harms that feather, and stroking bac
 - A finger that touches the shaft, within 26, takes the way to the tip from the stretch that it's on, for every barb that it touches. So does one that has run off an end, until another stretch is nearer. Further out on the vane, each barb goes by the place where it grows, so a stroke midway between the arms of a wide hairpin mends one and ruffles the other. A stroke across the shaft does nothing.
 - Where a shaft crosses itself, doubles back to within 40 of itself, or hooks round by over 135 degrees within 40, the way to the tip is a guess, and the first point may not hold. The finger goes by the nearest stretch and any others within 15, so a stroke that strays or leaps may ruffle some barbs there. A finger that keeps right on the shaft, in steps of up to 8, still never harms it going up or mends it going down.
 
-The rest is only tested too: how pace becomes softness, the fan's framing and its whirling, keeping feathers in sight, Undo, saving and the message about a design that can't be read, and the page itself, whose tests draw with a pointer and read pixels back from the canvas and from saved pictures. They see a whirl sweep the plumes back on the canvas, but the barbs' fluttering is only tested before it's painted. [One script](test/focus_rings.mjs) measures the focus rings, and [another](test/lost_release.mjs) sees that a stroke is kept if the page never hears the button being let go, as when a context menu opens.
+The rest is only tested too: how pace becomes softness, the fan's framing and its whirling, keeping feathers in sight, Undo, saving and the message about a design that can't be read, and the page itself, whose tests draw with a pointer and read pixels back from the canvas and from saved pictures. They see a whirl sweep the plumes back on the canvas, but the barbs' fluttering is only tested before it's painted. [One script](test/focus_rings.mjs) measures the focus rings, [one](test/colors.mjs) reads the colors of the dialogs and the messages, and [another](test/lost_release.mjs) sees that a stroke is kept if the page never hears the button being let go, as when a context menu opens.
 
 ## The code
 
