@@ -9,14 +9,18 @@ try {
   const palm = touch(1);
   await click("Fan");
 
+  // Stet takes a second tap within half a second for the rest of a double click, and drops it if the
+  // first one has replaced the button. So each try waits that out.
+  const setUp = [() => sleep(600)];
+
   // These are the flamingo's buttons, which come first.
   const [middle, front] = [await middleOf("Middle"), await middleOf("Front")];
-  await expectNoEffect("The pen's tap with a palm on a button", along(palm, [front]), along(pen, [middle]));
+  await expectNoEffect("The pen's tap with a palm on a button", along(palm, [front]), along(pen, [middle]), setUp);
 
   const [x, y] = await middleOf("Move Peacock sleek quill");
   const dragDown = along(palm, [[x, y], [x, y + 100]]);
   if ((await outcome(dragDown)).design === samples) report("A finger alone can't drag a row.");
-  await expectNoEffect("The pen's tap with a palm that drags a row", dragDown, along(pen, [middle]));
+  await expectNoEffect("The pen's tap with a palm that drags a row", dragDown, along(pen, [middle]), setUp);
 
   const pause = () => sleep(1000);
   const tapThenPlace = [...along(palm, [[x, y]]), pause, ...along(palm, [[x, y + 100]]), pause];
