@@ -48,6 +48,20 @@ try {
 
   await outcome([land, ...slide]);
   if ((await scrolled()) === 0) report("A finger alone can't scroll the panel.");
+
+  // The pen sends the palm's own row away, and the jay's buttons, or a field, take its place.
+  const atTop = [...setUp, () => evaluate(`void (document.querySelector(".parts").scrollTop = 0)`)];
+  const peacock = (place) =>
+    evaluate(`((box) => [box.x + 9, box.y + 9])(document.querySelector("#send-5-${place}").getBoundingClientRect())`);
+  await outcome(atTop);
+  const [back, aside] = [await peacock(0), await peacock(3)];
+  await expectNoEffect("The pen's tap with a palm on the row that it moves", along(palm, [back]), along(pen, [aside]), atTop);
+
+  await outcome(atTop);
+  const [rest, rise] = along(palm, [back]);
+  const fieldUnderPalm = () => evaluate(`void (document.querySelector("input").style = "position: fixed; inset: 0; width: 100%; height: 100%")`);
+  await outcome([rest, ...along(pen, [aside]), fieldUnderPalm, rise]);
+  if (await isTyping()) report("A palm whose row has gone puts the focus in a field.");
 } finally {
   await closeChromium();
 }

@@ -11,6 +11,13 @@ pub fn keep_palms_off(panel: HTMLElement) {
     if stage.pointers.is_palm(pointer) { event.stop_propagation() }
   }, capture: true)
 
+  // The page never hears a touchend if the pen has sent the touch's row elsewhere meanwhile, so it
+  // can't stop the palm's tap on whatever has taken that row's place. A key's click has no count.
+  panel.on_mousedown(event => if stage.was_palm_lifted { event.prevent_default() }, capture: true)
+  panel.on_click(event => {
+    if stage.was_palm_lifted and event.detail > 0 { event.stop_propagation() }
+  }, capture: true)
+
   document.on_pointerdown(event => {
     if event.pointer_type != "pen" { return }
     for id in stage.pointers.fingers { cancel_touch(panel, id) }

@@ -47,6 +47,7 @@ pub fn is_palm(event: PointerEvent) -> Bool { @pointers.is_palm(pointer_of(event
 pub fn land(event: PointerEvent) { land_pointer(pointer_of(event)) }
 
 pub fn land_pointer(pointer: Pointer) {
+  @was_palm_lifted = false
   if not @pointers.land(pointer) { return }
   dancer.let_go()
   studio.cancel()
