@@ -57,38 +57,44 @@ The table holds 24 feathers, and is kept in your browser. If another tab changes
 - **The arrangement is saved with the design.** An older save opens as automatic, and one whose arrangement breaks these rules counts as a design that can't be read.
 - **The seven tools need a pointer.** The keyboard can choose a tool, undo, clear, save a picture, and arrange and whirl the fan, but it can't use a tool or choose the feather for the label.
 
-These are proved, in [app.stet](site/src/app.stet), [vane.stet](site/src/vane.stet), [strain.stet](site/src/strain.stet), [feather.stet](site/src/feather.stet), [preening.stet](site/src/preening.stet), [design.stet](site/src/design.stet), [arrangement.stet](site/src/arrangement.stet), [fan.stet](site/src/fan.stet), [shopping.stet](site/src/shopping.stet), [gesture.stet](site/src/gesture.stet) with [jobs.stet](site/src/jobs.stet), [pointers.stet](site/src/pointers.stet), [framing.stet](site/src/framing.stet) and [pose.stet](site/src/pose.stet). A proof covers every call that returns, and doesn't rule out a panic.
+## What's proved, and what's only tested
 
-| Rule | What's proved | What's only tested |
+The proofs are about the rules behind the page. For every rule below, it's only tested that the page finds the feather and the barbs under the pointer, passes on what you chose, and then shows and saves the result. No proof rules out an error that stops a step partway. A unit is about a pixel on a laptop.
+
+| Rule | What's proved | What else is only tested |
 |-|-|-|
-| Barbs keep their order along the shaft. | A vane's roots are always in strict order, and preening, splitting, bending and moving shift none of them along it. In any air, each barb is posed once, in that order. | That a later root lands further up the shaft, on feathers that are curled, ruffled, fluttering or growing, and that the canvas shows it. |
-| Each barb belongs to exactly one clump. | Just that. Also, a clump is hooked all the way through, and isn't hooked to the next. | The label's counts and chart. |
-| Only neighboring barbs can hook together. | A vane has one joint between each two neighbors, and nowhere else to put a hook. | That a gap shows on the canvas. |
-| A bend opens gaps where the strain is greatest. | Growing or bending a feather puts each vane under the strains of its own side of the new shaft. A hook that can bear its strain holds. One that can't only holds if, within seven barbs, there's a gap from before, or a new gap or a parting in the down that's under at least as much strain. | Working out the strains from the shaft's shape, which is compared with a plain model. That the Bend tool opens gaps at all. |
-| No bend shreds a vane. | A gap that opens as a feather grows, or at any point of a drag with Bend, is more than seven barbs from every other gap. Bending closes none. | Nothing more. Splitting and ruffling may put gaps closer. |
-| Preening never changes the number of barbs. | Just that, for one feather, for the whole table and for a whole stroke. | Nothing more. |
-| Preening only changes what it touches. | It leaves the shaft and the down as they were. Given a step of the finger, a barb only changes if it's found within 26 of that, and a joint only if a barb beside it is. | Following the pointer, finding those barbs, and which way the finger is going. That it does change them. |
-| Mending closes gaps, and ruffling never does. | Mending a barb lays it flat and closes the gaps beside it, and ruffling one stands it up and can only open its hook. Neither touches any other. | That ruffling does break a vane into tufts. |
-| A copy starts with just its original's barbs, clumps, gaps and ruffles. | A press on a feather with Copy adds exactly one on top, however the drag goes on. It has that feather's two vanes, barb for barb and joint for joint, and its shape and softness. It's in the dye that the gesture was given, and 40 to the right. It's only refused on a full table, or past the limits that loading checks. | Finding the feather under the pointer, that the page passes on the chosen dye, and the label and the markings that show. |
-| Copying changes no feather that's already on the table. | Just that, and they keep their order in the pile. A press that finds no feather changes nothing. | That it's one Undo step. |
-| A copy comes right after its original. | Just that, in a fan that was arranged by hand, in a tier or aside. Every other feather keeps its place and its order, and an automatic fan stays automatic. | That the ribs only rise if they must, and that the other settings stay. |
-| A tool does nothing but its own job. | Draw adds one feather at most, on top, with a shaft of 35 or more. Split only opens hooks. Bend and Move change only the feather that's held, and keep its length. Bend keeps its base too, and Move its shape and its vanes. Pluck takes that feather and no other. Preen, Split, Bend and Move leave an arrangement that was made by hand as it was. | That Draw, Split, Bend and Move do anything, finding the feather under the pointer, and where a drawn feather goes in an arrangement. |
-| The table holds 24 feathers, and no two share an id. | Every design keeps to that, and the page never starts a drawing on a full table. | That it takes the 24th, and says why it won't take more. |
-| No tool makes a design that loading would refuse. | Every design keeps to the limits on ids and sizes that loading checks. Draw, Bend, Move and Copy check them at each step, and skip a step that would pass one. | Writing a design as text and reading it back. |
-| Every feather is in exactly one tier or aside. | Just that, for every design, automatic or not, and nothing else is in any of them. | Which place a feather goes to, its order there, and that the panel shows it. |
-| Each feather in a tier gets a rib, and every rib off the middle has its mirror image. | Just that. Also, a feather that's aside gets none, and the fan has as many ribs as its tiers in use are set to, together. | Which rib each feather takes and at what angle, which is compared with a plain model. The ribs' lengths, and that the canvas shows them. |
-| The list counts exactly the ribs in the fan, times the number of fans. | Just that, in total and for each dye, kind and length. | That those share one row, the rows' order, and the panel's table and total, and the saved file. |
-| Arranging never changes a feather, or where it lies. | Any change to the arrangement gives a design with the same feathers, in the same pile. | That the panel's controls make the right change, and no other. |
-| A setting stays in its range. | Every tier's settings and Fans are in range. A value is taken if it's in range, and only then, and changes no other setting. Moving a feather raises the ribs only as far as they must go, and never lowers them. | Reading what's typed, the range that the page gives, and the automatic settings. |
-| A pen outranks a touch. | A pen that comes down frees the canvas from any touch, and a free canvas is only refused to a palm. Every touch that's down with a pen is a palm, and stays one until it lands afresh. A touch that lands with no pen down isn't one. | That the page reports each pointer, drops the touch's gesture or its drag in the panel, and stops a palm's click and its scrolling. The four palm scripts in [test/](test) try that with Chromium's emulated pen and touches, and not on a real tablet. |
-| The view comes in no closer than it was. | Drawing back and coming in both keep the scale to come back to. Coming in never passes it, and leaves alone a view that hasn't drawn back. | That it does come in, how far, and when, and what a resize or a reload does. |
-| Clear asks first. | The page only calls its Clear after a yes to a question. | The question's words and focus, Cancel, the shortcuts, and another tab's change. |
+| Barbs keep their order along the shaft. | The barbs' roots are always in order, and preening, splitting, bending and moving shift none along the shaft. In any air, each barb is laid out once, in that order. | That a later root lands further up the shaft, on feathers that are curled, ruffled, fluttering or growing. |
+| Each barb belongs to exactly one clump. | All of it. Also, a clump is hooked all the way through, and isn't hooked to the next. | The label's counts and chart. |
+| Only neighboring barbs can hook together. | All of it, since a vane has nowhere to put a hook but between two neighbors. | |
+| A bend opens gaps where the strain is greatest. | As a feather grows or bends, a hook that can bear its strain holds. One that can't opens, unless an opening within seven barbs relieves it. That's an older gap, or else a new gap or unhooked down that's under at least as much strain. | Working out the strains from the shaft's shape, and that the Draw and Bend tools follow this rule. |
+| No bend shreds a vane. | A gap that opens as a feather grows, or during a drag with Bend, is more than seven barbs from every other gap. Bending closes none. Splitting and ruffling may put gaps closer. | |
+| Preening never changes the number of barbs. | All of it, for each feather, through a whole stroke. | |
+| Preening only changes what it touches. | It leaves the shaft and the down as they were. It only changes barbs that were found within 26 units of the finger, and the hooks beside them. | That it does change them. |
+| Mending closes gaps, and ruffling never does. | Mending a barb lays it flat and closes the gaps beside it. Ruffling one stands it up, and can only open its hook. Neither touches another barb. | That a stroke toward the tip mends and a backward one ruffles, and that ruffling breaks a vane into tufts. |
+| A copy starts with just its original's barbs, clumps, gaps and ruffles. | All of it, and it has the same shape and softness. A press on a feather adds exactly one copy, however the drag goes on: on top, 40 units to the right, in the chosen dye. It's only refused on a full table, or ten million units from the table's middle. | The label and the markings. |
+| Copying changes no feather that's already on the table. | All of it, and they keep their order in the pile. A press that finds no feather changes nothing. | That it's one Undo step. |
+| A copy comes right after its original. | All of it, in a fan that you've arranged, in a tier or aside. Every other feather keeps its place and its order, and an automatic fan stays automatic. | That the ribs only rise if they must, and that the other settings stay. |
+| A tool does nothing but its own job. | Draw adds one feather at most, on top, with a shaft of 35 units or more. Split only opens hooks. Bend and Move change only the feather that's held, and keep its length. Bend keeps its base too, and Move its shape and its vanes. Pluck takes that feather and no other. Preen, Split, Bend and Move leave a fan that you've arranged as it was. | That Draw, Split, Bend and Move do anything. Where a drawn feather goes in the fan, and that Draw and Pluck keep the rest of your arrangement. |
+| The table holds 24 feathers. | It never holds more, no two share an id, and a drawing never starts on a full table. | That it takes the 24th, and says why it won't take more. |
+| No tool makes a design that loading would refuse. | Every design is within the limits that loading checks. Draw, Bend, Move and Copy skip a step that would pass one. | That a saved design reads back the same. |
+| Every feather is in exactly one tier or aside. | All of it, automatic or not, and nothing else is in those places. | Which place a feather goes to, and its order there. |
+| Each feather in a tier gets a rib, and every rib off the middle has its mirror image. | All of it. Also, a feather that's aside gets none, and the fan's total of ribs is the sum of the Ribs settings of the tiers in use. | How many ribs each feather gets, and their angles and lengths. |
+| The list counts exactly the ribs in the fan, times the number of fans. | All of it, in total and for each dye, kind and length. | That the fan has the right ribs to count, as in the row above. That like ribs share one row, the rows' order, and the total and the file that the panel gives. |
+| Arranging never changes a feather, or where it lies. | All of it, and the pile keeps its order. | That each control makes the right change, and no other. |
+| A setting stays in its range. | All of it, for every tier and for Fans. The rule for setting a value takes just those in range, and changes no other setting. The rule for moving a feather in the fan raises ribs only as far as it must, and never lowers them. | That the panel follows those two rules. Reading what's typed, giving the range, and the automatic settings. |
+| A pen outranks a touch. | Only which touches count as palms, and who has the canvas. A touch that's down together with a pen is a palm until it lands afresh, and one that lands with no pen down isn't. A pen takes the canvas from a touch, and a palm never has it. | That a palm then does nothing: its gesture or drag is dropped, and it doesn't press buttons or scroll. The four palm scripts in [test/](test) try that with an emulated pen, and not on a real tablet. |
+| The view comes in no closer than it was. | Coming in never passes a limit, and neither it nor drawing back alters that limit. A view that hasn't drawn back doesn't come in. | That the limit is the view's earlier size, since a resize or a reload sets it. That the view does come in, how far, and when. |
+| Clear asks first. | The step that clears the table only runs after a yes to a question. | That nothing else clears it. The question's words and focus, Cancel, the shortcuts, and another tab's change. |
 
-A saved design is checked at run time, each time that it's read: for the order of its roots, a joint between each two, the limit of 24, distinct ids, sizes that can be drawn, and an arrangement that has each feather once and every setting in range.
+[REVIEWS.md](REVIEWS.md) has two bugs in the parts that are only tested: a palm can press a button once the pen has closed a dialog or changed the view, and a refused setting's range can go unshown.
+
+The claims are in [app.stet](site/src/app.stet), [vane.stet](site/src/vane.stet), [strain.stet](site/src/strain.stet), [feather.stet](site/src/feather.stet), [preening.stet](site/src/preening.stet), [design.stet](site/src/design.stet), [arrangement.stet](site/src/arrangement.stet), [fan.stet](site/src/fan.stet), [shopping.stet](site/src/shopping.stet), [gesture.stet](site/src/gesture.stet) with [jobs.stet](site/src/jobs.stet), [pointers.stet](site/src/pointers.stet), [framing.stet](site/src/framing.stet) and [pose.stet](site/src/pose.stet).
+
+A saved design is checked each time that it's read: for the order of its barbs, a place for a hook between each two, the limit of 24, distinct ids, sizes that can be drawn, and an arrangement that has each feather once and every setting in range.
 
 Stroking along a shaft toward its tip never harms that feather, and stroking backward along it never mends it. That's only tested, on generated curls and strokes in [gesture.tests](site/src/gesture.tests).
 
-- A finger that follows a shaft toward the tip, within 10 units of it, ruffles no barb and opens no gap. One such stroke from base to tip leaves none of either. Backward, it ruffles, closes no gap and lays no barb flat. A unit is about a pixel on a laptop.
+- A finger that follows a shaft toward the tip, within 10 units of it, ruffles no barb and opens no gap. One such stroke from base to tip leaves none of either. Backward, it ruffles, closes no gap and lays no barb flat.
 - A finger that touches the shaft, within 26, takes the way to the tip from the stretch that it's on, for every barb that it touches. So does one that has run off an end, until another stretch is nearer. Further out on the vane, each barb goes by the place where it grows, so a stroke midway between the arms of a wide hairpin mends one and ruffles the other. A stroke across the shaft does nothing.
 - Where a shaft crosses itself, doubles back to within 40 of itself, or hooks round by over 135 degrees within 40, the way to the tip is a guess, and the first point may not hold. The finger goes by the nearest stretch and any others within 15, so a stroke that strays or leaps may ruffle some barbs there. A finger that keeps right on the shaft, in steps of up to 8, still never harms it going up or mends it going down.
 
