@@ -51,13 +51,17 @@ export async function openPage(width, height) {
   await tell("Emulation.setDeviceMetricsOverride", { width, height, deviceScaleFactor: 1, mobile: false });
   await tell("Emulation.setFocusEmulationEnabled", { enabled: true });
   await tell("Emulation.setEmulatedMedia", { features: [{ name: "prefers-reduced-motion", value: "reduce" }] });
-  await tell("Page.navigate", { url: `http://127.0.0.1:${server.address().port}/` });
-  for (let tries = 0; await evaluate(`!document.querySelector("canvas")`); tries++) {
-    if (tries === 600) throw new Error("The page didn't load.");
-    await sleep(100);
+
+  async function load() {
+    await tell("Page.navigate", { url: `http://127.0.0.1:${server.address().port}/` });
+    for (let tries = 0; await evaluate(`!document.querySelector("canvas")`); tries++) {
+      if (tries === 600) throw new Error("The page didn't load.");
+      await sleep(100);
+    }
   }
 
-  return { tell, evaluate, close: () => send("Target.closeTarget", { targetId }) };
+  await load();
+  return { tell, evaluate, reload: load, close: () => send("Target.closeTarget", { targetId }) };
 }
 
 export async function closeChromium() {

@@ -21,7 +21,7 @@ export const eye = [574, 200];
 export const bare = [60, 400];
 
 export async function openTablet() {
-  const { tell, evaluate } = await openPage(1280, 800);
+  const { tell, evaluate, reload } = await openPage(1280, 800);
   await tell("Emulation.setTouchEmulationEnabled", { enabled: true, maxTouchPoints: 5 });
   const frames = () =>
     evaluate(`new Promise((resolve) => requestAnimationFrame(() => requestAnimationFrame(resolve)))`);
@@ -83,7 +83,7 @@ export async function openTablet() {
     }
   }
 
-  return { evaluate, pen, touch, click, middleOf, chosen, saved, samples, outcome, expectNoEffect };
+  return { evaluate, reload, pen, touch, click, middleOf, chosen, saved, samples, outcome, expectNoEffect };
 }
 
 // The steps of a whole gesture: down at the first place, through the rest, and up.
