@@ -83,7 +83,7 @@ export async function openTablet() {
     }
   }
 
-  return { evaluate, reload, pen, touch, click, middleOf, chosen, saved, samples, outcome, expectNoEffect };
+  return { evaluate, frames, reload, pen, touch, click, middleOf, chosen, saved, samples, outcome, expectNoEffect };
 }
 
 // The steps of a whole gesture: down at the first place, through the rest, and up.
