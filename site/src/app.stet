@@ -6,6 +6,7 @@ import ./dancer
 import ./dock { Dock }
 import ./keys
 import ./label { Label }
+import ./palms { keep_palms_off }
 import ./panel { Panel }
 import ./stage { Stage }
 import ./studio
@@ -19,13 +20,9 @@ view Page() {
     class="studio dark"
     class.unfolded={panel.is_open}
     on.keydown={keys.press(event)}
-    on.pointerdown={stage.land(event)}
-    on.pointerup={stage.lift(event)}
-    on.pointercancel={stage.lift(event, is_canceled: true)}
+    on.mount={keep_palms_off()}
     // A pen that slides off the page lifts unheard, and every touch would then be a palm.
-    on.pointerleave={if event.pen { stage.lift(event) }}
-    // This comes just after a touch's pointerup, and stops the click that would follow it.
-    on.touchend={if stage.was_palm_lifted { event.prevent_default() }}
+    on.pointerleave={if event.pen { stage.lift(stage.pointer_of(event)) }}
   >
     <TopBar/>
     <tabs.Panel id="modes" class="stage">

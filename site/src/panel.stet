@@ -1,12 +1,9 @@
 // The panel in which the fan is arranged.
-import browser
 import extra/sortable
 import ./arrangement { places }
 import ./buying { ToBuy }
-import ./palms { keep_palms_off }
 import ./rows { Row }
 import ./settings { Settings }
-import ./stage
 import ./studio
 
 pub var is_open = true
@@ -14,7 +11,6 @@ pub var is_open = true
 pub fn fold_or_unfold() { @is_open = not @is_open }
 
 pub view Panel() {
-  var has_palm_moved = false
   live lists = places.map(place => studio.shown.feathers_in(place))
   live board = sortable.board(
     @lists,
@@ -23,14 +19,7 @@ pub view Panel() {
     on.move: studio.arrange(:move(value.id, places[value.to.list], value.to.index)),
   )
 
-  <section
-    id="panel"
-    aria-labelledby="panel-title"
-    on.mount={keep_palms_off(element)}
-    on.pointermove={@has_palm_moved = stage.is_palm(event)}
-    // This comes just after a touch's pointermove, and stops the scrolling that would follow it.
-    on.touchmove={if @has_palm_moved { event.prevent_default() }}
-  >
+  <section id="panel" aria-labelledby="panel-title">
     <div class="title">
       <h2 id="panel-title">"Arrangement"</h2>
       <button

@@ -14,7 +14,6 @@ import ./studio
 
 pub var pointers = Pointers()
 live is_held = @pointers.holder is not none
-pub var was_palm_lifted = false
 
 var framing = Framing()
 var rearrangements_seen = 0
@@ -34,20 +33,15 @@ fn grip() -> Grip {
 
 fn point_of(event: PointerEvent) -> Point { @camera.to_table(Point { x: event.x, y: event.y }) }
 
-fn pointer_of(event: PointerEvent) -> Pointer {
+pub fn pointer_of(event: PointerEvent) -> Pointer {
   Pointer {
     id: event.id,
     kind: if event.pen { :pen } else if event.touch { :touch } else { :mouse },
   }
 }
 
-pub fn is_palm(event: PointerEvent) -> Bool { @pointers.is_palm(pointer_of(event)) }
-
 // The page calls this for a press anywhere on it. A second call for one press does nothing more.
-pub fn land(event: PointerEvent) { land_pointer(pointer_of(event)) }
-
-pub fn land_pointer(pointer: Pointer) {
-  @was_palm_lifted = false
+pub fn land(pointer: Pointer) {
   if not @pointers.land(pointer) { return }
   dancer.let_go()
   studio.cancel()
@@ -57,9 +51,10 @@ fn press(event: PointerEvent) {
   if event.button != 0 { return }
 
   // If this pointer still has a gesture, its release was never heard.
-  lift(event)
-  land(event)
-  if not @pointers.give_canvas(pointer_of(event)) { return }
+  pointer = pointer_of(event)
+  lift(pointer)
+  land(pointer)
+  if not @pointers.give_canvas(pointer) { return }
   match dancer.mode {
     :feathers => studio.press(point_of(event), event.time_stamp)
     :fan => dancer.take_hold(point_of(event))
@@ -72,8 +67,8 @@ fn is_held_down(event: PointerEvent) -> Bool {
 }
 
 fn move(event: PointerEvent) {
-  if not is_held_down(event) { lift(event) }
   pointer = pointer_of(event)
+  if not is_held_down(event) { lift(pointer) }
   if @pointers.is_palm(pointer) or (@pointers.holder is some(holder) and holder != pointer) {
     return
   }
@@ -86,9 +81,8 @@ fn move(event: PointerEvent) {
 }
 
 // The page calls this for a release anywhere on it.
-pub fn lift(event: PointerEvent, is_canceled: Bool = false) {
-  @was_palm_lifted = is_palm(event)
-  if not @pointers.lift(pointer_of(event)) { return }
+pub fn lift(pointer: Pointer, is_canceled: Bool = false) {
+  if not @pointers.lift(pointer) { return }
   dancer.let_go()
   if is_canceled { studio.cancel() } else { studio.release() }
 
