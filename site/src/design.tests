@@ -105,7 +105,7 @@ test "a new feather takes nothing from the plucked one whose id it has" {
 
 test "a stroke that starts as a quill and ends as a plume only adds ribs to Back" {
   design = sample_design().arranged(:set(:ribs(:front), 5)).arranged(:set(:ribs(:back), 1))
-  var gesture = Gesture(design, :draw, :swan, at(0, 0), 0)
+  var gesture = Gesture(design, :draw, :swan, at(0, 0), 0, 1)
   gesture.extend(at(80, 0), 20)
   expect gesture.design.arrangement().value_of(:ribs(:front)) == 7
   for i in 1..=60 {

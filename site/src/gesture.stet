@@ -14,6 +14,10 @@ import ./stroke { Stroke }
 // A hand that shakes on the spot makes a long stroke, but little is left once it's smoothed.
 const shortest_shaft = 35.0
 
+// A hand that gets no further than 32 pixels from its press is on the spot. The half is for
+// rounding.
+const spot_pixels = 32.5
+
 // A tool acts each time that the hand has moved by its `stride`. So a tremor doesn't count as a
 // backward stroke, and the needle leaves clumps between its gaps.
 pub table Tool | label: Str | stride: F64 {
@@ -27,7 +31,8 @@ pub table Tool | label: Str | stride: F64 {
 }
 
 // `subject` is the id of the feather that's being worked on, and `held` is the one that was under
-// the press, as it was then. `before` is the whole table as it was then.
+// the press, as it was then. `before` is the whole table as it was then. `pixel` is how many units
+// a pixel of the window covers, since a hand is as unsteady however far the view has drawn back.
 pub type Gesture {
   pub readonly design: Design,
   pub readonly subject: Int?,
@@ -38,6 +43,8 @@ pub type Gesture {
   start: Point,
   last: Point,
   before: Design,
+  pixel: F64,
+  has_left_spot: Bool = false,
 }
   // However long a gesture goes on, its tool does nothing but its own job.
   claim match @tool {
@@ -51,14 +58,24 @@ pub type Gesture {
   }
   // Only a feather that's drawn, copied or plucked alters an arrangement.
   claim @tool is :draw | :copy | :pluck or identical(@design.by_hand, @before.by_hand)
+  // A drawing changes nothing while the hand has stayed on the spot, however long that goes on.
+  claim @tool != :draw or @has_left_spot or identical(@design, @before)
   claim if @held is some(held) {
     any feather in @before.feathers { identical(feather, held) }
   }
 
-pub fn Gesture.new(design: Design, tool: Tool, dye: Dye, at: Point, time: F64) -> Gesture {
+pub fn Gesture.new(
+  design: Design,
+  tool: Tool,
+  dye: Dye,
+  at: Point,
+  time: F64,
+  pixel: F64,
+) -> Gesture {
   proved require tool != :draw or not design.is_full()
   claim identical(result.before, design) and result.tool == tool
   claim identical(result.held, design.feather_at(at)) and result.dye == dye
+  claim identical(result.start, at) and identical(result.pixel, pixel) and not result.has_left_spot
 
   held = design.feather_at(at)
   var subject = if tool == :draw { some(design.next_id()) } else { held?.id }
@@ -75,6 +92,7 @@ pub fn Gesture.new(design: Design, tool: Tool, dye: Dye, at: Point, time: F64) -
     start: at,
     last: at,
     before: design,
+    pixel,
   }
 
   if tool == :split { gesture.split(at) }
@@ -83,11 +101,13 @@ pub fn Gesture.new(design: Design, tool: Tool, dye: Dye, at: Point, time: F64) -
 
 pub fn Gesture.extend(edit self, to: Point, time: F64) {
   claim identical(@before, old @before) and identical(@held, old @held) and @tool == old @tool
-  claim @dye == old @dye
+  claim @dye == old @dye and identical(@start, old @start) and identical(@pixel, old @pixel)
+  claim if @has_left_spot { old @has_left_spot or @start.distance_to(to) / @pixel > 32.0 }
 
   // A gap that opens in the middle of a drag stays open too.
   claim if @tool == :bend { has_bent(old @design, @design, @held?.id) }
 
+  if @start.distance_to(to) / @pixel > spot_pixels { @has_left_spot = true }
   if @last.distance_to(to) < @tool.stride { return }
   match @tool {
     :draw => @draw(to, time)

@@ -3,7 +3,9 @@ import math { pi }
 import random { Rng }
 import ./feather { Side }
 import ./hand { at, crook }
-import ./workbench { any_feather, between, drawn, preened, stroked, table_with, tousled }
+import ./workbench {
+  any_feather, any_pixel, any_point_near, between, drawn, preened, stroked, table_with, tousled,
+}
 
 fn ruffled_count(feather: Feather) -> Int {
   (feather.left.is_ruffled + feather.right.is_ruffled).count(is_ruffled => is_ruffled)
@@ -15,7 +17,7 @@ test "a shaky line grows a feather if it gets anywhere, and shows as a stub unti
   seed: u32,
 ) {
   set_time_limit(2m)
-  var rng = random.new(seed), gesture = Gesture(Design(), :draw, :swan, at(0, 0), 0)
+  var rng = random.new(seed), gesture = Gesture(Design(), :draw, :swan, at(0, 0), 0, 1)
   (shake, drift) = (between(edit rng, 2, 12), between(edit rng, 0, 4))
   for i in 1..=40 {
     hand = at(drift * F64(i), 0) + Point.toward(between(edit rng, -pi, pi)) * shake
@@ -25,6 +27,18 @@ test "a shaky line grows a feather if it gets anywhere, and shows as a stub unti
       none => expect hand.length() < 75.0 and not gesture.stub().is_empty()
     }
   }
+}
+
+test "a stroke that stays within 32 pixels of its start grows nothing, in any view" (seed: u32) {
+  var rng = random.new(seed)
+  (pixel, start) = (any_pixel(edit rng), any_point_near(edit rng, at(0, 0), 300))
+  line = [start] + List.filled_by(rng.below(30), _ => any_point_near(edit rng, start, 32.0 * pixel))
+  expect stroked(Design(), :draw, line, pixel: pixel) == Design()
+}
+
+test "one that gets 33 pixels away can grow a feather, even if it comes back" {
+  line = [at(0, 0), at(165, 0), at(100, 100)]
+  expect stroked(Design(), :draw, line, pixel: 5).feathers.size == 1
 }
 
 test "a stroke mends a crook, and neither another nor one down its last stretch changes it" {
@@ -176,7 +190,7 @@ fn is_no_worse(feather: Feather, other: Feather) -> Bool {
 
 // The feather as it is at each point of a stroke.
 fn stages_of(feather: Feather, line: [Point]) -> List<Feather> {
-  var gesture = Gesture(table_with(feather), :preen, :swan, line[0], 0)
+  var gesture = Gesture(table_with(feather), :preen, :swan, line[0], 0, 1)
   var stages = List<Feather>()
   for point in line {
     gesture.extend(point, 0)

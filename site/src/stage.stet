@@ -56,7 +56,7 @@ fn press(event: PointerEvent) {
   land(pointer)
   if not @pointers.give_canvas(pointer) { return }
   match dancer.mode {
-    :feathers => studio.press(point_of(event), event.time_stamp)
+    :feathers => studio.press(point_of(event), event.time_stamp, 1.0 / @camera.scale)
     :fan => dancer.take_hold(point_of(event))
   }
 }

@@ -67,7 +67,7 @@ pub fn hover(at: Point) {
   if @shown.feather_at(at) is some(feather) { @in_hand_id = feather.id }
 }
 
-pub fn press(at: Point, time: F64) {
+pub fn press(at: Point, time: F64, pixel: F64) {
   (chosen, on_table) = (@tool, @design)
   if on_table.is_full()
       and (chosen == :draw or (chosen == :copy and on_table.feather_at(at) is not none)) {
@@ -75,7 +75,7 @@ pub fn press(at: Point, time: F64) {
     return
   }
 
-  @gesture = Gesture(on_table, chosen, @dye, at, time)
+  @gesture = Gesture(on_table, chosen, @dye, at, time, pixel)
   @was_too_short = false
   if chosen == :copy and @gesture?.subject is some(id) { @in_hand_id = id } else { hover(at) }
 }

@@ -24,8 +24,8 @@ pub fn design_of(softnesses: [F64]) -> Design {
 }
 
 // The table after one stroke, at a pace in units a second.
-pub fn stroked(design: Design, tool: Tool, line: [Point], pace: F64 = 1500.0) -> Design {
-  var gesture = Gesture(design, tool, :swan, line[0], 0), time = 0.0
+pub fn stroked(design: Design, tool: Tool, line: [Point], pace: F64 = 1500.0, pixel: F64 = 1.0) -> Design {
+  var gesture = Gesture(design, tool, :swan, line[0], 0, pixel), time = 0.0
   for i in 1..line.size {
     time += 1000.0 * line[i - 1].distance_to(line[i]) / pace
     gesture.extend(line[i], time)
@@ -43,6 +43,14 @@ pub fn preened(feather: Feather, line: [Point]) -> Feather {
 }
 
 pub fn between(edit rng: Rng, low: F64, high: F64) -> F64 { low + (high - low) * rng.float() }
+
+// The units that a pixel covers, from a large screen to a phone whose view has drawn far back.
+pub fn any_pixel(edit rng: Rng) -> F64 { [0.4, 1.0, 2.05, 5.0][rng.below(4)] }
+
+// Any point that's this near a spot, and often at the very limit.
+pub fn any_point_near(edit rng: Rng, spot: Point, reach: F64) -> Point {
+  spot + Point.toward(between(edit rng, -pi, pi)) * (reach * min(between(edit rng, 0, 2), 1.0))
+}
 
 // A feather of any kind and length, which may be curled by drawing, by bending or by both.
 pub fn any_feather(edit rng: Rng) -> Feather {
