@@ -41,6 +41,7 @@ The table holds 24 feathers, and is kept in your browser. If another tab changes
 ## The rules
 
 - **A pen outranks a touch.** When a pen comes down, anywhere on the page, a touch's gesture is dropped whole and leaves no Undo step. In the Fan view, the touch loses the fan, or the row that it was dragging. A touch that has been down together with a pen does nothing more, anywhere on the page, even once the pen has lifted, and whatever has appeared, gone or moved under it. A palm that lands and lifts with no pen can't be told from a finger, and acts as one. One that's already scrolling the panel when the pen lands belongs to the browser, and goes on.
+- **A stroke that stays within 32 pixels of where it began grows nothing,** however long it goes on. Like a tap, it leaves no Undo step, and keeps Redo. Pixels are the window's, however far the view has drawn back.
 - **The view draws back if none of a feather's barbs is left in sight,** but never during a gesture. Once it has, it comes in again after each Undo, Redo, Clear, Move or Pluck: as close as shows every feather whole, but no closer than it was before it first drew back. A view that hasn't drawn back, or has come all the way in, holds still. A resize or a reload fits the view to the feathers, and one that's still drawn back can then come in to the usual size.
 - **An open gap slackens the seven hooks on each side,** whatever opened it, and a bend opens the most strained of the rest. So a split vane gains fewer gaps from a bend, and a ruffled one may gain none.
 - **Down takes a bend's strain.** Where the greatest strain falls between two barbs that were never hooked, no hook has to open, so a plume may bend with no gap.
@@ -75,6 +76,7 @@ The proofs are about the rules behind the page. For every rule below, it's only 
 | Copying changes no feather that's already on the table. | All of it, and they keep their order in the pile. A press that finds no feather changes nothing. | That it's one Undo step. |
 | A copy comes right after its original. | All of it, in a fan that you've arranged, in a tier or aside. Every other feather keeps its place and its order, and an automatic fan stays automatic. | That the ribs only rise if they must, and that the other settings stay. |
 | A tool does nothing but its own job. | Draw adds one feather at most, on top, with a shaft of 35 units or more. Split only opens hooks. Bend and Move change only the feather that's held, and keep its length. Bend keeps its base too, and Move its shape and its vanes. Pluck takes that feather and no other. Preen, Split, Bend and Move leave a fan that you've arranged as it was. | That Draw, Split, Bend and Move do anything. Where a drawn feather goes in the fan, and that Draw and Pluck keep the rest of your arrangement. |
+| A shake on the spot grows nothing. | A drawing leaves the design as it was until the hand has been over 32 pixels from its press. | That the page gives the right size for a pixel, that Undo and Redo stay as they were, and that a longer stroke does grow a feather. |
 | The table holds 24 feathers. | It never holds more, no two share an id, and a drawing never starts on a full table. | That it takes the 24th, and says why it won't take more. |
 | No tool makes a design that loading would refuse. | Every design is within the limits that loading checks. Draw, Bend, Move and Copy skip a step that would pass one. | That a saved design reads back the same. |
 | Every feather is in exactly one tier or aside. | All of it, automatic or not, and nothing else is in those places. | Which place a feather goes to, and its order there. |

@@ -11,7 +11,7 @@ import ./preening { split_at }
 import ./shaft { Shaft }
 import ./stroke { Stroke }
 
-// A hand that shakes on the spot makes a long stroke, but little is left once it's smoothed.
+// A hand that shakes as it goes makes a long stroke, but little is left once it's smoothed.
 const shortest_shaft = 35.0
 
 // A hand that gets no further than 32 pixels from its press is on the spot. The half is for
@@ -132,7 +132,7 @@ fn Gesture.draw(edit self, to: Point, time: F64) {
 
   id = @subject else panic("a drawing has an id from the start")
   @stroke.extend(to, time)
-  if not @stroke.is_long_enough() { return }
+  if not (@has_left_spot and @stroke.is_long_enough()) { return }
   feather = Feather.grow(id, Shaft.through(@stroke.path), @stroke.softness(), dye: @dye)
   if not (feather.shaft.length >= shortest_shaft and can_be_drawn(feather)) { return }
 

@@ -52,6 +52,7 @@ test "a shake on the spot grows nothing, and keeps Redo" {
   spot = at(x, 620)
   tab = open_on(device)
   touch(tab, spot, straight(spot, at(x, 500), 2, 100ms))
+  with_sixth = totals(tab)
   tab.click("Undo")
   for width in widths {
     touch(tab, spot, flicker(spot, width, 20, 1600ms))
@@ -59,7 +60,7 @@ test "a shake on the spot grows nothing, and keeps Redo" {
   }
 
   tab.click("Redo")
-  expect totals(tab) == "6 feathers · 2,024 barbs"
+  expect totals(tab) == with_sixth and with_sixth.starts_with("6 feathers")
 }
 
 test "a straight stroke of 40 pixels grows a feather on a phone" {

@@ -45,7 +45,7 @@ pub fn preened(feather: Feather, line: [Point]) -> Feather {
 pub fn between(edit rng: Rng, low: F64, high: F64) -> F64 { low + (high - low) * rng.float() }
 
 // The units that a pixel covers, from a large screen to a phone whose view has drawn far back.
-pub fn any_pixel(edit rng: Rng) -> F64 { [0.4, 1.0, 2.05, 5.0][rng.below(4)] }
+pub fn any_pixel(edit rng: Rng) -> F64 { [0.4, 1.0, 2.8, 6.0][rng.below(4)] }
 
 // Any point that's this near a spot, and often at the very limit.
 pub fn any_point_near(edit rng: Rng, spot: Point, reach: F64) -> Point {
