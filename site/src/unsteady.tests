@@ -1,6 +1,6 @@
 // What an unsteady hand does on the page. Places are pixels of the window.
 import test_tabs { BrowserTab, css, wait }
-import ./hand { at, open_samples, totals }
+import ./hand { at, open_samples, saved_design, totals }
 import ./point { Point }
 
 with test_tabs
@@ -67,4 +67,55 @@ test "a straight stroke of 40 pixels grows a feather on a phone" {
   tab = open_on(:phone)
   touch(tab, at(200, 620), straight(at(200, 620), at(200, 580), 8, 200ms))
   expect totals(tab) == "6 feathers · 2,024 barbs"
+}
+
+// The base and the tip of an upright stroke on the bare table.
+table ends_on(device: Device) -> (Point, Point) {
+  :phone  => (Point { x: 200, y: 650 }, Point { x: 200, y: 500 })
+  :laptop => (Point { x: 100, y: 600 }, Point { x: 100, y: 200 })
+}
+
+// A test's finger makes eight moves at once, so a stroke whose pace matters takes the mouse.
+fn draw(tab: BrowserTab, start: Point, moves: [Move]) {
+  canvas = css(".stage canvas")
+  top = tab.bounding_box(canvas).y
+  tab.point_at(canvas, start.x, start.y - top)
+  tab.pointer_down()
+  for move in moves {
+    wait(move.after)
+    tab.point_at(canvas, move.to.x, move.to.y - top)
+  }
+
+  tab.pointer_up()
+}
+
+fn kind_in_hand(tab: BrowserTab) -> Text { tab.texts(css("aside h2")).join("") }
+
+test "a quick stroke makes a quill, though the hand trembles at its start, halfway or at its end" {
+  set_time_limit(3m)
+  (device, width, count) =
+    each((Device.phone, 1.0, 10), (Device.laptop, 2.0, 20), (Device.laptop, 3.0, 60))
+  (base, tip) = ends_on(device)
+  tab = open_on(device)
+  quick = straight(base, tip, 10, 250ms)
+  for before in [10, 0, 5] {
+    spot = if before == 0 { base } else { quick[before - 1].to }
+    draw(tab, base, quick[..before] + flicker(spot, width, count, 1s) + quick[before..])
+    expect kind_in_hand(tab) == "Sleek quill" and tab.has_text(css("#counts"), " 0 gaps")
+    design = saved_design(tab)
+    expect design.feathers.size == 6 and design.feathers_in(:tier(:front))[0].id == 6
+    tab.click("Undo")
+  }
+}
+
+test "a hand that creeps steadily along makes a plume" {
+  set_time_limit(3m)
+  device = each(Device.phone, :laptop)
+  (base, tip) = ends_on(device)
+  tab = open_on(device)
+  for time in [2s, 6s, 15s] {
+    draw(tab, base, straight(base, tip, 30, time))
+    expect totals(tab).starts_with("6 feathers") and kind_in_hand(tab) == "Ostrich plume"
+    tab.click("Undo")
+  }
 }
