@@ -41,6 +41,7 @@ The table holds 24 feathers, and is kept in your browser. If another tab changes
 ## The rules
 
 - **A pen outranks a touch.** When a pen comes down, anywhere on the page, a touch's gesture is dropped whole and leaves no Undo step. In the Fan view, the touch loses the fan, or the row that it was dragging. A touch that has been down together with a pen does nothing more, anywhere on the page, even once the pen has lifted, and whatever has appeared, gone or moved under it. A palm that lands and lifts with no pen can't be told from a finger, and acts as one. One that's already scrolling the panel when the pen lands belongs to the browser, and goes on.
+- **A hand that trembles within 3 pixels of one spot is at rest,** at the start of a stroke, on the way or at the end. A rest of 0.12 seconds or more doesn't slow the stroke, and the shaft passes through the middle of the tremble. That's a real bend if it's off the stroke's line, so in a small view it can open a gap. A hand that keeps going slowly for about 30 pixels is creeping, and that time counts, so it makes a plume.
 - **A stroke that stays within 32 pixels of where it began grows nothing,** however long it goes on. Like a tap, it leaves no Undo step, and keeps Redo. Pixels are the window's, however far the view has drawn back.
 - **The view draws back if none of a feather's barbs is left in sight,** but never during a gesture. Once it has, it comes in again after each Undo, Redo, Clear, Move or Pluck: as close as shows every feather whole, but no closer than it was before it first drew back. A view that hasn't drawn back, or has come all the way in, holds still. A resize or a reload fits the view to the feathers, and one that's still drawn back can then come in to the usual size.
 - **An open gap slackens the seven hooks on each side,** whatever opened it, and a bend opens the most strained of the rest. So a split vane gains fewer gaps from a bend, and a ruffled one may gain none.
@@ -100,7 +101,7 @@ Stroking along a shaft toward its tip never harms that feather, and stroking bac
 - A finger that touches the shaft, within 26, takes the way to the tip from the stretch that it's on, for every barb that it touches. So does one that has run off an end, until another stretch is nearer. Further out on the vane, each barb goes by the place where it grows, so a stroke midway between the arms of a wide hairpin mends one and ruffles the other. A stroke across the shaft does nothing.
 - Where a shaft crosses itself, doubles back to within 40 of itself, or hooks round by over 135 degrees within 40, the way to the tip is a guess, and the first point may not hold. The finger goes by the nearest stretch and any others within 15, so a stroke that strays or leaps may ruffle some barbs there. A finger that keeps right on the shaft, in steps of up to 8, still never harms it going up or mends it going down.
 
-The rest is only tested too: how pace becomes softness, the fan's framing and its whirling, keeping feathers in sight, Undo, saving and the message about a design that can't be read, and the page itself, whose tests draw with a pointer and read pixels back from the canvas and from saved pictures. They see a whirl sweep the plumes back on the canvas, but the barbs' fluttering is only tested before it's painted. [One script](test/focus_rings.mjs) measures the focus rings, [one](test/colors.mjs) reads the colors of the dialogs and the messages, and [another](test/lost_release.mjs) sees that a stroke is kept if the page never hears the button being let go, as when a context menu opens.
+The rest is only tested too: how pace becomes softness, and that a trembling rest doesn't count, the fan's framing and its whirling, keeping feathers in sight, Undo, saving and the message about a design that can't be read, and the page itself, whose tests draw with a pointer and read pixels back from the canvas and from saved pictures. They see a whirl sweep the plumes back on the canvas, but the barbs' fluttering is only tested before it's painted. [One script](test/focus_rings.mjs) measures the focus rings, [one](test/colors.mjs) reads the colors of the dialogs and the messages, and [another](test/lost_release.mjs) sees that a stroke is kept if the page never hears the button being let go, as when a context menu opens.
 
 ## The code
 

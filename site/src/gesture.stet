@@ -87,7 +87,7 @@ pub fn Gesture.new(
     subject,
     tool,
     dye,
-    stroke: Stroke(at, time),
+    stroke: Stroke(at, time, pixel),
     held,
     start: at,
     last: at,
@@ -108,7 +108,7 @@ pub fn Gesture.extend(edit self, to: Point, time: F64) {
   claim if @tool == :bend { has_bent(old @design, @design, @held?.id) }
 
   if @start.distance_to(to) / @pixel > spot_pixels { @has_left_spot = true }
-  if @last.distance_to(to) < @tool.stride { return }
+  if @last.distance_to(to) < @stride() { return }
   match @tool {
     :draw => @draw(to, time)
     :preen => @preen(to)
@@ -121,9 +121,14 @@ pub fn Gesture.extend(edit self, to: Point, time: F64) {
   @last = to
 }
 
+// On a large screen a stride is many pixels, and mustn't hide where the hand came to rest.
+fn Gesture.stride(self) -> F64 {
+  if @tool == :draw { min(@tool.stride, 2.0 * @pixel) } else { @tool.stride }
+}
+
 // The path of a drawing that's still too short to grow a feather.
 pub fn Gesture.stub(self) -> List<Point> {
-  if @tool == :draw and @subject is some(id) and not @design.has(id) { @stroke.path } else { [] }
+  if @tool == :draw and @subject is some(id) and not @design.has(id) { @stroke.path() } else { [] }
 }
 
 // The feather grows afresh at each move, since its length and its softness are still changing.
@@ -133,7 +138,7 @@ fn Gesture.draw(edit self, to: Point, time: F64) {
   id = @subject else panic("a drawing has an id from the start")
   @stroke.extend(to, time)
   if not (@has_left_spot and @stroke.is_long_enough()) { return }
-  feather = Feather.grow(id, Shaft.through(@stroke.path), @stroke.softness(), dye: @dye)
+  feather = Feather.grow(id, Shaft.through(@stroke.path()), @stroke.softness(), dye: @dye)
   if not (feather.shaft.length >= shortest_shaft and can_be_drawn(feather)) { return }
 
   // Its kind may have changed too, and a tier that it only passed through mustn't keep more ribs.
