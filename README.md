@@ -42,6 +42,7 @@ The table holds 24 feathers, and is kept in your browser. If another tab changes
 
 - **A pen outranks a touch.** When a pen comes down, anywhere on the page, a touch's gesture is dropped whole and leaves no Undo step. In the Fan view, the touch loses the fan, or the row that it was dragging. A touch that has been down together with a pen does nothing more, anywhere on the page, even once the pen has lifted, and whatever has appeared, gone or moved under it. A palm that lands and lifts with no pen can't be told from a finger, and acts as one. One that's already scrolling the panel when the pen lands belongs to the browser, and goes on.
 - **A hand that trembles within 3 pixels of one spot is at rest,** at the start of a stroke, on the way or at the end. A rest of 0.12 seconds or more doesn't slow the stroke, and the shaft passes through the middle of the tremble. That's a real bend if it's off the stroke's line, so in a small view it can open a gap. A hand that keeps going slowly for about 30 pixels is creeping, and that time counts, so it makes a plume.
+- **With Preen, a slip backward of up to 8 pixels ruffles nothing,** as the finger lands, on the way or as it lifts. A longer one may ruffle, and one of 20 does, from where it began. Backward is measured along the shaft, and slips with little way made between them add up.
 - **A stroke that stays within 32 pixels of where it began grows nothing,** however long it goes on. Like a tap, it leaves no Undo step, and keeps Redo. Pixels are the window's, however far the view has drawn back.
 - **The view draws back if none of a feather's barbs is left in sight,** but never during a gesture. Once it has, it comes in again after each Undo, Redo, Clear, Move or Pluck: as close as shows every feather whole, but no closer than it was before it first drew back. A view that hasn't drawn back, or has come all the way in, holds still. A resize or a reload fits the view to the feathers, and one that's still drawn back can then come in to the usual size.
 - **An open gap slackens the seven hooks on each side,** whatever opened it, and a bend opens the most strained of the rest. So a split vane gains fewer gaps from a bend, and a ruffled one may gain none.
@@ -71,8 +72,8 @@ The proofs are about the rules behind the page. For every rule below, it's only 
 | A bend opens gaps where the strain is greatest. | As a feather grows or bends, a hook that can bear its strain holds. One that can't opens, unless an opening within seven barbs relieves it. That's an older gap, or else a new gap or unhooked down that's under at least as much strain. | Working out the strains from the shaft's shape, and that the Draw and Bend tools follow this rule. |
 | No bend shreds a vane. | A gap that opens as a feather grows, or during a drag with Bend, is more than seven barbs from every other gap. Bending closes none. Splitting and ruffling may put gaps closer. | |
 | Preening never changes the number of barbs. | All of it, for each feather, through a whole stroke. | |
-| Preening only changes what it touches. | It leaves the shaft and the down as they were. It only changes barbs that were found within 26 units of the finger, and the hooks beside them. | That it does change them. |
-| Mending closes gaps, and ruffling never does. | Mending a barb lays it flat and closes the gaps beside it. Ruffling one stands it up, and can only open its hook. Neither touches another barb. | That a stroke toward the tip mends and a backward one ruffles, and that ruffling breaks a vane into tufts. |
+| Preening only changes what it touches. | It leaves the shaft and the down as they were. A step of a stroke only changes barbs that it finds within 26 units of the finger, or that an earlier step found there and held back as a possible slip, and the hooks beside them. | That it does change them. |
+| Mending closes gaps, and ruffling never does. | Mending a barb lays it flat and closes the gaps beside it. Ruffling one stands it up, and can only open its hook. Neither touches another barb. | That a stroke toward the tip mends and a backward one ruffles, that a slip doesn't, and that ruffling breaks a vane into tufts. |
 | A copy starts with just its original's barbs, clumps, gaps and ruffles. | All of it, and it has the same shape and softness. A press on a feather adds exactly one copy, however the drag goes on: on top, 40 units to the right, in the chosen dye. It's only refused on a full table, or ten million units from the table's middle. | The label and the markings. |
 | Copying changes no feather that's already on the table. | All of it, and they keep their order in the pile. A press that finds no feather changes nothing. | That it's one Undo step. |
 | A copy comes right after its original. | All of it, in a fan that you've arranged, in a tier or aside. Every other feather keeps its place and its order, and an automatic fan stays automatic. | That the ribs only rise if they must, and that the other settings stay. |
@@ -91,7 +92,7 @@ The proofs are about the rules behind the page. For every rule below, it's only 
 
 [REVIEWS.md](REVIEWS.md) has two bugs in the parts that are only tested: a palm can press a button once the pen has closed a dialog or changed the view, and a refused setting's range can go unshown.
 
-The claims are in [app.stet](site/src/app.stet), [vane.stet](site/src/vane.stet), [strain.stet](site/src/strain.stet), [feather.stet](site/src/feather.stet), [preening.stet](site/src/preening.stet), [design.stet](site/src/design.stet), [arrangement.stet](site/src/arrangement.stet), [fan.stet](site/src/fan.stet), [shopping.stet](site/src/shopping.stet), [gesture.stet](site/src/gesture.stet) with [jobs.stet](site/src/jobs.stet), [pointers.stet](site/src/pointers.stet), [framing.stet](site/src/framing.stet) and [pose.stet](site/src/pose.stet).
+The claims are in [app.stet](site/src/app.stet), [vane.stet](site/src/vane.stet), [strain.stet](site/src/strain.stet), [feather.stet](site/src/feather.stet), [preening.stet](site/src/preening.stet), [slip.stet](site/src/slip.stet), [design.stet](site/src/design.stet), [arrangement.stet](site/src/arrangement.stet), [fan.stet](site/src/fan.stet), [shopping.stet](site/src/shopping.stet), [gesture.stet](site/src/gesture.stet) with [jobs.stet](site/src/jobs.stet), [pointers.stet](site/src/pointers.stet), [framing.stet](site/src/framing.stet) and [pose.stet](site/src/pose.stet).
 
 A saved design is checked each time that it's read: for the order of its barbs, a place for a hook between each two, the limit of 24, distinct ids, sizes that can be drawn, and an arrangement that has each feather once and every setting in range.
 
@@ -109,7 +110,7 @@ It's all in site/src, with each file's tests beside it. The tests' helpers are h
 
 | Part | Files |
 |-|-|
-| The rules | vane, strain, feather, shaft, stroke, preening, design, arrangement, shopping, gesture, jobs, pointers |
+| The rules | vane, strain, feather, shaft, stroke, preening, slip, design, arrangement, shopping, gesture, jobs, pointers |
 | Shape and movement | posture, pose, motion, fan, whirl, layout, camera, framing |
 | Painting | dye, paint, handle, sprite, scene, picture |
 | State | studio for the design, and dancer for the fan |

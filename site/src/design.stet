@@ -6,6 +6,7 @@ import ./dye { Dye }
 import ./feather { Feather }
 import ./point { Point }
 import ./preening { is_on, is_preened_from, preen }
+import ./slip { Slip }
 
 // More than this would crowd a fan, and slow the page down.
 pub const most_feathers = 24
@@ -139,18 +140,19 @@ pub fn Design.remove(edit self, id: Int) {
   prove @feathers.size == old @feathers.size - Int((old self).has(id))
 }
 
-// Strokes every feather that's in the finger's way.
-pub fn Design.preened(self, from: Point, to: Point) -> Design {
+// Strokes every feather that's in the finger's way. `slips` has one for each feather.
+pub fn Design.preened(self, edit slips: [Slip], from: Point, to: Point) -> Design {
+  require slips.size == @feathers.size
   claim result.barb_count() == @barb_count()
   claim result.feathers.size == @feathers.size and identical(result.by_hand, @by_hand)
   claim every i, feather in result.feathers {
-    is_preened_from(feather.value, @feathers[i].value, from, to)
+    is_preened_from(feather.value, @feathers[i].value, (old slips)[i], from, to)
   }
 
   var feathers = List<Frozen<Feather>>()
-  for before in @feathers {
+  for i, before in @feathers {
     var after = copy before.value
-    preen(edit after, from, to)
+    preen(edit after, edit slips[i], from, to)
     feathers.push(if after == before.value { before } else { Frozen.of(after) })
   }
 

@@ -9,6 +9,7 @@ import ./jobs {
 import ./point { Point }
 import ./preening { split_at }
 import ./shaft { Shaft }
+import ./slip { Slip }
 import ./stroke { Stroke }
 
 // A hand that shakes as it goes makes a long stroke, but little is left once it's smoothed.
@@ -18,8 +19,11 @@ const shortest_shaft = 35.0
 // rounding.
 const spot_pixels = 32.5
 
-// A tool acts each time that the hand has moved by its `stride`. So a tremor doesn't count as a
-// backward stroke, and the needle leaves clumps between its gaps.
+// A slip of 8 pixels ruffles nothing, and one of 20 does, though a stride may hide 5 at each end.
+const slip_pixels = 9.0
+
+// A tool acts each time that the hand has moved by its `stride`. So a tremor doesn't set a stroke's
+// direction, and the needle leaves clumps between its gaps.
 pub table Tool | label: Str | stride: F64 {
   draw         | "Draw"     | 2.0
   preen        | "Preen"    | 6.0
@@ -39,6 +43,7 @@ pub type Gesture {
   pub readonly tool: Tool,
   dye: Dye,
   stroke: Stroke,
+  slips: List<Slip>,
   held: Frozen<Feather>?,
   start: Point,
   last: Point,
@@ -88,6 +93,7 @@ pub fn Gesture.new(
     tool,
     dye,
     stroke: Stroke(at, time, pixel),
+    slips: design.feathers.map(feather => Slip(feather.shaft, at, slip_pixels * pixel)),
     held,
     start: at,
     last: at,
@@ -121,9 +127,13 @@ pub fn Gesture.extend(edit self, to: Point, time: F64) {
   @last = to
 }
 
-// On a large screen a stride is many pixels, and mustn't hide where the hand came to rest.
+// On a large screen a stride is many pixels, and mustn't hide where the hand rested or turned.
 fn Gesture.stride(self) -> F64 {
-  if @tool == :draw { min(@tool.stride, 2.0 * @pixel) } else { @tool.stride }
+  match @tool {
+    :draw => min(@tool.stride, 2.0 * @pixel)
+    :preen => min(@tool.stride, 5.0 * @pixel)
+    else => @tool.stride
+  }
 }
 
 // The path of a drawing that's still too short to grow a feather.
@@ -150,7 +160,7 @@ fn Gesture.preen(edit self, to: Point) {
   proved require @tool == :preen
 
   if @design.feather_at(to) is some(touched) { @subject = touched.id }
-  @design = @design.preened(@last, to)
+  @design = @design.preened(edit @slips, @last, to)
 }
 
 fn Gesture.split(edit self, at: Point) {

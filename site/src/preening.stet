@@ -2,7 +2,8 @@
 import ./feather { Feather, Side, on_shaft }
 import ./point { Point }
 import ./pose { Barb, Curve, resting_pose }
-import ./shaft { Shaft }
+import ./shaft { Spine, link_at }
+import ./slip { Slip }
 
 const finger_radius = 26.0
 const needle_radius = 10.0
@@ -18,49 +19,77 @@ const longest_piece = 15.0
 
 type Grain = toward_tip | backward | across
 
-// Strokes the feather with a fingertip. Toward the tip mends it, and backward ruffles it.
-pub fn preen(edit feather: Feather, from: Point, to: Point) {
+// Strokes the feather with a fingertip. Toward the tip mends it, and backward ruffles it, once
+// that's more than a slip.
+pub fn preen(edit feather: Feather, edit slip: Slip, from: Point, to: Point) {
   // Preening never changes the number of barbs, nor where any of them grows.
   claim feather.barb_count() == old feather.barb_count()
   claim feather.left.roots == old feather.left.roots
   claim feather.right.roots == old feather.right.roots
-  claim is_preened_from(feather, old feather, from, to)
+  claim is_preened_from(feather, old feather, old slip, from, to)
+  claim every barb, _ in slip.caught { is_reached(old feather, old slip, barb.0, barb.1, from, to) }
 
   barbs = barbs_under(feather, from, to, finger_radius)
-  if barbs.is_empty() { return }
   prove every barb in barbs { is_touched(old feather, barb.side, barb.number, from, to) }
+  spine = feather.shaft.spine()
   for (start, end) in pieces_of(from, to) {
-    invariant is_preened_from(feather, old feather, from, to)
+    invariant is_preened_from(feather, old feather, old slip, from, to)
+    invariant every barb, _ in slip.caught {
+      is_reached(old feather, old slip, barb.0, barb.1, from, to)
+    }
 
     // On a curled feather, barbs reach over to stretches of shaft that run another way. So where a
     // barb grows only counts when the finger is out on the vane, with no shaft to follow.
-    followed = grain_under(feather.shaft, (start + end) / 2, to - from)
+    followed = links_under(spine, (start + end) / 2).map(link => feather.shaft.headings[link])
+    grain = if followed.is_empty() { none } else { some(grain_of(followed, to - from)) }
     for barb in barbs {
       if distance_between(barb.curve, start, end) > finger_radius { continue }
-      match followed else grain_of([feather.shaft.heading_at(on_shaft(barb.place))], to - from) {
+      along = on_shaft(barb.place)
+      match grain else grain_of([feather.shaft.heading_at(along)], to - from) {
         :toward_tip => feather.vane(barb.side).mend(barb.number)
-        :backward => feather.vane(barb.side).ruffle(barb.number)
+        :backward => slip.catch_barb(barb.side, barb.number, link_at(along))
         :across => {}
       }
     }
+
+    headings = feather.shaft.headings.map(own => followed.first() else own)
+    for (side, number) in slip.follow(end, headings) { feather.vane(side).ruffle(number) }
   }
 }
 
-// Whether a stroke has left alone the shaft, the down and every barb that it didn't touch. A joint
-// may change if it touched the barb on either side.
-pub spec fn is_preened_from(feather: Feather, before: Feather, from: Point, to: Point) -> Bool {
+// Whether a stroke has left alone the shaft, the down and every barb that it didn't reach. A joint
+// may change if it reached the barb on either side.
+pub spec fn is_preened_from(
+  feather: Feather,
+  before: Feather,
+  slip: Slip,
+  from: Point,
+  to: Point,
+) -> Bool {
   feather.has_only_vanes_changed(before) and every side: Side {
     (vane, was) = (feather.vane(side), before.vane(side))
     vane.has_barbs_of(was)
       and every barb, is_ruffled in vane.is_ruffled {
-        is_ruffled == was.is_ruffled[barb] or is_touched(before, side, barb, from, to)
+        is_ruffled == was.is_ruffled[barb] or is_reached(before, slip, side, barb, from, to)
       }
       and every i, joint in vane.joints {
         joint == was.joints[i]
-          or is_touched(before, side, i, from, to)
-          or is_touched(before, side, i + 1, from, to)
+          or is_reached(before, slip, side, i, from, to)
+          or is_reached(before, slip, side, i + 1, from, to)
       }
   }
+}
+
+// Whether this step touches a barb, or an earlier one has caught it.
+spec fn is_reached(
+  feather: Feather,
+  slip: Slip,
+  side: Side,
+  number: Int,
+  from: Point,
+  to: Point,
+) -> Bool {
+  slip.caught.has((side, number)) or is_touched(feather, side, number, from, to)
 }
 
 // Whether a barb, as it lies at rest, comes within 26 of the finger's line.
@@ -77,20 +106,18 @@ fn pieces_of(from: Point, to: Point) -> List<(Point, Point)> {
   List.filled_by(count, i => (from + piece * F64(i), from + piece * F64(i + 1)))
 }
 
-// Which way a finger is going along the shaft, or none if it's off to one side. A stroke that runs
-// on past an end is still following it.
-fn grain_under(shaft: Shaft, finger: Point, step: Point) -> Grain? {
-  ends = shaft.spine().points
+// The links of shaft that a finger may be following, nearest first, or none if it's off to one
+// side. A stroke that runs on past an end is still following it.
+fn links_under(spine: Spine, finger: Point) -> List<Int> {
+  ends = spine.points
   distances = List.filled_by(ends.size - 1, i => finger.distance_to_segment(ends[i], ends[i + 1]))
   nearest = distances.min() else panic("a shaft has links")
   is_past_an_end = distances.first() == nearest or distances.last() == nearest
-  if nearest > finger_radius and not is_past_an_end { return none }
-  var headings = List<F64>()
-  for link, distance in distances {
-    if distance <= max(nearest, leeway) { headings.push(shaft.headings[link]) }
-  }
-
-  grain_of(headings, step)
+  if nearest > finger_radius and not is_past_an_end { return [] }
+  List
+    .filled_by(distances.size, link => link)
+    .filter(link => distances[link] <= max(nearest, leeway))
+    .sorted_by(link => distances[link].ordered_bits())
 }
 
 // A step that runs with one of these headings and against another counts as across.

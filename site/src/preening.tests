@@ -9,19 +9,25 @@ fn eastward(softness: F64) -> Feather {
   Feather.grow(1, Shaft.through([at(0, 0), at(521, 0)]), softness)
 }
 
+// One step of a finger that's forgiven no slip.
+fn rub(edit feather: Feather, from: Point, to: Point) {
+  var slip = Slip(feather.shaft, from, 0)
+  preen(edit feather, edit slip, from, to)
+}
+
 test "stroking backward ruffles a feather, and stroking toward the tip makes it as it was" {
   grown = eastward(each(0.0, 0.5, 1.0))
   var feather = copy grown
-  preen(edit feather, at(521, 0), at(0, 0))
+  rub(edit feather, at(521, 0), at(0, 0))
   expect feather.gap_count() > 10
   expect not feather.left.is_ruffled.has(false) and not feather.right.is_ruffled.has(false)
-  preen(edit feather, at(0, 0), at(521, 0))
+  rub(edit feather, at(0, 0), at(521, 0))
   expect feather == grown
 }
 
 test "only the barbs under the finger are ruffled" {
   var feather = eastward(0)
-  preen(edit feather, at(350, -40), at(300, -40))
+  rub(edit feather, at(350, -40), at(300, -40))
   expect feather.right == eastward(0).right
   expect feather.left.is_ruffled[95]
   expect not feather.left.is_ruffled[..60].has(true)
@@ -34,21 +40,21 @@ test "a stroke across a feather, beside it or on the spot does nothing" {
   before = copy feather
   (from, to) =
     each((at(310, -99), at(310, 99)), (at(500, 120), at(0, 120)), (at(300, 0), at(300, 0)))
-  preen(edit feather, from, to)
+  rub(edit feather, from, to)
   expect feather == before
 }
 
 test "one stroke ruffles the returning arm of a hairpin, and not the outgoing one" {
   var feather = Feather.grow(1, Shaft.through([at(0, 0), at(300, 0), at(300, 60), at(0, 60)]), 0)
-  preen(edit feather, at(100, 30), at(200, 30))
+  rub(edit feather, at(100, 30), at(200, 30))
   expect not feather.right.is_ruffled[..80].has(true) and feather.right.is_ruffled[150..].has(true)
 }
 
 test "the gaps of a tight bend can be mended" {
   var feather = Feather.grow(1, Shaft.through([at(0, 0), at(300, 0), at(300, 200)]), 0)
   expect feather.gap_count() > 0
-  preen(edit feather, at(200, 0), at(300, 0))
-  preen(edit feather, at(300, 0), at(300, 100))
+  rub(edit feather, at(200, 0), at(300, 0))
+  rub(edit feather, at(300, 0), at(300, 100))
   expect feather.gap_count() == 0
 }
 
@@ -56,15 +62,15 @@ test "a finger that cuts a sharp corner ruffles nothing" {
   kinked =
     Shaft.through([at(0, 0), at(800, 0)]).turned_by(along => if along > 0.5 { 2.15 } else { 0.0 })
   var feather = Feather.grow(1, kinked, 0)
-  preen(edit feather, at(385, 0), at(372, 37))
+  rub(edit feather, at(385, 0), at(372, 37))
   expect not feather.left.is_ruffled.has(true) and not feather.right.is_ruffled.has(true)
 }
 
 test "a finger goes by the arm of a hairpin that it follows, though the other is only 41 away" {
   grown = Feather.grow(1, Shaft.through([at(0, 0), at(300, 0), at(300, 41), at(0, 41)]), 0)
   var feather = copy grown
-  preen(edit feather, at(50, 10), at(150, 10))
-  preen(edit feather, at(150, 31), at(50, 31))
+  rub(edit feather, at(50, 10), at(150, 10))
+  rub(edit feather, at(150, 31), at(50, 31))
   expect feather == grown
 }
 
@@ -72,7 +78,7 @@ test "a finger does nothing where it could be following the shaft either way" {
   var feather = Feather.grow(1, Shaft.through([at(0, 0), at(300, 0), at(300, 12), at(0, 12)]), 0)
   feather.left.split(25)
   before = copy feather
-  preen(edit feather, at(150, 0), at(each(100.0, 200.0), 0))
+  rub(edit feather, at(150, 0), at(each(100.0, 200.0), 0))
   expect feather == before
 }
 

@@ -84,9 +84,11 @@ pub fn Shaft.reach(self) -> Point {
   reach
 }
 
+pub fn link_at(along: F64) -> Int { (along * link_count).floor().to_int_clamped(0, link_count - 1) }
+
 pub fn Spine.at(self, along: F64) -> Point {
   position = along * link_count
-  link = position.floor().to_int_clamped(0, link_count - 1)
+  link = link_at(along)
   @points[link] + (@points[link + 1] - @points[link]) * (position - F64(link))
 }
 
