@@ -1,5 +1,5 @@
-import test_tabs { role }
-import ./arranging { enter, is_automatic, open_panel, refusals, settings }
+import test_tabs { BrowserTab, css, in_row, role, wait }
+import ./arranging { dyes, enter, is_automatic, open_panel, refusals, settings }
 
 with test_tabs
 
@@ -72,4 +72,42 @@ test "typing in a field sets off no shortcut" {
 
   tab.press_in("Automatic", "f")
   expect not tab.is_visible("Automatic")
+}
+
+fn press(tab: BrowserTab, target: Str, by_finger: Bool) {
+  if by_finger { tab.tap(target) } else { tab.click(target) }
+}
+
+test "a range stays in sight when its field is left by sending a feather to that tier" {
+  set_time_limit(2m)
+  tab = open_panel()
+  tab.type("Back ribs", "48")
+  press(tab, in_row("Swan", "Back"), each(true, false))
+  expect dyes(tab) == "Flamingo, Swan | - | Peacock, Blue jay, Pheasant | -"
+  expect settings(tab, "Back") == "11 150 50"
+  wait(2s)
+  expect tab.screen().contains(" to 47.")
+  tab.click("Undo")
+  expect is_automatic(tab) and tab.is_disabled("Undo")
+}
+
+test "and when it's left by a press that takes the panel away" {
+  set_time_limit(2m)
+  (away, back, width, height) = each(
+    ("Feathers", "Fan", 1280, 800),
+    ("Arrange", "Arrange", 1280, 800),
+    ("Arrange", "Arrange", 390, 844),
+  )
+  tab = open_panel()
+  tab.resize(width, height)
+  for (typed, spread) in [("120", "120"), ("200", "150")] {
+    tab.type("Front spread", typed)
+    press(tab, away, width < 1000)
+    wait(2s)
+    expect tab.count(css("#panel")) == 0
+    expect tab.screen().contains("from 20 to 180") == (typed == "200")
+    tab.click(back)
+    expect tab.value("Front spread") == spread and is_automatic(tab) == (typed == "200")
+    if typed == "120" { tab.click("Undo") }
+  }
 }
