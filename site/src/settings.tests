@@ -111,3 +111,50 @@ test "and when it's left by a press that takes the panel away" {
     if typed == "120" { tab.click("Undo") }
   }
 }
+
+// Types a value that no setting allows, leaves the field, and sees the range for a good while
+// after.
+fn expect_range_after(tab: BrowserTab, field: Str, range: Str, leave: fn()) {
+  tab.type(role(:field, field), "200")
+  leave()
+  wait(4s)
+  expect tab.screen().contains(range)
+}
+
+test "whatever is pressed to leave any field, a refused value's range can still be read" {
+  set_time_limit(3m)
+  (field, range, target) = each(
+    ("Back ribs", "to 47", "Automatic"),
+    ("Back spread", "to 180", "Undo"),
+    ("Back length", "to 90", "Redo"),
+    ("Middle ribs", "to 47", "Clear the table"),
+    ("Middle spread", "to 180", "Whirl"),
+    ("Middle length", "to 90", "Arrange"),
+    ("Front ribs", "to 47", "Feathers"),
+    ("Front spread", "to 180", "Shortcuts"),
+    ("Front length", "to 90", "Fans"),
+    ("Fans", "to 99", "Save the list"),
+  )
+  tab = open_panel()
+  for length in ["60", "70"] { enter(tab, "Back length", length) }
+  tab.click("Undo")
+  expect_range_after(tab, field, range, () => press(tab, target, each(true, false)))
+}
+
+test "and so it can after a row is dragged to the field's tier, which raises its ribs" {
+  set_time_limit(3m)
+  tab = open_panel()
+  enter(tab, "Back ribs", "1")
+  handle = "Move Swan soft feather"
+  expect_range_after(tab, "Back ribs", "to 47", () => {
+    if each(true, false) {
+      tab.drag(handle, "Move Flamingo ostrich plume")
+    } else {
+      tab.finger_down(handle, 5, 5)
+      tab.finger_move("Move Flamingo ostrich plume", 5, 5)
+      tab.finger_up()
+    }
+  })
+
+  expect dyes(tab).contains("| - |") and settings(tab, "Back") == "3 150 50"
+}
