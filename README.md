@@ -54,7 +54,7 @@ The table holds 24 feathers, and is kept in your browser. If another tab changes
 - **If a saved design can't be read, the page says so,** and that these are the samples. The message stays until it's dismissed or the table is changed. A first visit shows none, and nor does a table that was saved empty. It also shows if the saved design is erased while the page is open. One that's erased while the page is closed can't be told from a first visit.
 - **The fan is automatic until you change it.** Plumes are then in Back, soft feathers in Middle and quills in Front, with the uppermost on the table first. Your first change keeps everything else as it stands. After that a drawn feather goes last in its kind's tier, a copy comes right after its original, in a tier or aside, a plucked one leaves, and no other tool alters the arrangement. Automatic and Clear forget it, but plucking the last feather doesn't. Each change is one Undo step. Typing the value that a field already has is no change, so it leaves the fan automatic.
 - **A tier's first feather takes the middle rib,** or the innermost pair if the count is even. The next ones take mirrored pairs outward, and then the order repeats. Ribs are evenly spaced, and a lone one stands upright. They rise if a feather that joins needs them to, and never fall by themselves. An empty tier has none in the fan, but keeps its settings.
-- **A typed value counts on Enter, or on leaving its field.** One that isn't allowed changes nothing, and the page gives the range. Typing sets off no shortcut.
+- **A typed value counts on Enter, or on leaving its field.** One that isn't allowed changes nothing, and the page gives the range: by the field, and in a message that stays for ten seconds even if the panel has gone, or until that field is put right. The press that left the field still happens. Typing sets off no shortcut.
 - **The list to buy has a row for each dye, kind and length.** The longest come first, and then they go alphabetically by dye, and by kind.
 - **The fan keeps clear of the panel,** which is beside it, or below it in an upright window. The panel lies over the canvas, so opening it doesn't move the view of the table. With every feather aside, there's nothing to whirl and no list to save.
 - **The arrangement is saved with the design.** An older save opens as automatic, and one whose arrangement breaks these rules counts as a design that can't be read.

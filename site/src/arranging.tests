@@ -29,7 +29,7 @@ pub fn is_automatic(tab: BrowserTab) -> Bool {
 }
 
 pub fn refusals(tab: BrowserTab) -> List<Text> {
-  tab.texts(css("#panel [role=alert]")).filter(text => not text.is_empty())
+  tab.texts(css("#panel .refusal")).filter(text => not text.is_empty())
 }
 
 // The dyes in Back, Middle, Front and Aside, in their order, with a dash for none.

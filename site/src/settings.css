@@ -10,7 +10,7 @@
 
 h3 { flex: none; }
 
-p {
+.refusal {
   margin: 0;
   color: #ff9fb0;
   font-size: 0.75rem;

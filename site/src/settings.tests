@@ -153,8 +153,44 @@ test "and so it can after a row is dragged to the field's tier, which raises its
       tab.finger_down(handle, 5, 5)
       tab.finger_move("Move Flamingo ostrich plume", 5, 5)
       tab.finger_up()
+
+      // A finger's drag leaves the focus, and what was typed, in the field.
+      expect tab.is_focused("Back ribs") and tab.value("Back ribs") == "200"
+      tab.tap("Whirl")
     }
   })
 
   expect dyes(tab).contains("| - |") and settings(tab, "Back") == "3 150 50"
+}
+
+test "refused values share one message, and each leaves it once it's put right or has been read" {
+  set_time_limit(2m)
+  (ribs, fans) =
+    ("Back ribs must be a whole number from 1 to 47.", "Fans must be a whole number from 1 to 99.")
+  tab = open_panel()
+  enter(tab, "Back ribs", "48")
+  wait(9s)
+  for field in ["Back ribs", "Fans"] { enter(tab, field, "100") }
+  wait(5s)
+  expect tab.is_visible("{ribs} {fans}") and tab.count(css(".toast")) == 1
+  enter(tab, "Back ribs", "47")
+  wait(1s)
+  expect tab.is_visible(fans) and not tab.screen().contains(ribs)
+  wait(11s)
+  expect tab.count(css(".toast")) == 0
+}
+
+// It comes as the press begins, so it would take the press from a control that it covered.
+test "the message covers no control, whatever the window's size" {
+  set_time_limit(3m)
+  tab = open_panel()
+  for (width, height) in [(1280, 800), (800, 1280), (390, 844), (320, 568), (740, 360)] {
+    tab.resize(width, height)
+    enter(tab, "Front spread", "200")
+    wait(1s)
+    toast = tab.bounding_box(css(".toast"))
+    expect toast.x >= 0.0 and toast.y >= 0.0
+    expect not tab.bounding_boxes(css("header button, .dock button, #panel"))
+      .any(it => it.overlaps(toast))
+  }
 }
