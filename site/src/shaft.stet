@@ -84,7 +84,9 @@ pub fn Shaft.reach(self) -> Point {
   reach
 }
 
-pub fn link_at(along: F64) -> Int { (along * link_count).floor().to_int_clamped(0, link_count - 1) }
+pub fn link_at(along: F64) -> Int {
+  (along * link_count).floor().to_int_clamped(0, link_count - 1)
+}
 
 pub fn Spine.at(self, along: F64) -> Point {
   position = along * link_count

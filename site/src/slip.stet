@@ -4,9 +4,9 @@ import ./feather { Side }
 import ./point { Point }
 import ./shaft { Shaft }
 
-// What's known of the finger on one feather. Backward is another way at each link of a curled shaft,
-// so `marks` has, for each link, the place that the finger has come back from. `caught` gives the
-// link of each barb that's waiting, by its side and number.
+// What's known of the finger on one feather. Backward is another way at each link of a curled
+// shaft, so `marks` has, for each link, the place that the finger has come back from. `caught`
+// gives the link of each barb that's waiting, by its side and number.
 pub type Slip {
   longest: F64,
   marks: List<Point>,
@@ -25,8 +25,8 @@ pub fn Slip.catch_barb(edit self, side: Side, number: Int, link: Int) {
   @caught[(side, number)] = link
 }
 
-// Moves the finger on, given the way to the tip for each link. Returns the barbs to ruffle, and lets
-// go of those whose slip has been made good.
+// Moves the finger on, given the way to the tip for each link. Returns the barbs to ruffle, and
+// lets go of those whose slip has been made good.
 pub fn Slip.follow(edit self, finger: Point, headings: [F64]) -> List<(Side, Int)> {
   claim every barb in result { (old @caught).has(barb) }
   claim every barb, _ in @caught { (old @caught).has(barb) }

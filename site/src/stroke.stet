@@ -45,6 +45,7 @@ pub type Stroke {
   rested: List<Travel> = [],
   slow_steps: List<Travel> = [],
 }
+  claim @points.size > 0 and @recent.size > 0
 
 // `pixel` is how many units a pixel covers.
 pub fn Stroke.new(start: Point, time: F64, pixel: F64) -> Stroke {

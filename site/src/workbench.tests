@@ -24,7 +24,13 @@ pub fn design_of(softnesses: [F64]) -> Design {
 }
 
 // The table after one stroke, at a pace in units a second.
-pub fn stroked(design: Design, tool: Tool, line: [Point], pace: F64 = 1500.0, pixel: F64 = 1.0) -> Design {
+pub fn stroked(
+  design: Design,
+  tool: Tool,
+  line: [Point],
+  pace: F64 = 1500.0,
+  pixel: F64 = 1.0,
+) -> Design {
   var gesture = Gesture(design, tool, :swan, line[0], 0, pixel), time = 0.0
   for i in 1..line.size {
     time += 1000.0 * line[i - 1].distance_to(line[i]) / pace
