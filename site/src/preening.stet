@@ -32,7 +32,8 @@ pub fn preen(edit feather: Feather, edit slip: Slip, from: Point, to: Point) {
   barbs = barbs_under(feather, from, to, finger_radius)
   prove every barb in barbs { is_touched(old feather, barb.side, barb.number, from, to) }
   spine = feather.shaft.spine()
-  for (start, end) in pieces_of(from, to) {
+  pieces: List<(Point, Point)> = if barbs.is_empty() { [(from, to)] } else { pieces_of(from, to) }
+  for (start, end) in pieces {
     invariant is_preened_from(feather, old feather, old slip, from, to)
     invariant every barb, _ in slip.caught {
       is_reached(old feather, old slip, barb.0, barb.1, from, to)
