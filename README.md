@@ -15,7 +15,7 @@ Use a mouse, a pen or a finger. Press `?` for the keyboard's shortcuts. Tab show
 
 | Tool | What it does |
 |-|-|
-| Draw | Draw a shaft from base to tip, in one of nine dyes. A quick stroke makes a sleek quill, a slow one an ostrich plume, and one in between a soft feather. A rest doesn't slow a stroke, and a tap or a shake on the spot grows nothing. |
+| Draw | Draw a shaft from base to tip, in one of nine dyes. A quick stroke makes a sleek quill, a slow one an ostrich plume, and one in between a soft feather. A rest doesn't slow a stroke, even if the hand trembles, and a tap or a shake on the spot grows nothing. |
 | Preen | Stroke toward the tip to mend every feather under your finger, or backward to ruffle them. |
 | Split | Tap a vane, or drag along it, to open gaps. |
 | Bend | Pull a feather aside. Gaps open on the outside of a tight bend, and stay until they're preened. |
@@ -36,22 +36,23 @@ The fan's panel has three tiers, Back, Middle and Front, and a place called Asid
 | Its length | 15 to 90 cm | 50, 39 and 30 for the tiers in use, from the back, and 30 for an empty one |
 | Fans | 1 to 99, which multiplies the list | 1 |
 
-The table holds 24 feathers, and is kept in your browser. If another tab changes it, this one follows, and forgets its Undo history.
+The table holds 24 feathers, and is kept in your browser. If another tab changes it, this one follows. Undo keeps 200 steps, and another tab's change ends them, after a Clear too.
 
 ## The rules
 
 - **A pen outranks a touch.** When a pen comes down, anywhere on the page, a touch's gesture is dropped whole and leaves no Undo step. In the Fan view, the touch loses the fan, or the row that it was dragging. A touch that has been down together with a pen does nothing more, anywhere on the page, even once the pen has lifted, and whatever has appeared, gone or moved under it. A palm that lands and lifts with no pen can't be told from a finger, and acts as one. One that's already scrolling the panel when the pen lands belongs to the browser, and goes on.
 - **A hand that trembles within 3 pixels of one spot is at rest,** at the start of a stroke, on the way or at the end. A rest of 0.12 seconds or more doesn't slow the stroke, and the shaft passes through the middle of the tremble. That's a real bend if it's off the stroke's line, so in a small view it can open a gap. A hand that keeps going slowly for about 30 pixels is creeping, and that time counts, so it makes a plume.
 - **With Preen, a slip backward of up to 8 pixels ruffles nothing,** as the finger lands, on the way or as it lifts. A longer one may ruffle, and one of 20 does, from where it began. Backward is measured along the shaft, and slips with little way made between them add up.
-- **A stroke that stays within 32 pixels of where it began grows nothing,** however long it goes on. Like a tap, it leaves no Undo step, and keeps Redo. Pixels are the window's, however far the view has drawn back.
-- **The view draws back if none of a feather's barbs is left in sight,** but never during a gesture. Once it has, it comes in again after each Undo, Redo, Clear, Move or Pluck: as close as shows every feather whole, but no closer than it was before it first drew back. A view that hasn't drawn back, or has come all the way in, holds still. A resize or a reload fits the view to the feathers, and one that's still drawn back can then come in to the usual size.
+- **A stroke that stays within 32 pixels of where it began grows nothing,** however long it goes on. Like a tap, it leaves no Undo step, and keeps Redo. In these three rules pixels are the window's, however far the view has drawn back.
+- **The view draws back if none of a feather's barbs is left in sight,** but never during a gesture. Once it has, it comes in again after each Undo, Redo, Clear, Move or Pluck: as close as shows every feather whole, but no closer than it was before it first drew back. A view that hasn't drawn back, or has come all the way in, holds still. A resize or a reload fits the view to the feathers, and one that's still drawn back can then come in to the usual size. But if a feather was only partly off the table, the view may then stay far away until the next resize, even after Undo or Clear.
 - **An open gap slackens the seven hooks on each side,** whatever opened it, and a bend opens the most strained of the rest. So a split vane gains fewer gaps from a bend, and a ruffled one may gain none.
+- **Any drag with Bend reopens the gaps of a preened crook that's still tight,** even a drag that eases it.
 - **Down takes a bend's strain.** Where the greatest strain falls between two barbs that were never hooked, no hook has to open, so a plume may bend with no gap.
 - **Preening doesn't guess on a hairpin.** Where two stretches run opposite ways under the finger it does nothing, so a stroke along a narrow hairpin leaves some of it unmended.
 - **A copy differs from its original only in its dye and its place,** though its wisps stray in their own way. A press makes one copy, of the uppermost feather there, and is one Undo step. The label turns to the copy, until you point at another feather. On a full table a press on a feather says why there's no copy, and a press on the bare table never does anything.
 - **Choosing a dye chooses Draw,** unless Copy is chosen.
 - **Clear asks first,** and says how many feathers would go. Cancel has the focus. Cancel or Escape changes nothing, and keeps Redo, and confirming is one Undo step. Shortcuts do nothing while it asks, and a gesture that's under way is finished first. If another tab changes the design meanwhile, the question closes and clears nothing.
-- **If a saved design can't be read, the page says so,** and that these are the samples. The message stays until it's dismissed or the table is changed. A first visit shows none, and nor does a table that was saved empty. It also shows if the saved design is erased while the page is open. One that's erased while the page is closed can't be told from a first visit.
+- **If a saved design can't be read, the page says so,** and that these are the samples. The message stays until it's dismissed or the table is changed. A first visit shows none, and nor does a table that was saved empty. Erasing the saved design takes it from an open page as well, which shows the message. One that's erased while the page is closed can't be told from a first visit. Damage is only announced at the next load.
 - **The fan is automatic until you change it.** Plumes are then in Back, soft feathers in Middle and quills in Front, with the uppermost on the table first. Your first change keeps everything else as it stands. After that a drawn feather goes last in its kind's tier, a copy comes right after its original, in a tier or aside, a plucked one leaves, and no other tool alters the arrangement. Automatic and Clear forget it, but plucking the last feather doesn't. Each change is one Undo step. Typing the value that a field already has is no change, so it leaves the fan automatic.
 - **A tier's first feather takes the middle rib,** or the innermost pair if the count is even. The next ones take mirrored pairs outward, and then the order repeats. Ribs are evenly spaced, and a lone one stands upright. They rise if a feather that joins needs them to, and never fall by themselves. An empty tier has none in the fan, but keeps its settings.
 - **A typed value counts on Enter, or on leaving its field.** One that isn't allowed changes nothing, and the page gives the range: by the field, and in a message that stays for ten seconds even if the panel has gone, or until that field is put right. The press that left the field still happens. Typing sets off no shortcut.
@@ -90,8 +91,6 @@ The proofs are about the rules behind the page. For every rule below, it's only 
 | The view comes in no closer than it was. | Coming in never passes a limit, and neither it nor drawing back alters that limit. A view that hasn't drawn back doesn't come in. | That the limit is the view's earlier size, since a resize or a reload sets it. That the view does come in, how far, and when. |
 | Clear asks first. | The step that clears the table only runs after a yes to a question. | That nothing else clears it. The question's words and focus, Cancel, the shortcuts, and another tab's change. |
 
-[REVIEWS.md](REVIEWS.md) has two bugs in the parts that are only tested: a palm can press a button once the pen has closed a dialog or changed the view, and a refused setting's range can go unshown.
-
 The claims are in [app.stet](site/src/app.stet), [vane.stet](site/src/vane.stet), [strain.stet](site/src/strain.stet), [feather.stet](site/src/feather.stet), [preening.stet](site/src/preening.stet), [slip.stet](site/src/slip.stet), [design.stet](site/src/design.stet), [arrangement.stet](site/src/arrangement.stet), [fan.stet](site/src/fan.stet), [shopping.stet](site/src/shopping.stet), [gesture.stet](site/src/gesture.stet) with [jobs.stet](site/src/jobs.stet), [pointers.stet](site/src/pointers.stet), [framing.stet](site/src/framing.stet) and [pose.stet](site/src/pose.stet).
 
 A saved design is checked each time that it's read: for the order of its barbs, a place for a hook between each two, the limit of 24, distinct ids, sizes that can be drawn, and an arrangement that has each feather once and every setting in range.
@@ -102,7 +101,7 @@ Stroking along a shaft toward its tip never harms that feather, and stroking bac
 - A finger that touches the shaft, within 26, takes the way to the tip from the stretch that it's on, for every barb that it touches. So does one that has run off an end, until another stretch is nearer. Further out on the vane, each barb goes by the place where it grows, so a stroke midway between the arms of a wide hairpin mends one and ruffles the other. A stroke across the shaft does nothing.
 - Where a shaft crosses itself, doubles back to within 40 of itself, or hooks round by over 135 degrees within 40, the way to the tip is a guess, and the first point may not hold. The finger goes by the nearest stretch and any others within 15, so a stroke that strays or leaps may ruffle some barbs there. A finger that keeps right on the shaft, in steps of up to 8, still never harms it going up or mends it going down.
 
-The rest is only tested too: how pace becomes softness, and that a trembling rest doesn't count, the fan's framing and its whirling, keeping feathers in sight, Undo, saving and the message about a design that can't be read, and the page itself, whose tests draw with a pointer and read pixels back from the canvas and from saved pictures. They see a whirl sweep the plumes back on the canvas, but the barbs' fluttering is only tested before it's painted. [One script](test/focus_rings.mjs) measures the focus rings, [one](test/colors.mjs) reads the colors of the dialogs and the messages, and [another](test/lost_release.mjs) sees that a stroke is kept if the page never hears the button being let go, as when a context menu opens.
+The rest is only tested too: how pace becomes softness, and that a trembling rest doesn't count, the fan's framing and its whirling, keeping feathers in sight, Undo, saving and the message about a design that can't be read, and the page itself, whose tests draw with a pointer and read pixels back from the canvas and from saved pictures. They see a whirl sweep the plumes back on the canvas, but the barbs' fluttering is only tested before it's painted. [One script](test/focus_rings.mjs) measures the focus rings, [one](test/colors.mjs) reads the colors of the dialogs and the messages, and [another](test/lost_release.mjs) sees that a stroke is kept if the page never hears the button being let go, as when a context menu opens. Two more [draw](test/unsteady_drawing.mjs) and [preen](test/unsteady_preening.mjs) with an unsteady hand, whose trembles and slips are emulated.
 
 ## The code
 
@@ -114,8 +113,8 @@ It's all in site/src, with each file's tests beside it. The tests' helpers are h
 | Shape and movement | posture, pose, motion, fan, whirl, layout, camera, framing |
 | Painting | dye, paint, handle, sprite, scene, picture |
 | State | studio for the design, and dancer for the fan |
-| Views | app, top_bar, stage, label, dock, keys |
-| The fan's panel | panel, settings, rows, buying, palms |
+| Views | app, top_bar, stage, label, dock, keys, palms |
+| The fan's panel | panel, settings, rows, buying |
 
 Each feather is painted on a canvas of its own, and a slow device repaints fewer of them in each frame.
 

@@ -1,5 +1,7 @@
 # Reviews
 
+The four bugs below have since been fixed, and README.md gives the owner's answers to the questions.
+
 ## 2027-01-08, of 49c36b2
 
 Two bugs. I tried the built page in headless Chromium, with its emulated pen and touches, and no real device.
