@@ -97,7 +97,7 @@ A saved design is checked each time that it's read: for the order of its barbs, 
 
 Stroking along a shaft toward its tip never harms that feather, and stroking backward along it never mends it. That's only tested, on generated curls and strokes in [gesture.tests](site/src/gesture.tests).
 
-- A finger that follows a shaft toward the tip, within 10 units of it, ruffles no barb and opens no gap. One such stroke from base to tip leaves none of either. Backward, it ruffles, closes no gap and lays no barb flat.
+- A finger that follows a shaft toward the tip, within 10 units of it, ruffles no barb and opens no gap. One such stroke from base to tip leaves none of either. Backward, it ruffles once that's more than a slip, closes no gap and lays no barb flat.
 - A finger that touches the shaft, within 26, takes the way to the tip from the stretch that it's on, for every barb that it touches. So does one that has run off an end, until another stretch is nearer. Further out on the vane, each barb goes by the place where it grows, so a stroke midway between the arms of a wide hairpin mends one and ruffles the other. A stroke across the shaft does nothing.
 - Where a shaft crosses itself, doubles back to within 40 of itself, or hooks round by over 135 degrees within 40, the way to the tip is a guess, and the first point may not hold. The finger goes by the nearest stretch and any others within 15, so a stroke that strays or leaps may ruffle some barbs there. A finger that keeps right on the shaft, in steps of up to 8, still never harms it going up or mends it going down.
 
