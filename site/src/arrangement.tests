@@ -1,12 +1,8 @@
 import ./samples { sample_design }
-import ./workbench { design_of }
+import ./workbench { design_of, ids_by_place }
 
 fn automatic_for(softnesses: [F64]) -> Arrangement {
   Arrangement.automatic(design_of(softnesses).feathers)
-}
-
-fn ids_by_place(arrangement: Arrangement) -> List<List<Int>> {
-  places.map(place => copy arrangement.ids_in(place))
 }
 
 test "at first each kind has its tier, and the uppermost feather comes first" {

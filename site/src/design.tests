@@ -1,10 +1,12 @@
 import random
-import ./arrangement { Depth, places }
+import ./arrangement { Depth }
 import ./gesture { Gesture, Tool }
 import ./hand { at }
 import ./samples { sample_design }
 import ./shaft { Shaft }
-import ./workbench { any_change, any_feather, any_line, design_of, drawn, stroked, table_with }
+import ./workbench {
+  any_change, any_feather, any_line, design_of, drawn, ids_by_place, stroked, table_with,
+}
 
 expect Design.parse(json.encode(sample_design())) == sample_design()
 
@@ -64,13 +66,9 @@ const pheasant = 3
 const jay = 4
 const peacock = 5
 
-fn ids_by_place(design: Design) -> List<List<Int>> {
-  places.map(place => copy design.arrangement().ids_in(place))
-}
-
 test "the first change keeps everything else as it stands, and Automatic forgets it" {
   design = sample_design().arranged(:send(flamingo, :aside))
-  expect ids_by_place(design) == [[], [swan], [peacock, jay, pheasant], [flamingo]]
+  expect ids_by_place(design.arrangement()) == [[], [swan], [peacock, jay, pheasant], [flamingo]]
   expect design.arrangement().value_of(:length(:back)) == 50
   expect design.arrangement().value_of(:length(:middle)) == 39
   expect design.arranged(:automatic) == sample_design()
@@ -100,7 +98,7 @@ test "a new feather takes nothing from the plucked one whose id it has" {
   design.remove(jay)
   design = stroked(design, :draw, [at(0, 0), at(300, 0)])
   expect design.has(jay)
-    and ids_by_place(design) == [[flamingo], [swan], [peacock, pheasant, jay], []]
+    and ids_by_place(design.arrangement()) == [[flamingo], [swan], [peacock, pheasant, jay], []]
 }
 
 test "a stroke that starts as a quill and ends as a plume only adds ribs to Back" {
@@ -112,7 +110,8 @@ test "a stroke that starts as a quill and ends as a plume only adds ribs to Back
     gesture.extend(at(80.0 + 10.0 * F64(i), 0), 20.0 + 80.0 * F64(i))
   }
 
-  expect ids_by_place(gesture.design) == [[flamingo, 6], [swan], [peacock, jay, pheasant], []]
+  expect ids_by_place(gesture.design.arrangement())
+    == [[flamingo, 6], [swan], [peacock, jay, pheasant], []]
   expect gesture.design.arrangement().value_of(:ribs(:front)) == 5
   expect gesture.design.arrangement().value_of(:ribs(:back)) == 3
 }
@@ -141,7 +140,7 @@ test "a copy comes right after its original in any arrangement, and raises the r
   design = design.arranged(:set(:fans, 2))
   (original, added) = (1 + rng.below(design.feathers.size), design.feathers.size + 1)
   after = with_copy(design, original)
-  expect ids_by_place(after) == ids_by_place(design).map(ids => {
+  expect ids_by_place(after.arrangement()) == ids_by_place(design.arrangement()).map(ids => {
     ids.flat_map(id => if id == original { [id, added] } else { [id] })
   })
 

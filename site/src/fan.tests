@@ -63,7 +63,7 @@ test "every tier is drawn to one scale, and a front tier may be the longest" {
   expect ribs[11].scale.is_near(3.0 * ribs[0].scale, 1e-9)
 }
 
-// A tier's ribs from left to right, as the ticket words it: an id and an angle in degrees for each.
+// A tier's ribs from left to right, by README.md's rule: an id and an angle in degrees for each.
 fn model_of(tier: Tier) -> List<(Int, F64)> {
   if tier.ids.is_empty() { return [] }
   if tier.rib_count == 1 { return [(tier.ids[0], 0.0)] }

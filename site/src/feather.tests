@@ -1,10 +1,6 @@
 import random
 import ./point { Point, turn_between }
-import ./workbench { any_feather, any_line }
-
-fn straight(length: F64, softness: Softness) -> Feather {
-  Feather.grow(1, Shaft.through([Point {}, Point { x: length }]), softness)
-}
+import ./workbench { any_feather, any_line, eastward }
 
 // Where on the shaft each of a vane's gaps is.
 fn gap_places(vane: Vane) -> List<F64> {
@@ -16,19 +12,19 @@ fn gap_places(vane: Vane) -> List<F64> {
   places
 }
 
-expect straight(70, 0).barb_count() == 200
-expect straight(521, 0).barb_count() == 400
-expect straight(1200, 1).barb_count() == 560
+expect eastward(0, length: 70).barb_count() == 200
+expect eastward(0).barb_count() == 400
+expect eastward(1, length: 1200).barb_count() == 560
 
 test "a sleek vane is one clump above its down" {
-  feather = straight(521, 0)
+  feather = eastward(0)
   top = feather.vane(each(Side.left, Side.right)).clumps().last() else panic("no clumps")
   expect top.start <= 20 and top.end == 200
   expect feather.gap_count() == 0
 }
 
 test "a plume hangs in wisps of a few barbs" {
-  feather = straight(521, 1)
+  feather = eastward(1)
   expect feather.clump_count() > 240
   expect feather.left.clumps().all(clump => clump.end - clump.start < 10)
 }
@@ -49,9 +45,7 @@ test "a tight bend opens gaps at the corner, and only on its outside" (id: u8) {
 }
 
 // A shaft of 521 that's curved all the way. A positive radius turns to the right.
-fn arc_of(radius: F64) -> Shaft {
-  straight(521, 0).shaft.turned_by(along => along * 521 / radius)
-}
+fn arc_of(radius: F64) -> Shaft { eastward(0).shaft.turned_by(along => along * 521 / radius) }
 
 // The longest barbs are 80 on a quill's left, 105 on its right and 161 on a plume. An edge that far
 // out is stretched by 45% at a radius of 178, 234 or 357. Barbs that are 14% further apart than the
@@ -63,7 +57,7 @@ test "the wider the vane, the gentler the curve that opens it" {
     (1.0, Side.left, 415.0, 380.0),
     (1.0, Side.right, -415.0, -380.0),
   )
-  var feather = straight(521, softness)
+  var feather = eastward(softness)
   feather.bend(arc_of(holds))
   expect feather.gap_count() == 0
   feather.bend(arc_of(opens))
@@ -72,7 +66,7 @@ test "the wider the vane, the gentler the curve that opens it" {
 }
 
 test "an S opens each vane at its own bend, and straightening it closes nothing" {
-  var feather = straight(521, each(0.0, 0.5))
+  var feather = eastward(each(0.0, 0.5))
   upright = copy feather.shaft
   feather.bend(upright.turned_by(along => ramp(0.5, 0.6, along) - ramp(0.75, 0.85, along)))
   (left, right) = (gap_places(feather.left), gap_places(feather.right))

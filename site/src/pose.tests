@@ -1,11 +1,5 @@
 import random
-import ./shaft { Shaft }
-import ./workbench { any_feather, between, tousled }
-
-// It points east from the origin, and has 200 barbs a side.
-fn eastward(softness: F64) -> Feather {
-  Feather.grow(1, Shaft.through([Point {}, Point { x: 521 }]), softness)
-}
+import ./workbench { any_feather, between, eastward, tousled }
 
 test "every barb is posed once, in order along the shaft, on its own side" {
   barbs = resting_pose(eastward(each(0.0, 0.5, 1.0))).barbs

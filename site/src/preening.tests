@@ -1,13 +1,7 @@
 import random
+import ./hand { at }
 import ./shaft { Shaft }
-import ./workbench { any_feather, between, tousled }
-
-fn at(x: F64, y: F64) -> Point { Point { x, y } }
-
-// It points east, so its left vane is above the shaft, where y is negative.
-fn eastward(softness: F64) -> Feather {
-  Feather.grow(1, Shaft.through([at(0, 0), at(521, 0)]), softness)
-}
+import ./workbench { any_feather, between, eastward, tousled }
 
 // One step of a finger that's forgiven no slip.
 fn rub(edit feather: Feather, from: Point, to: Point) {

@@ -1,17 +1,12 @@
 import json
 import test_tabs { BrowserTab, css, role, wait }
-import ./feather { Feather }
 import ./hand { at, clear_table, draw_quill, hold_along, open_samples, open_studio, stroke, totals }
-import ./shaft { Shaft }
+import ./workbench { design_of }
 
 with test_tabs
 
-// Each of its feathers has 200 barbs.
 fn saved_text(feather_count: Int) -> Text {
-  var small = Design()
-  shaft = Shaft.through([at(0, 0), at(100, 0)])
-  for _ in 0..feather_count { small.put(Feather.grow(small.next_id(), shaft, 0)) }
-  json.encode(small)
+  json.encode(design_of(List.filled(feather_count, 0.0)))
 }
 
 test "a preened feather, or a bare table, is still there after a reload" {

@@ -1,9 +1,9 @@
 // Helpers for tests of the rules, which make feathers with the tools but without the page.
 import math { pi }
 import random { Rng }
-import ./arrangement { Depth, Setting, places }
+import ./arrangement { Arrangement, Depth, Setting, places }
 import ./design { Change, Design }
-import ./feather { Feather, Side }
+import ./feather { Feather, Side, Softness }
 import ./gesture { Gesture, Tool }
 import ./hand { at }
 import ./point { Point }
@@ -15,7 +15,13 @@ pub fn table_with(feather: Feather) -> Design {
   design
 }
 
-// Short straight feathers, whose ids count from 1.
+// A straight feather that points east from the origin, so its left vane is above the shaft, where y
+// is negative. At the usual length it has 200 barbs a side.
+pub fn eastward(softness: Softness, length: F64 = 521.0) -> Feather {
+  Feather.grow(1, Shaft.through([at(0, 0), at(length, 0)]), softness)
+}
+
+// Short straight feathers of 200 barbs each, whose ids count from 1.
 pub fn design_of(softnesses: [F64]) -> Design {
   var design = Design()
   shaft = Shaft.through([Point {}, Point { x: 100 }])
@@ -95,6 +101,10 @@ pub fn tousled(edit rng: Rng, take feather: Feather) -> Feather {
   }
 
   feather
+}
+
+pub fn ids_by_place(arrangement: Arrangement) -> List<List<Int>> {
+  places.map(place => copy arrangement.ids_in(place))
 }
 
 // A change to the arrangement. A setting often goes to an end of its range.
