@@ -105,7 +105,7 @@ The rest is only tested too: how pace becomes softness, and that a trembling res
 
 ## The code
 
-It's all in site/src, with each file's tests beside it. The tests' helpers are hand, arranging, workbench and png, and proofs/ has what the prover saved from its longer searches.
+It's all in site/src, with each file's tests beside it. A tool works through many files, so the tests that try one on the page are in a file of its own, such as tool_draw.tests. The tests' helpers are hand, arranging, workbench and png, and proofs/ has what the prover saved from its longer searches.
 
 | Part | Files |
 |-|-|

@@ -65,3 +65,10 @@ pub fn largest_fan() -> Design {
 
   design
 }
+
+// Takes some steps in the Feathers view, and comes back.
+pub fn on_table(tab: BrowserTab, steps: fn()) {
+  tab.click(role(:tab, "Feathers"))
+  steps()
+  tab.click(role(:tab, "Fan"))
+}

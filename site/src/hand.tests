@@ -91,3 +91,17 @@ pub fn near_tip_of(dye: Str) -> Point {
 pub fn saved_design(tab: BrowserTab) -> Design {
   Design.parse(tab.stored(:local, "design") else "") else panic("a design has been saved")
 }
+
+// The numbers on the label.
+pub data Counts { barbs: Int, clumps: Int, gaps: Int }
+
+pub fn counts(tab: BrowserTab) -> Counts {
+  numbers = tab.texts(css("#counts"))[0].words().list().filter_map(word => word.to_int())
+  Counts { barbs: numbers[0], clumps: numbers[1], gaps: numbers[2] }
+}
+
+// Whether the table shows through the right vane of draw_quill's feather, near its middle.
+pub fn has_hole(tab: BrowserTab) -> Bool {
+  wait(1500ms)
+  not List.filled_by(10, i => at(45.0 + 3.0 * F64(i), 42)).all(point => is_painted(tab, point))
+}

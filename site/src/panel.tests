@@ -1,7 +1,8 @@
 import json
 import test_tabs { BoundingBox, BrowserTab, css, role, wait }
 import ./arranging {
-  dyes, enter, is_automatic, largest_fan, listed, open_panel, refusals, send, settings, total,
+  dyes, enter, is_automatic, largest_fan, listed, on_table, open_panel, refusals, send, settings,
+  total,
 }
 import ./fan { ribs_of }
 import ./hand {
@@ -95,13 +96,6 @@ test "the largest fan is all in sight, and clear of the panel" {
   }
 
   expect [0.2, 0.5, 0.8].all(share => tab.color_at(canvas, share * corner.x, corner.y / 2).a > 60)
-}
-
-// Takes some steps in the Feathers view, and comes back.
-fn on_table(tab: BrowserTab, steps: fn()) {
-  tab.click(role(:tab, "Feathers"))
-  steps()
-  tab.click(role(:tab, "Fan"))
 }
 
 // The dye of each tier's middle rib, from the back.
