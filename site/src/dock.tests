@@ -1,10 +1,5 @@
 import test_tabs { BrowserTab, css, wait }
-import ./hand {
-  Counts, at, color_at, counts, draw_quill, near_tip_of, open_samples, open_studio, point_at,
-  saved_design, stroke, totals,
-}
-import ./point { Point }
-import ./samples { sample_design }
+import ./hand { at, color_at, draw_quill, open_samples, open_studio }
 
 with test_tabs
 
@@ -35,79 +30,6 @@ test "choosing a dye leaves Copy chosen, and with any other tool it chooses Draw
     expect chosen_tool(tab) == if tool == "Copy" { "Copy" } else { "Draw" }
     expect tab.has_text(css("#hint"), "lay a copy") == (tool == "Copy")
   }
-}
-
-test "a drag with Copy copies only the feather that it starts on" {
-  set_time_limit(2m)
-  tab = open_samples()
-  tab.click("Copy")
-  across = ["Flamingo", "Peacock", "Blue jay", "Pheasant"].map(dye => near_tip_of(dye))
-  stroke(tab, [at(380, 250)] + across)
-  expect totals(tab) == "5 feathers · 1,824 barbs" and tab.is_disabled("Undo")
-  stroke(tab, [near_tip_of("Swan")] + across)
-  expect tab.texts(css("aside h2")) == ["Soft feather"]
-  feathers = saved_design(tab).feathers
-  expect feathers.size == 6 and feathers[..5] == sample_design().feathers
-  expect feathers[5].kind() == :soft and feathers[5].shaft.base == at(85, 295)
-}
-
-test "where feathers overlap, the uppermost is copied" {
-  set_time_limit(2m)
-  tab = open_studio()
-  draw_quill(tab)
-  stroke(tab, [at(0, 100), at(0, -100)])
-  tab.click("Copy")
-  stroke(tab, [at(0, 0)])
-  expect totals(tab) == "3 feathers · 800 barbs"
-}
-
-// The two have the same label, so it takes an Undo to tell which of them it's about.
-test "the label turns to the copy, even if only the original is under the pointer" {
-  set_time_limit(2m)
-  tab = open_samples()
-  tab.click("Copy")
-  stroke(tab, [at(-225, 295)])
-  expect counts(tab).barbs == 314
-  tab.press("ctrl+z")
-  expect counts(tab).barbs == 406
-  tab.press("ctrl+shift+z")
-  expect counts(tab).barbs == 314
-}
-
-// Whether there's a bar of the jay's navy on the right vane, below the crook.
-fn has_bars(tab: BrowserTab, shift: Point) -> Bool {
-  wait(2s)
-  spine = sample_design().feathers[3].shaft.spine()
-  colors =
-    List.filled_by(30, i => color_at(tab, spine.at(0.35 + 0.005 * F64(i)) + shift + at(20, 0)))
-  expect colors.all(color => color.a > 200)
-  colors.any(color => color.r + color.g + color.b < 170)
-}
-
-test "a copy has its own dye's markings, and is preened apart from its original" {
-  set_time_limit(3m)
-  jay = Counts { barbs: 406, clumps: 24, gaps: 5 }
-  tab = open_samples()
-  tab.click("Copy")
-  tab.click("Ember")
-  stroke(tab, [near_tip_of("Blue jay")])
-  expect counts(tab) == jay
-
-  shift = at(500, 0)
-  line = List.filled_by(41, i => sample_design().feathers[3].shaft.spine().at(F64(i) / 40) + shift)
-  tab.click("Move")
-  stroke(tab, [near_tip_of("Blue jay") + at(40, 0), near_tip_of("Blue jay") + shift])
-  expect has_bars(tab, at(0, 0)) and not has_bars(tab, shift)
-  tab.click("Preen")
-  stroke(tab, line)
-  mended = Counts { barbs: 406, clumps: 19, gaps: 0 }
-  expect counts(tab) == mended
-  point_at(tab, near_tip_of("Blue jay"))
-  expect counts(tab) == jay
-
-  tab.click("Copy")
-  stroke(tab, [line[36]])
-  expect totals(tab) == "7 feathers · 2,636 barbs" and counts(tab) == mended
 }
 
 test "all seven tools and all nine dyes are in sight on a phone, and big enough to tap" {

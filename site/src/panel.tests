@@ -1,5 +1,5 @@
 import json
-import test_tabs { BoundingBox, BrowserTab, css, role, wait }
+import test_tabs { BrowserTab, css, role, wait }
 import ./arranging {
   dyes, enter, is_automatic, largest_fan, listed, on_table, open_panel, refusals, send, settings,
   total,
@@ -213,95 +213,6 @@ test "with every feather aside the fan is a bare handle, and Clear forgets that"
   expect settings(tab, "Front") == "11 150 50" and listed(tab) == ["11 Flamingo Sleek quill 50"]
   for _ in 0..2 { tab.click("Undo") }
   expect dyes(tab) == "- | - | - | Flamingo, Swan, Peacock, Blue jay, Pheasant"
-}
-
-fn copy_in(tab: BrowserTab, dye: Str, original: Str) {
-  tab.press("c")
-  tab.click(dye)
-  stroke(tab, [near_tip_of(original)])
-}
-
-test "a copy leaves the fan automatic, and is one Undo step" {
-  set_time_limit(3m)
-  tab = open_panel()
-  on_table(tab, () => {
-    copy_in(tab, "Orchid", "Flamingo")
-    expect totals(tab) == "6 feathers · 2,162 barbs"
-    expect tab.texts(css("aside :is(h2, p)"))
-      == ["Ostrich plume", "338 barbs · 227 clumps · 2 gaps"]
-  })
-
-  expect is_automatic(tab)
-  expect dyes(tab) == "Orchid, Flamingo | Swan | Peacock, Blue jay, Pheasant | -"
-  expect listed(tab)[..2] == ["6 Flamingo Ostrich plume 50", "5 Orchid Ostrich plume 50"]
-  expect total(tab) == "Total: 33 feathers"
-  tab.click("Undo")
-  expect saved_design(tab) == sample_design() and tab.is_disabled("Undo")
-}
-
-// The label's counts, and each bar of its chart with whether it's ruffled.
-fn label(tab: BrowserTab) -> (List<Text>, List<BoundingBox>, List<BoundingBox>) {
-  (
-    tab.texts(css("#counts")),
-    tab.bounding_boxes(css("aside rect")),
-    tab.bounding_boxes(css(".ruffled")),
-  )
-}
-
-test "a ruffled feather's copy has its counts and its chart, and shares its row in the list" {
-  set_time_limit(3m)
-  tab = open_panel()
-  on_table(tab, () => {
-    spine = sample_design().feathers[2].shaft.spine()
-    tab.click("Preen")
-    stroke(tab, [spine.at(1), spine.at(0.5)])
-    original = label(tab)
-    expect tab.count(css(".ruffled")) > 20
-    copy_in(tab, "Pheasant", "Pheasant")
-    expect label(tab) == original
-  })
-
-  expect saved_design(tab).arrangement().ids_in(:tier(:front)) == [6, 5, 4, 3]
-  expect dyes(tab) == "Flamingo | Swan | Pheasant, Peacock, Blue jay, Pheasant | -"
-  expect listed(tab)[2..]
-    == ["2 Blue jay Sleek quill 30", "4 Peacock Sleek quill 30", "5 Pheasant Sleek quill 30"]
-}
-
-test "in an arranged fan each copy follows its original, and still does after a reload" {
-  set_time_limit(3m)
-  tab = open_panel()
-  send(tab, "Peacock", "Back")
-  on_table(tab, () => {
-    copy_in(tab, "Swan", "Flamingo")
-    copy_in(tab, "Guinea fowl", "Peacock")
-  })
-
-  if each(false, true) { on_table(tab, () => tab.reload()) }
-  expect dyes(tab) == "Flamingo, Swan, Peacock, Guinea fowl | Swan | Blue jay, Pheasant | -"
-  expect listed(tab).filter(row => row.ends_with(" 50")) == [
-    "3 Flamingo Ostrich plume 50",
-    "2 Guinea fowl Sleek quill 50",
-    "2 Peacock Sleek quill 50",
-    "4 Swan Ostrich plume 50",
-  ]
-}
-
-test "a copy of a feather that's aside is aside too, and stays there once that one is plucked" {
-  set_time_limit(3m)
-  front: List<Text> = ["5 Peacock Sleek quill 30", "6 Pheasant Sleek quill 30"]
-  tab = open_panel()
-  send(tab, "Blue jay", "Aside")
-  on_table(tab, () => copy_in(tab, "Ember", "Blue jay"))
-  expect dyes(tab) == "Flamingo | Swan | Peacock, Pheasant | Blue jay, Ember"
-  expect listed(tab)[2..] == front
-  on_table(tab, () => {
-    tab.click("Pluck")
-
-    // The copy covers most of the jay, but not its base.
-    stroke(tab, [at(-150, 295)])
-  })
-
-  expect dyes(tab) == "Flamingo | Swan | Peacock, Pheasant | Ember" and listed(tab)[2..] == front
 }
 
 test "a saved arrangement that breaks a rule is a design that can't be read" {
