@@ -3,16 +3,10 @@ import math { pi }
 import random { Rng }
 import ./feather { Side }
 import ./hand { at, crook }
-import ./pose { resting_pose }
 import ./workbench {
-  any_feather, any_pixel, any_point_near, between, drawn, preened, stroked, table_with, tousled,
+  any_curled_feather, any_feather, any_pixel, any_point_near, between, doubles_back, drawn,
+  is_no_worse, is_smooth, preened, ruffled_count, stroked, table_with, tousled,
 }
-
-fn ruffled_count(feather: Feather) -> Int {
-  (feather.left.is_ruffled + feather.right.is_ruffled).count(is_ruffled => is_ruffled)
-}
-
-fn is_smooth(feather: Feather) -> Bool { feather.gap_count() == 0 and ruffled_count(feather) == 0 }
 
 test "a shaky line grows a feather if it gets anywhere, and shows as a stub until then" (
   seed: u32,
@@ -42,57 +36,6 @@ test "one that gets 33 pixels away can grow a feather, even if it comes back" {
   expect stroked(Design(), :draw, line, pixel: 5).feathers.size == 1
 }
 
-test "a stroke mends a crook, and neither another nor one down its last stretch changes it" {
-  line = crook(40, pi)
-  quill = drawn(line)
-  expect quill.kind() == :quill and quill.gap_count() > 0
-  mended = preened(quill, line)
-  expect mended.gap_count() == 0 and ruffled_count(mended) == 0
-  expect mended.barb_count() == quill.barb_count()
-  expect preened(mended, line) == mended
-  expect preened(mended, line[line.size - 7..]) == mended
-}
-
-test "a stroke smooths a plume that curls either way, and leaves it a plume" {
-  line = crook(80, each(pi, -pi))
-  mended = preened(drawn(line, pace: 150), line)
-  expect is_smooth(mended) and mended.kind() == :plume
-}
-
-test "a stroke that runs on past the end of a curled shaft does no harm" {
-  (radius, pace) = each((40.0, 1500.0), (40.0, 400.0), (80.0, 150.0))
-  line = crook(radius, pi)
-  run_on = List.filled_by(7, i => line[line.size - 1] + at(0, 10.0 * F64(i + 1)))
-  expect ruffled_count(preened(drawn(line, pace: pace), line + run_on)) == 0
-}
-
-test "a stroke that keeps 8 to the inside of a bend mends it" {
-  inside = crook(32, 2 * pi / 3).map(point => point + at(8, 0))
-  expect is_smooth(preened(drawn(crook(40, 2 * pi / 3)), inside))
-}
-
-test "a backward stroke ruffles all of a curled plume and closes none of its gaps" {
-  line = crook(80, each(pi, -pi))
-  plume = drawn(line, pace: 150)
-  ruffled = preened(plume, line.reversed())
-  expect plume.gap_count() > 0 and ruffled_count(ruffled) == plume.barb_count()
-  joints = ruffled.left.joints + ruffled.right.joints
-  for i, was in plume.left.joints + plume.right.joints {
-    if was == :gap { expect joints[i] == :gap }
-  }
-
-  expect is_smooth(preened(ruffled, line))
-}
-
-test "a backward stroke out on one vane of a straight quill ruffles only what it touches" {
-  quill = drawn([at(0, 0), at(520, 0)])
-  ruffled = preened(quill, List.filled_by(16, i => at(400.0 - 10.0 * F64(i), 40)))
-  expect ruffled.left == quill.left
-  expect not ruffled.right.is_ruffled[70..130].has(false)
-  expect not ruffled.right.is_ruffled[..30].has(true)
-  expect not ruffled.right.is_ruffled[160..].has(true)
-}
-
 test "one stroke mends a crook, and ruffles another that lies on it the other way round" {
   line = crook(40, pi)
   pile = stroked(stroked(Design(), :draw, line), :draw, line.reversed())
@@ -101,37 +44,12 @@ test "one stroke mends a crook, and ruffles another that lies on it the other wa
   expect ruffled_count(feathers[1].value) == feathers[1].barb_count()
 }
 
-// Any feather whose shaft leaves no doubt about the way to its tip.
-fn any_curled_feather(edit rng: Rng) -> Feather {
-  loop {
-    feather = any_feather(edit rng)
-    if not doubles_back(feather.shaft) { return feather }
-  }
-}
-
-// Any of the others.
+// Any feather whose shaft doubles back.
 fn any_knotted_feather(edit rng: Rng) -> Feather {
   loop {
     feather = any_feather(edit rng)
     if doubles_back(feather.shaft) { return feather }
   }
-}
-
-// Whether it comes back to within 40 of itself. Places with less than a half circle of that width
-// between them may be that near anyway, so they only count if they point nearly opposite ways.
-fn doubles_back(shaft: Shaft) -> Bool {
-  points = shaft.spine().points
-  for i, point in points {
-    for j, earlier in points[..i] {
-      (low, high) = (F64(j) / F64(points.size - 1), F64(i) / F64(points.size - 1))
-      length = (high - low) * shaft.length
-      turn = shaft.heading_at(high) - shaft.heading_at(low)
-      if length > 20 * pi and point.distance_to(earlier) <= 40.0 { return true }
-      if length <= 40.0 and turn.abs() > 0.75 * pi { return true }
-    }
-  }
-
-  false
 }
 
 // A finger's line from one place on a shaft to a higher one. It creeps, leaps and wavers from side
@@ -170,23 +88,6 @@ fn distance_from(shaft: Shaft, point: Point) -> F64 {
   }
 
   least
-}
-
-// Whether it has the same barbs in the same order, and no gap or ruffled barb that the other lacks.
-fn is_no_worse(feather: Feather, other: Feather) -> Bool {
-  for side in Side.all {
-    (vane, other_vane) = (feather.vane(side), other.vane(side))
-    if vane.roots != other_vane.roots { return false }
-    for i, joint in vane.joints {
-      if joint == :gap and other_vane.joints[i] != :gap { return false }
-    }
-
-    for i, is_ruffled in vane.is_ruffled {
-      if is_ruffled and not other_vane.is_ruffled[i] { return false }
-    }
-  }
-
-  true
 }
 
 // The feather as it is at each point of a stroke.
@@ -379,65 +280,4 @@ test "a hand that creeps steadily makes a plume, in any view" (seed: u32) {
   pixel = any_pixel(edit rng)
   moves = any_steady_stroke(edit rng, pixel, between(edit rng, 2, 300) / pixel)
   expect drawn_by(moves, pixel).kind() == :plume
-}
-
-// Places on a shaft from one to another, which are given in units from its base, in uneven steps.
-fn any_run_along(
-  edit rng: Rng,
-  shaft: Shaft,
-  from: F64,
-  to: F64,
-  longest_step: F64,
-) -> List<Point> {
-  var along = from, line = List<Point>()
-  while along != to {
-    step = between(edit rng, 0.1, 1) * longest_step
-    along = if from < to { min(along + step, to) } else { max(along - step, to) }
-    line.push(shaft.spine().at(along / shaft.length))
-  }
-
-  line
-}
-
-fn preened_in_view(feather: Feather, line: [Point], pixel: F64) -> Feather {
-  stroked(table_with(feather), :preen, line, pixel: pixel).feathers[0].value
-}
-
-test "slips of up to 8 pixels harm no feather, on landing, on the way or on lifting" (seed: u32) {
-  set_time_limit(2m)
-  var rng = random.new(seed)
-  (feather, pixel) = (tousled(edit rng, any_curled_feather(edit rng)), any_pixel(edit rng))
-  var along = rng.float() * feather.shaft.length
-  var line: List<Point> = [feather.shaft.spine().at(along / feather.shaft.length)]
-  for onward in [between(edit rng, 0, 60), between(edit rng, 0, 60), 0.0] {
-    low = max(along - min(between(edit rng, 0, 12), 8.0) * pixel, 0.0)
-    line += any_run_along(edit rng, feather.shaft, along, low, 8.0 * pixel)
-    if onward == 0.0 { break }
-    along = min(along + onward, feather.shaft.length)
-    line += any_run_along(edit rng, feather.shaft, low, along, 15)
-  }
-
-  expect is_no_worse(preened_in_view(feather, line, pixel), feather)
-}
-
-test "nor does a finger that trembles on any barb" (seed: u32) {
-  set_time_limit(2m)
-  var rng = random.new(seed)
-  (feather, pixel) = (any_feather(edit rng), any_pixel(edit rng))
-  barbs = resting_pose(feather).barbs
-  spot = barbs[rng.below(barbs.size)].curve.at(rng.float())
-  line = List.filled_by(20, _ => any_point_near(edit rng, spot, 3.0 * pixel))
-  expect is_no_worse(preened_in_view(feather, line, pixel), feather)
-}
-
-test "a slip of 20 pixels ruffles, on landing or after a stroke, in any view" (seed: u32) {
-  set_time_limit(2m)
-  var rng = random.new(seed)
-  (quill, pixel) = (drawn([at(0, 0), at(520, 0)]), any_pixel(edit rng))
-  (top, longest_step) = (between(edit rng, 250, 520), between(edit rng, 1, 20) * pixel)
-  start = top - max(between(edit rng, -20, 60), 0.0)
-  line = [at(start, 0)]
-    + any_run_along(edit rng, quill.shaft, start, top, longest_step)
-    + any_run_along(edit rng, quill.shaft, top, top - 20.0 * pixel, longest_step)
-  expect preened_in_view(quill, line, pixel).gap_count() > 0
 }

@@ -1,7 +1,10 @@
+import math { pi }
 import random
-import ./hand { at }
+import ./hand { at, crook }
 import ./shaft { Shaft }
-import ./workbench { any_feather, between, eastward, tousled }
+import ./workbench {
+  any_feather, between, drawn, eastward, is_smooth, preened, ruffled_count, tousled,
+}
 
 // One step of a finger that's forgiven no slip.
 fn rub(edit feather: Feather, from: Point, to: Point) {
@@ -74,6 +77,57 @@ test "a finger does nothing where it could be following the shaft either way" {
   before = copy feather
   rub(edit feather, at(150, 0), at(each(100.0, 200.0), 0))
   expect feather == before
+}
+
+test "a stroke mends a crook, and neither another nor one down its last stretch changes it" {
+  line = crook(40, pi)
+  quill = drawn(line)
+  expect quill.kind() == :quill and quill.gap_count() > 0
+  mended = preened(quill, line)
+  expect mended.gap_count() == 0 and ruffled_count(mended) == 0
+  expect mended.barb_count() == quill.barb_count()
+  expect preened(mended, line) == mended
+  expect preened(mended, line[line.size - 7..]) == mended
+}
+
+test "a stroke smooths a plume that curls either way, and leaves it a plume" {
+  line = crook(80, each(pi, -pi))
+  mended = preened(drawn(line, pace: 150), line)
+  expect is_smooth(mended) and mended.kind() == :plume
+}
+
+test "a stroke that runs on past the end of a curled shaft does no harm" {
+  (radius, pace) = each((40.0, 1500.0), (40.0, 400.0), (80.0, 150.0))
+  line = crook(radius, pi)
+  run_on = List.filled_by(7, i => line[line.size - 1] + at(0, 10.0 * F64(i + 1)))
+  expect ruffled_count(preened(drawn(line, pace: pace), line + run_on)) == 0
+}
+
+test "a stroke that keeps 8 to the inside of a bend mends it" {
+  inside = crook(32, 2 * pi / 3).map(point => point + at(8, 0))
+  expect is_smooth(preened(drawn(crook(40, 2 * pi / 3)), inside))
+}
+
+test "a backward stroke ruffles all of a curled plume and closes none of its gaps" {
+  line = crook(80, each(pi, -pi))
+  plume = drawn(line, pace: 150)
+  ruffled = preened(plume, line.reversed())
+  expect plume.gap_count() > 0 and ruffled_count(ruffled) == plume.barb_count()
+  joints = ruffled.left.joints + ruffled.right.joints
+  for i, was in plume.left.joints + plume.right.joints {
+    if was == :gap { expect joints[i] == :gap }
+  }
+
+  expect is_smooth(preened(ruffled, line))
+}
+
+test "a backward stroke out on one vane of a straight quill ruffles only what it touches" {
+  quill = drawn([at(0, 0), at(520, 0)])
+  ruffled = preened(quill, List.filled_by(16, i => at(400.0 - 10.0 * F64(i), 40)))
+  expect ruffled.left == quill.left
+  expect not ruffled.right.is_ruffled[70..130].has(false)
+  expect not ruffled.right.is_ruffled[..30].has(true)
+  expect not ruffled.right.is_ruffled[160..].has(true)
 }
 
 test "a needle opens one gap where it's put, and no more if it's put there again" {

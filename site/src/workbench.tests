@@ -50,8 +50,8 @@ pub fn drawn(line: [Point], pace: F64 = 1500.0) -> Feather {
   stroked(Design(), :draw, line, pace: pace).feathers[0].value
 }
 
-pub fn preened(feather: Feather, line: [Point]) -> Feather {
-  stroked(table_with(feather), :preen, line).feathers[0].value
+pub fn preened(feather: Feather, line: [Point], pixel: F64 = 1.0) -> Feather {
+  stroked(table_with(feather), :preen, line, pixel: pixel).feathers[0].value
 }
 
 pub fn between(edit rng: Rng, low: F64, high: F64) -> F64 { low + (high - low) * rng.float() }
@@ -75,6 +75,31 @@ pub fn any_feather(edit rng: Rng) -> Feather {
   }
 
   design.feathers[0].value
+}
+
+// Any feather whose shaft leaves no doubt about the way to its tip.
+pub fn any_curled_feather(edit rng: Rng) -> Feather {
+  loop {
+    feather = any_feather(edit rng)
+    if not doubles_back(feather.shaft) { return feather }
+  }
+}
+
+// Whether it comes back to within 40 of itself. Places with less than a half circle of that width
+// between them may be that near anyway, so they only count if they point nearly opposite ways.
+pub fn doubles_back(shaft: Shaft) -> Bool {
+  points = shaft.spine().points
+  for i, point in points {
+    for j, earlier in points[..i] {
+      (low, high) = (F64(j) / F64(points.size - 1), F64(i) / F64(points.size - 1))
+      length = (high - low) * shaft.length
+      turn = shaft.heading_at(high) - shaft.heading_at(low)
+      if length > 20 * pi and point.distance_to(earlier) <= 40.0 { return true }
+      if length <= 40.0 and turn.abs() > 0.75 * pi { return true }
+    }
+  }
+
+  false
 }
 
 // Straight stretches with up to three bends between them, from sharp corners to wide sweeps.
@@ -105,6 +130,29 @@ pub fn tousled(edit rng: Rng, take feather: Feather) -> Feather {
 
 pub fn ids_by_place(arrangement: Arrangement) -> List<List<Int>> {
   places.map(place => copy arrangement.ids_in(place))
+}
+
+pub fn ruffled_count(feather: Feather) -> Int {
+  (feather.left.is_ruffled + feather.right.is_ruffled).count(is_ruffled => is_ruffled)
+}
+
+pub fn is_smooth(feather: Feather) -> Bool { feather.gap_count() == 0 and ruffled_count(feather) == 0 }
+
+// Whether it has the same barbs in the same order, and no gap or ruffled barb that the other lacks.
+pub fn is_no_worse(feather: Feather, other: Feather) -> Bool {
+  for side in Side.all {
+    (vane, other_vane) = (feather.vane(side), other.vane(side))
+    if vane.roots != other_vane.roots { return false }
+    for i, joint in vane.joints {
+      if joint == :gap and other_vane.joints[i] != :gap { return false }
+    }
+
+    for i, is_ruffled in vane.is_ruffled {
+      if is_ruffled and not other_vane.is_ruffled[i] { return false }
+    }
+  }
+
+  true
 }
 
 // A change to the arrangement. A setting often goes to an end of its range.
