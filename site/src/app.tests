@@ -31,7 +31,7 @@ test "a plume drifts, unless the device asks for less motion" {
   expect (fringe.map(point => color_at(tab, point)) == before) == wants_stillness
 }
 
-test "the other tools do nothing on the bare table" {
+test "only Draw does anything on the bare table" {
   set_time_limit(2m)
   tab = open_studio()
   draw_quill(tab)

@@ -43,7 +43,7 @@ test "whatever the tools make can be saved and read back" (seed: u32) {
   expect Design.parse(json.encode(design)) == design
 }
 
-test "and so can what they make of a design that's at a limit" {
+test "what the tools make of a design that's at a limit can be saved and read back" {
   quill = drawn([at(0, 0), at(300, 0)])
   feather = each(
     Feather { ..quill, id: 999_999_999 },

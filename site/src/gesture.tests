@@ -31,7 +31,7 @@ test "a stroke that stays within 32 pixels of its start grows nothing, in any vi
   expect stroked(Design(), :draw, line, pixel: pixel) == Design()
 }
 
-test "one that gets 33 pixels away can grow a feather, even if it comes back" {
+test "a stroke that gets 33 pixels from its start can grow a feather, even if it comes back" {
   line = [at(0, 0), at(165, 0), at(100, 100)]
   expect stroked(Design(), :draw, line, pixel: 5).feathers.size == 1
 }
@@ -212,7 +212,7 @@ test "a drag doesn't shred a quill, however short its strides" {
   expect gap_spacings(bent).all(barbs => barbs > 7)
 }
 
-test "nor does one drag after another, and none of them closes a gap" (seed: u32) {
+test "one drag after another with Bend shreds no vane, and closes no gap" (seed: u32) {
   set_time_limit(2m)
   var rng = random.new(seed), feather = any_feather(edit rng)
   for _ in 0..3 {

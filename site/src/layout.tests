@@ -98,7 +98,7 @@ test "any fan at rest is all in the picture, and fills most of it one way" (seed
   expect max(bounds.size().x / camera.size.x, bounds.size().y / camera.size.y) > 0.6
 }
 
-test "and any arranged fan is all in the picture too" (seed: u32) {
+test "any arranged fan at rest is all in the picture" (seed: u32) {
   set_time_limit(2m)
   var rng = random.new(seed), design = any_design(edit rng)
   for _ in 0..30 { design = design.arranged(any_change(edit rng, design)) }

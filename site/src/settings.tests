@@ -91,7 +91,7 @@ test "a range stays in sight when its field is left by sending a feather to that
   expect is_automatic(tab) and tab.is_disabled("Undo")
 }
 
-test "and when it's left by a press that takes the panel away" {
+test "a range stays in sight when its field is left by a press that takes the panel away" {
   set_time_limit(2m)
   (away, back, width, height) = each(
     ("Feathers", "Fan", 1280, 800),
@@ -141,7 +141,7 @@ test "whatever is pressed to leave any field, a refused value's range can still 
   expect_range_after(tab, field, range, () => press(tab, target, each(true, false)))
 }
 
-test "and so it can after a row is dragged to the field's tier, which raises its ribs" {
+test "a refused value's range can be read after a row is dragged to its tier, raising the ribs" {
   set_time_limit(3m)
   tab = open_panel()
   enter(tab, "Back ribs", "1")

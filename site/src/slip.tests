@@ -41,7 +41,7 @@ test "slips of up to 8 pixels harm no feather, on landing, on the way or on lift
   expect is_no_worse(preened(feather, line, pixel: pixel), feather)
 }
 
-test "nor does a finger that trembles on any barb" (seed: u32) {
+test "a finger that trembles on any barb harms no feather" (seed: u32) {
   set_time_limit(2m)
   var rng = random.new(seed)
   (feather, pixel) = (any_feather(edit rng), any_pixel(edit rng))

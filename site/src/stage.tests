@@ -169,7 +169,7 @@ test "the view draws back for a copy that's laid out of sight" {
   expect not is_as_at_first(tab) and measure_scale(tab).is_near(wanted, 0.001)
 }
 
-test "the other five tools don't bring the view in" {
+test "Split, Preen, Copy, Bend and Draw don't bring the view in" {
   set_time_limit(2m)
   tab = open_window()
   use_tool(tab, "Move", [peacock_base, top_edge])

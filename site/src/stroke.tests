@@ -23,7 +23,7 @@ test "thinking before a quick stroke doesn't make it slow" {
   expect stroke_with(8, first_wait_ms: 5000).softness() == 0.0
 }
 
-test "not even if the stroke is short" {
+test "thinking before a short, quick stroke doesn't make it slow" {
   var stroke = Stroke(Point {}, 0, 1)
   for i in 1..=4 { stroke.extend(Point { x: F64(i) * 20 }, 300.0 + F64(i) * 20) }
   expect stroke.softness() == 0.0

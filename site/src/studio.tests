@@ -56,7 +56,7 @@ test "the table takes 24 feathers, and says why it won't take more" {
   expect tab.is_visible("The table holds 24 feathers. Pluck one to make room.")
 }
 
-test "Copy says so too, but not for a press on the bare table" {
+test "Copy says why a full table takes no more, but not for a press on the bare table" {
   set_time_limit(2m)
   tab = open_studio()
   tab.store(:local, "design", saved_text(23))
@@ -179,7 +179,7 @@ test "the page says that a design can't be read, until the table is changed" {
   expect totals(tab) == "6 feathers · 2,224 barbs" and not tab.is_visible(lost_design)
 }
 
-test "a change ends that message even if it can't be saved, and Undo doesn't bring it back" {
+test "even a change that can't be saved ends a lost design's message, and Undo doesn't revive it" {
   set_time_limit(2m)
   tab = open_damaged()
   tab.set_storage_full(each(false, true))
@@ -189,7 +189,7 @@ test "a change ends that message even if it can't be saved, and Undo doesn't bri
   expect totals(tab) == "5 feathers · 1,824 barbs" and not tab.is_visible(lost_design)
 }
 
-test "that message can be dismissed, and comes again if another design is lost" {
+test "a lost design's message can be dismissed, and comes again if another design is lost" {
   set_time_limit(2m)
   tab = open_damaged()
   tab.click(each("OK", "Dismiss"))
@@ -220,7 +220,7 @@ test "the samples never replace a design without a word, whatever another tab le
   expect totals(tab) == "2 feathers · 400 barbs" and not tab.is_visible(lost_design)
 }
 
-test "a first visit has no such message, and nor has a table that was saved empty" {
+test "neither a first visit nor a table that was saved empty is told of as a lost design" {
   set_time_limit(2m)
   tab = open_samples()
   tab.hide()

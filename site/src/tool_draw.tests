@@ -39,7 +39,7 @@ test "a tap or a twitch grows nothing, and the page says why" {
   expect not tab.has_text(css("#hint"), "a longer line")
 }
 
-test "nor does a hand that shakes on the spot" {
+test "a hand that shakes on the spot grows nothing, and the page says why" {
   tab = open_studio()
   stroke(tab, List.filled_by(16, i => at(6.0 * F64(i % 2), F64(i % 3))))
   expect totals(tab) == "0 feathers · 0 barbs" and tab.has_text(css("#hint"), "a longer line")

@@ -136,7 +136,9 @@ pub fn ruffled_count(feather: Feather) -> Int {
   (feather.left.is_ruffled + feather.right.is_ruffled).count(is_ruffled => is_ruffled)
 }
 
-pub fn is_smooth(feather: Feather) -> Bool { feather.gap_count() == 0 and ruffled_count(feather) == 0 }
+pub fn is_smooth(feather: Feather) -> Bool {
+  feather.gap_count() == 0 and ruffled_count(feather) == 0
+}
 
 // Whether it has the same barbs in the same order, and no gap or ruffled barb that the other lacks.
 pub fn is_no_worse(feather: Feather, other: Feather) -> Bool {
