@@ -1,4 +1,4 @@
-// Helpers for page tests, which work in the table's units.
+// Helpers for page tests, which work in the table's units unless they say otherwise.
 import math { pi }
 import test_tabs { BrowserTab, TestColor, css, open_blank_tab, wait }
 import ./design { Design }
@@ -104,4 +104,35 @@ pub fn counts(tab: BrowserTab) -> Counts {
 pub fn has_hole(tab: BrowserTab) -> Bool {
   wait(1500ms)
   not List.filled_by(10, i => at(45.0 + 3.0 * F64(i), 42)).all(point => is_painted(tab, point))
+}
+
+// The samples in a window of a set size, for tests whose places are the window's pixels.
+pub fn open_window(width: Int = 1280, height: Int = 800) -> BrowserTab {
+  tab = open_samples()
+  tab.set_reduced_motion(true)
+  tab.resize(width, height)
+  wait(200ms)
+  tab
+}
+
+fn point_in_window(tab: BrowserTab, place: Point) {
+  tab.point_at(css(".stage canvas"), place.x, place.y - tab.bounding_box(css(".stage canvas")).y)
+}
+
+pub fn hold_tool(tab: BrowserTab, tool: Str, line: [Point]) {
+  tab.click(tool)
+  point_in_window(tab, line[0])
+  tab.pointer_down()
+  for place in line[1..] { point_in_window(tab, place) }
+}
+
+pub fn use_tool(tab: BrowserTab, tool: Str, line: [Point]) {
+  hold_tool(tab, tool, line)
+  tab.pointer_up()
+  wait(200ms)
+}
+
+// A straight line, with both of its ends.
+pub fn in_even_moves(from: Point, to: Point, count: Int) -> List<Point> {
+  List.filled_by(count + 1, i => from + (to - from) * (F64(i) / F64(count)))
 }

@@ -215,6 +215,42 @@ test "with every feather aside the fan is a bare handle, and Clear forgets that"
   expect dyes(tab) == "- | - | - | Flamingo, Swan, Peacock, Blue jay, Pheasant"
 }
 
+fn open_twelve_long_fans() -> BrowserTab {
+  tab = open_panel()
+  tab.resize(1280, 800)
+  enter(tab, "Fans", "12")
+  enter(tab, "Front length", "70")
+  tab
+}
+
+test "Automatic forgets Fans and the lengths, and one Undo brings them back" {
+  set_time_limit(2m)
+  tab = open_twelve_long_fans()
+  tab.click("Automatic")
+  expect tab.value("Fans") == "1" and tab.value("Front length") == "30"
+  expect total(tab) == "Total: 33 feathers"
+  tab.click("Undo")
+  expect tab.value("Fans") == "12" and tab.value("Front length") == "70"
+  expect total(tab) == "Total: 396 feathers"
+}
+
+test "plucking every feather keeps the fan's settings for the next one" {
+  set_time_limit(3m)
+  tab = open_twelve_long_fans()
+  on_table(tab, () => {
+    tab.click("Pluck")
+    for dye in ["Peacock", "Blue jay", "Pheasant", "Flamingo", "Swan"] {
+      stroke(tab, [near_tip_of(dye)])
+    }
+
+    expect totals(tab) == "0 feathers · 0 barbs"
+    tab.click("Flamingo")
+    draw_quill(tab)
+  })
+
+  expect not is_automatic(tab) and listed(tab) == ["132 Flamingo Sleek quill 70"]
+}
+
 test "a saved arrangement that breaks a rule is a design that can't be read" {
   set_time_limit(2m)
   tab = open_samples()

@@ -3,7 +3,7 @@ import json
 import test_tabs { BrowserTab, css, wait }
 import ./camera { Camera }
 import ./design { Design }
-import ./hand { at, clear_table, open_samples, saved_design, totals }
+import ./hand { at, clear_table, hold_tool, open_window, saved_design, totals, use_tool }
 import ./samples { sample_design }
 import ./workbench { stroked }
 
@@ -12,31 +12,6 @@ with test_tabs
 const peacock_base = Point { x: 585, y: 640 }
 const top_edge = Point { x: 585, y: 70 }
 const pink_plume = Point { x: 850, y: 540 }
-
-fn open_window() -> BrowserTab {
-  tab = open_samples()
-  tab.set_reduced_motion(true)
-  tab.resize(1280, 800)
-  wait(200ms)
-  tab
-}
-
-fn point_in_window(tab: BrowserTab, place: Point) {
-  tab.point_at(css(".stage canvas"), place.x, place.y - tab.bounding_box(css(".stage canvas")).y)
-}
-
-fn hold(tab: BrowserTab, tool: Str, line: [Point]) {
-  tab.click(tool)
-  point_in_window(tab, line[0])
-  tab.pointer_down()
-  for place in line[1..] { point_in_window(tab, place) }
-}
-
-fn use_tool(tab: BrowserTab, tool: Str, line: [Point]) {
-  hold(tab, tool, line)
-  tab.pointer_up()
-  wait(200ms)
-}
 
 fn shows_paint(tab: BrowserTab, place: Point) -> Bool {
   tab.color_at(css(".stage canvas"), place.x, place.y - tab.bounding_box(css(".stage canvas")).y).a
@@ -149,11 +124,11 @@ test "the view still comes in after a reload, or a resize, while it's drawn back
 test "the view waits for the end of a gesture, to draw back or to come in" {
   set_time_limit(2m)
   tab = open_window()
-  hold(tab, "Move", [peacock_base, top_edge])
+  hold_tool(tab, "Move", [peacock_base, top_edge])
   expect is_as_at_first(tab)
   tab.pointer_up()
   wait(200ms)
-  hold(tab, "Pluck", [top_base(tab)])
+  hold_tool(tab, "Pluck", [top_base(tab)])
   expect totals(tab) == "4 feathers · 1,418 barbs" and not is_as_at_first(tab)
   tab.pointer_up()
   expect is_as_at_first(tab)

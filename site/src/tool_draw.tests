@@ -1,7 +1,8 @@
 // The Draw tool, tried on the page.
 import test_tabs { css, wait }
 import ./hand {
-  at, color_at, counts, draw_quill, hold_along, is_painted, open_studio, stroke, totals,
+  at, color_at, counts, draw_quill, hold_along, in_even_moves, is_painted, open_studio, open_window,
+  stroke, totals, use_tool,
 }
 
 with test_tabs
@@ -43,6 +44,22 @@ test "a hand that shakes on the spot grows nothing, and the page says why" {
   tab = open_studio()
   stroke(tab, List.filled_by(16, i => at(6.0 * F64(i % 2), F64(i % 3))))
   expect totals(tab) == "0 feathers · 0 barbs" and tab.has_text(css("#hint"), "a longer line")
+}
+
+test "on a laptop, a stroke of 60 pixels is too short, and one of 80 grows a feather" {
+  set_time_limit(2m)
+  tab = open_window()
+  use_tool(tab, "Draw", in_even_moves(at(100, 620), at(100, 560), 10))
+  expect totals(tab) == "5 feathers · 1,824 barbs" and tab.has_text(css("#hint"), "a longer line")
+  use_tool(tab, "Draw", in_even_moves(at(100, 620), at(100, 540), 10))
+  expect totals(tab) == "6 feathers · 2,024 barbs" and counts(tab).barbs == 200
+}
+
+test "on a phone, where a pixel covers more, a stroke of 60 pixels grows a feather" {
+  set_time_limit(2m)
+  tab = open_window(width: 390, height: 844)
+  use_tool(tab, "Draw", in_even_moves(at(200, 620), at(200, 560), 10))
+  expect totals(tab) == "6 feathers · 2,024 barbs" and counts(tab).barbs == 200
 }
 
 test "a feather takes the dye that's chosen, which shades from its base to its tip" {

@@ -1,8 +1,9 @@
 // The Preen tool, tried on the page.
 import math { pi }
-import test_tabs { css, wait }
+import test_tabs { BrowserTab, css, wait }
 import ./hand {
-  Counts, at, color_at, counts, crook, draw_quill, has_hole, is_painted, open_studio, stroke,
+  Counts, at, color_at, counts, crook, draw_quill, has_hole, in_even_moves, is_painted, open_studio,
+  open_window, stroke, use_tool,
 }
 
 with test_tabs
@@ -55,4 +56,29 @@ test "a curled and ruffled feather is painted from base to tip" {
   })
 
   for i in 1..greens.size { expect greens[i - 1] < greens[i] }
+}
+
+// Preens the peacock to its tip, and then goes 7 pixels down and some way up again, four times.
+fn preen_with_slips(pixels_up: Int) -> BrowserTab {
+  tab = open_window()
+  var line = in_even_moves(at(585, 560), at(568, 240), 20)
+  for _ in 0..4 {
+    for _ in 0..7 { line.push(line[line.size - 1] + at(0, 1)) }
+    for _ in 0..pixels_up { line.push(line[line.size - 1] - at(0, 1)) }
+  }
+
+  use_tool(tab, "Preen", line)
+  tab
+}
+
+test "slips that are each made good ruffle nothing" {
+  set_time_limit(2m)
+  tab = preen_with_slips(7)
+  expect counts(tab) == Counts { barbs: 406, clumps: 61, gaps: 0 } and tab.is_disabled("Undo")
+}
+
+test "slips with little way made between them add up" {
+  set_time_limit(2m)
+  tab = preen_with_slips(1)
+  expect counts(tab).barbs == 406 and counts(tab).gaps > 0 and tab.is_enabled("Undo")
 }
