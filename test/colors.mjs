@@ -1,7 +1,9 @@
 #!/usr/bin/env node
 // The dialogs and the messages are plum and gold. A page test can't read an element's colors.
+import { expectSoon } from "./helpers/checks.mjs";
 import { closeChromium } from "./helpers/chromium.mjs";
-import { along, expectSoon, openTablet, plume } from "./helpers/tablet.mjs";
+import { along, run } from "./helpers/hand.mjs";
+import { openTablet, plume } from "./helpers/tablet.mjs";
 
 const [plum, gold] = ["rgb(38, 25, 48)", "rgb(226, 194, 131)"];
 
@@ -30,7 +32,7 @@ try {
   // A save that fails brings one of Stet's own notices.
   await evaluate(`void (Storage.prototype.setItem = () => { throw new DOMException("", "QuotaExceededError") })`);
   await click("Copy");
-  for (const step of along(pen, [plume])) await step();
+  await run(along(pen, [plume]));
   await expectGoldOnPlum("#notices", "span", "button");
 } finally {
   await closeChromium();

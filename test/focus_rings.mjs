@@ -1,6 +1,9 @@
 #!/usr/bin/env node
 // Checks the built site's focus rings in Chromium, since a page test can't read an outline.
-import { closeChromium, openPage } from "./helpers/chromium.mjs";
+import { report } from "./helpers/checks.mjs";
+import { closeChromium } from "./helpers/chromium.mjs";
+import { along, run } from "./helpers/hand.mjs";
+import { openStudio } from "./helpers/studio.mjs";
 
 // This runs in the page. It says what has the focus, whether its ring shows, and what that crosses.
 function readFocus() {
@@ -49,40 +52,30 @@ function readFocus() {
 }
 
 async function check(width, height) {
-  const { tell, evaluate, close } = await openPage(width, height);
+  const { evaluate, close, mouse, pressKey } = await openStudio([width, height]);
+  const at = `At ${width} by ${height},`;
 
-  function report(problem) {
-    console.error(`At ${width} by ${height}, ${problem}.`);
-    process.exitCode = 1;
-  }
-
-  async function press(key) {
-    for (const type of ["keyDown", "keyUp"]) await tell("Input.dispatchKeyEvent", { type, key });
+  async function focusAfter(key) {
+    await pressKey(key);
     return evaluate(`(${readFocus})()`);
   }
 
-  async function stroke() {
-    for (const [type, x] of [["mousePressed", 100], ["mouseMoved", 250], ["mouseReleased", 250]]) {
-      await tell("Input.dispatchMouseEvent", { type, x, y: height / 2, button: "left", clickCount: 1 });
-    }
-  }
-
   for (const shortcut of ["p", "f"]) {
-    await stroke();
-    if ((await press(shortcut)).isShown) report(`a ring shows after a stroke and then "${shortcut}"`);
+    await run(along(mouse, [[100, height / 2], [250, height / 2]]));
+    if ((await focusAfter(shortcut)).isShown) report(`${at} a ring shows after a stroke and then "${shortcut}".`);
 
     // This is enough presses to go right round the page.
     const stops = new Map();
     for (let i = 0; i < 75; i++) {
-      const focus = await press("Tab");
+      const focus = await focusAfter("Tab");
       if (focus.isOnPage) stops.set(focus.name, focus);
     }
 
-    if (!stops.has("tabpanel")) report("Tab never reaches the table");
-    if (shortcut === "f" && !stops.has("Save the list")) report("Tab never reaches the end of the panel");
+    if (!stops.has("tabpanel")) report(`${at} Tab never reaches the table.`);
+    if (shortcut === "f" && !stops.has("Save the list")) report(`${at} Tab never reaches the end of the panel.`);
     for (const { name, isShown, crossed } of stops.values()) {
-      if (!isShown) report(`"${name}" doesn't show that it has the focus`);
-      for (const text of crossed) report(`the ring of "${name}" crosses "${text}"`);
+      if (!isShown) report(`${at} "${name}" doesn't show that it has the focus.`);
+      for (const text of crossed) report(`${at} the ring of "${name}" crosses "${text}".`);
     }
   }
 

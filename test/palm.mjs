@@ -2,8 +2,10 @@
 // A pen outranks a touch.
 import { setTimeout as sleep } from "node:timers/promises";
 import { isDeepStrictEqual as same } from "node:util";
+import { expectSoon, report } from "./helpers/checks.mjs";
 import { closeChromium } from "./helpers/chromium.mjs";
-import { along, bare, expectSoon, eye, openTablet, plume, report } from "./helpers/tablet.mjs";
+import { along } from "./helpers/hand.mjs";
+import { bare, eye, openTablet, plume } from "./helpers/tablet.mjs";
 
 const feathers = (design) => JSON.parse(design).feathers;
 
@@ -20,8 +22,7 @@ function readLean() {
 }
 
 try {
-  const { evaluate, pen, touch, click, saved, outcome, samples } = await openTablet();
-  const palm = touch(1);
+  const { evaluate, pen, touch: palm, click, saved, outcome, samples } = await openTablet();
 
   const stroke = along(pen, [[80, 620], [85, 400], [90, 200]]);
   const alone = await outcome(stroke);

@@ -3,8 +3,10 @@
 // wherever the change leaves something to press, to type in or to scroll.
 import { setTimeout as sleep } from "node:timers/promises";
 import { isDeepStrictEqual as same } from "node:util";
+import { report } from "./helpers/checks.mjs";
 import { closeChromium } from "./helpers/chromium.mjs";
-import { along, openTablet, report } from "./helpers/tablet.mjs";
+import { along, run } from "./helpers/hand.mjs";
+import { openTablet } from "./helpers/tablet.mjs";
 
 // Each try takes about a second, so a change gets only this many, spread over its controls.
 const tryCount = 4;
@@ -31,8 +33,7 @@ function findControls() {
 }
 
 try {
-  const { evaluate, frames, pen, touch, click, middleOf, outcome } = await openTablet();
-  const palm = touch(1);
+  const { evaluate, frames, pen, touch: palm, click, middleOf, outcome } = await openTablet();
 
   // Each change is the buttons that lead up to it, and then the one that the pen taps.
   for (const [leadUp, tapped] of [
@@ -57,7 +58,7 @@ try {
     }
 
     async function pageAfter(steps) {
-      for (const step of steps) await step();
+      await run(steps);
       await pen.hover([2, 2]);
       await frames();
       await sleep(200);

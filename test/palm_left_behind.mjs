@@ -1,31 +1,32 @@
 #!/usr/bin/env node
 // A palm presses nothing, even if the pen takes away what it landed on.
 import { setTimeout as sleep } from "node:timers/promises";
+import { expectSoon, report } from "./helpers/checks.mjs";
 import { closeChromium } from "./helpers/chromium.mjs";
-import { along, bare, expectSoon, openTablet, report } from "./helpers/tablet.mjs";
+import { along, run } from "./helpers/hand.mjs";
+import { bare, openTablet } from "./helpers/tablet.mjs";
 
 try {
-  const { evaluate, pen, touch, click, middleOf, chosen, saved, outcome, reload } = await openTablet();
-  const palm = touch(1);
+  const { evaluate, pen, touch: palm, click, middleOf, chosen, saved, outcome, reload } = await openTablet();
   const count = async () => JSON.parse(await saved()).feathers.length;
 
   // The pauses wait out Stet's guard against a double click, and then for any click of the palm's.
   async function restAndTap(resting, tapped, restMs = 0) {
     await sleep(600);
     const [land, lift] = along(palm, [await middleOf(resting)]);
-    for (const step of [land, ...along(pen, [await middleOf(tapped)]), () => sleep(restMs), lift]) await step();
+    await run([land, ...along(pen, [await middleOf(tapped)]), () => sleep(restMs), lift]);
     await sleep(600);
   }
 
   async function drawAndAskToClear() {
-    for (const step of along(pen, [bare, [60, 200]])) await step();
+    await run(along(pen, [bare, [60, 200]]));
     await click("Clear the table");
   }
 
   await drawAndAskToClear();
   await restAndTap("Undo", "Clear");
   if ((await count()) !== 0) report("A palm undoes a Clear.");
-  for (const step of along(palm, [await middleOf("Undo")])) await step();
+  await run(along(palm, [await middleOf("Undo")]));
   await expectSoon(async () => (await count()) === 6, "A finger alone doesn't bring the six feathers back.");
   await outcome([]);
 

@@ -1,11 +1,12 @@
 #!/usr/bin/env node
 // A pen outranks a touch off the canvas too, where a palm would otherwise press a button as it lifts.
+import { expectSoon, report } from "./helpers/checks.mjs";
 import { closeChromium } from "./helpers/chromium.mjs";
-import { along, bare, expectSoon, eye, openTablet, plume, report } from "./helpers/tablet.mjs";
+import { along } from "./helpers/hand.mjs";
+import { bare, eye, openTablet, plume } from "./helpers/tablet.mjs";
 
 try {
-  const { pen, touch, click, middleOf, chosen, outcome, expectNoEffect } = await openTablet();
-  const palm = touch(1);
+  const { pen, touch: palm, click, middleOf, chosen, outcome, expectNoEffect } = await openTablet();
   const tap = async (pointer, name) => along(pointer, [await middleOf(name)]);
   const stroke = along(pen, [eye, [580, 400]]);
 

@@ -1,12 +1,13 @@
 #!/usr/bin/env node
 // A pen outranks a touch in the fan's panel, whose rows can be dragged and which scrolls.
 import { setTimeout as sleep } from "node:timers/promises";
+import { report } from "./helpers/checks.mjs";
 import { closeChromium } from "./helpers/chromium.mjs";
-import { along, openTablet, report } from "./helpers/tablet.mjs";
+import { along } from "./helpers/hand.mjs";
+import { openTablet } from "./helpers/tablet.mjs";
 
 try {
-  const { evaluate, pen, touch, click, middleOf, samples, outcome, expectNoEffect } = await openTablet();
-  const palm = touch(1);
+  const { evaluate, pen, touch: palm, click, middleOf, samples, outcome, expectNoEffect } = await openTablet();
   await click("Fan");
 
   // Stet takes a second tap within half a second for the rest of a double click, and drops it if the

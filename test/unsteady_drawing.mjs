@@ -1,18 +1,21 @@
 #!/usr/bin/env node
 // A shake grows no feather, and a trembling rest softens none. A page test has no pen, and its finger
 // makes eight moves at once.
+import { report } from "./helpers/checks.mjs";
 import { closeChromium } from "./helpers/chromium.mjs";
-import { flicker, openOn, straight } from "./helpers/hand.mjs";
-import { report } from "./helpers/tablet.mjs";
+import { flicker, straight } from "./helpers/hand.mjs";
+import { openStudio, windows } from "./helpers/studio.mjs";
 
 const cases = [
-  { device: "phone", pointer: "finger", base: [200, 650], tip: [200, 500], shakes: [10, 16, 20], trembles: [[1, 10]] },
-  { device: "laptop", pointer: "pen", base: [100, 600], tip: [100, 200], shakes: [20, 30, 32], trembles: [[2, 20], [3, 60]] },
+  { device: "phone", drawnWith: "touch", base: [200, 650], tip: [200, 500], shakes: [10, 16, 20], trembles: [[1, 10]] },
+  { device: "laptop", drawnWith: "pen", base: [100, 600], tip: [100, 200], shakes: [20, 30, 32], trembles: [[2, 20], [3, 60]] },
 ];
 
 try {
-  for (const { device, pointer, base, tip, shakes, trembles } of cases) {
-    const { evaluate, close, stroke, click, canUndo, text } = await openOn(device);
+  for (const { device, drawnWith, base, tip, shakes, trembles } of cases) {
+    const studio = await openStudio(windows[device], { hasTouch: true });
+    const { evaluate, close, touch, stroke, click, canUndo, text } = studio;
+    const pointer = studio[drawnWith];
     const expect = (found, wanted, what) => found.match(wanted) || report(`On a ${device}, ${what} gives ${found}.`);
     const quick = straight(base, tip, 10, 0.25);
 
@@ -21,7 +24,7 @@ try {
     await click("Undo");
     const spot = [base[0], 620];
     for (const width of shakes) {
-      await stroke("finger", spot, flicker(spot, width, 20, 1.6));
+      await stroke(touch, spot, flicker(spot, width, 20, 1.6));
       expect(await text("#totals"), "^5 feathers · 1,824 barbs$", `a shake of ${width}`);
       if (await canUndo()) report(`On a ${device}, a shake of ${width} leaves an Undo step.`);
     }

@@ -1,19 +1,20 @@
 #!/usr/bin/env node
 // A finger that slips back a little as it preens ruffles nothing, and one that slips further does.
+import { report } from "./helpers/checks.mjs";
 import { closeChromium } from "./helpers/chromium.mjs";
-import { openOn, straight } from "./helpers/hand.mjs";
-import { report } from "./helpers/tablet.mjs";
+import { straight } from "./helpers/hand.mjs";
+import { openStudio, windows } from "./helpers/studio.mjs";
 
 // These run up the peacock.
 const lines = { phone: [[175, 492], [168, 351]], laptop: [[585, 560], [568, 240]] };
 
 try {
   for (const [device, [base, tip]] of Object.entries(lines)) {
-    const { evaluate, close, stroke, click, canUndo, text } = await openOn(device);
+    const { evaluate, close, touch, stroke, click, canUndo, text } = await openStudio(windows[device], { hasTouch: true });
     const peacock = () =>
       evaluate(`JSON.parse(localStorage.getItem("design")).feathers.find((feather) => feather.dye === "peacock")`);
     const preen = (slip) =>
-      stroke("finger", base, [...straight(base, tip, 20, 0.5), ...straight(tip, [tip[0], tip[1] + slip], slip, 0.1)]);
+      stroke(touch, base, [...straight(base, tip, 20, 0.5), ...straight(tip, [tip[0], tip[1] + slip], slip, 0.1)]);
 
     await click("Preen");
     for (const slip of [3, 7, 8]) {

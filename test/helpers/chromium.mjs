@@ -4,7 +4,7 @@ import { once } from "node:events";
 import { mkdtemp, readFile, rm } from "node:fs/promises";
 import { createServer } from "node:http";
 import { tmpdir } from "node:os";
-import { extname, join } from "node:path";
+import { basename, extname, join } from "node:path";
 import { setTimeout as sleep } from "node:timers/promises";
 
 const types = { ".html": "text/html", ".js": "text/javascript", ".css": "text/css" };
@@ -14,7 +14,7 @@ const server = createServer(async (request, response) => {
   response.writeHead(body ? 200 : 404, { "content-type": types[extname(file)] ?? "" }).end(body);
 }).listen(0, "127.0.0.1");
 
-const profile = await mkdtemp(join(tmpdir(), "focus-rings-"));
+const profile = await mkdtemp(join(tmpdir(), `plume-${basename(process.argv[1], ".mjs")}-`));
 const flags = ["--headless", "--remote-debugging-pipe", `--user-data-dir=${profile}`];
 if (process.env.STET_NO_BROWSER_SANDBOX) flags.push("--no-sandbox");
 const chromium = spawn(process.env.CHROME_PATH ?? "chromium", flags, {
