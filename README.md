@@ -87,7 +87,7 @@ The proofs are about the rules behind the page. For every rule below, it's only 
 | The list counts exactly the ribs in the fan, times the number of fans. | All of it, in total and for each dye, kind and length. | That the fan has the right ribs to count, as in the row above. That like ribs share one row, the rows' order, and the total and the file that the panel gives. |
 | Arranging never changes a feather, or where it lies. | All of it, and the pile keeps its order. | That each control makes the right change, and no other. |
 | A setting stays in its range. | All of it, for every tier and for Fans. The rule for setting a value takes just those in range, and changes no other setting. The rule for moving a feather in the fan raises ribs only as far as it must, and never lowers them. | That the panel follows those two rules. Reading what's typed, giving the range, and the automatic settings. |
-| A pen outranks a touch. | Only which touches count as palms, and who has the canvas. A touch that's down together with a pen is a palm until it lands afresh, and one that lands with no pen down isn't. A pen takes the canvas from a touch, and a palm never has it. | That a palm then does nothing: its gesture or drag is dropped, and it doesn't press buttons or scroll. The six palm scripts in [test/](test) try that with an emulated pen, and not on a real tablet, whose own answer to a long press is untried. |
+| A pen outranks a touch. | Only which touches count as palms, and who has the canvas. A touch that's down together with a pen is a palm until it lands afresh, and one that lands with no pen down isn't. A pen takes the canvas from a touch, and a palm never has it. | That a palm then does nothing: its gesture or drag is dropped, and it doesn't press buttons or scroll. The palm scripts in [test/](test) try that with an emulated pen, and not on a real tablet, whose own answer to a long press is untried. |
 | The view comes in no closer than it was. | Coming in never passes a limit, and neither it nor drawing back alters that limit. A view that hasn't drawn back doesn't come in. | That the limit is the view's earlier size, since a resize or a reload sets it. That the view does come in, how far, and when. |
 | Clear asks first. | The step that clears the table only runs after a yes to a question. | That nothing else clears it. The question's words and focus, Cancel, the shortcuts, and another tab's change. |
 

@@ -1,5 +1,5 @@
 #!/usr/bin/env node
-// A pen outranks a touch in the fan's panel, whose rows can be dragged and which scrolls.
+// A palm that lies on the fan's panel, whose rows can be dragged and which scrolls.
 import { setTimeout as sleep } from "node:timers/promises";
 import { report } from "./helpers/checks.mjs";
 import { closeChromium } from "./helpers/chromium.mjs";

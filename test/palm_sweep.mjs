@@ -1,6 +1,7 @@
 #!/usr/bin/env node
-// However the pen changes the page, it ends up the same with a palm as without one. The palm lies
-// wherever the change leaves something to press, to type in or to scroll.
+// However the pen changes the page, it ends up the same with a palm as without one. This finds its
+// own places for the palm, wherever a change leaves something to press, to type in or to scroll. A
+// case with a set place belongs in the palm_on script for that part of the page.
 import { setTimeout as sleep } from "node:timers/promises";
 import { isDeepStrictEqual as same } from "node:util";
 import { report } from "./helpers/checks.mjs";
