@@ -113,7 +113,7 @@ It's all in site/src, with each file's tests beside it. A tool works through man
 | Shape and movement | posture, pose, motion, fan, whirl, layout, camera, framing |
 | Painting | dye, paint, handle, sprite, scene, picture |
 | State | studio for the design, and dancer for the fan |
-| Views | app, top_bar, stage, label, dock, keys, palms |
+| Views | app, top_bar, stage, label, dock, keys, presses, palms |
 | The fan's panel | panel, settings, rows, buying |
 
 Each feather is painted on a canvas of its own, and a slow device repaints fewer of them in each frame.

@@ -1,3 +1,4 @@
+import browser
 import widgets/dialog
 import widgets/tabs
 import widgets/toasts
@@ -6,8 +7,8 @@ import ./dancer
 import ./dock { Dock }
 import ./keys
 import ./label { Label }
-import ./palms { keep_palms_off }
 import ./panel { Panel }
+import ./presses
 import ./stage { Stage }
 import ./studio
 import ./top_bar { TopBar }
@@ -20,9 +21,7 @@ view Page() {
     class="studio dark"
     class.unfolded={panel.is_open}
     on.keydown={keys.press(event)}
-    on.mount={keep_palms_off()}
-    // A pen that slides off the page lifts unheard, and every touch would then be a palm.
-    on.pointerleave={if event.pen { stage.lift(stage.pointer_of(event)) }}
+    on.mount={presses.listen(element)}
   >
     <TopBar/>
     <tabs.Panel id="modes" class="stage">

@@ -1,49 +1,20 @@
-// Keeps a palm from pressing, dragging or scrolling anything. These listeners are on the window, so
-// that they go before those of every part of the page.
+// Keeps a palm from pressing, dragging or scrolling anything. presses.stet says which touches are
+// palms.
 import browser
-import ./pointers { Kind, Pointer }
-import ./stage
 
-// A touch event doesn't name its pointer, but it comes just after that pointer's own event.
 var is_palm_acting = false
 var touched: List<Element> = []
 
-pub fn keep_palms_off() {
-  window.on_pointerdown(land, capture: true)
-  window.on_pointermove(notice, capture: true)
-  window.on_pointerup(lift, capture: true)
-  window.on_pointercancel(lift, capture: true)
+// This listens on the window, so that it goes before every part of the page.
+pub fn keep_off() {
   window.on_touchstart(event => {
     stop_if_palm(event)
     @touched = event.touches.filter_map(touch => touch.target.as<Element>())
   }, capture: true, passive: false)
 }
 
-fn pointer_of(event: browser.PointerEvent) -> Pointer {
-  Pointer { id: event.pointer_id, kind: Kind.from_name(event.pointer_type) else :mouse }
-}
-
-fn notice(event: browser.PointerEvent) {
-  @is_palm_acting = stage.pointers.is_palm(pointer_of(event))
-}
-
-fn land(event: browser.PointerEvent) {
-  pointer = pointer_of(event)
-
-  // extra/sortable follows its pointer by itself, so it has to be told that a touch is over.
-  if pointer.kind == :pen and document.get_element_by_id("panel") is some(panel) {
-    for id in stage.pointers.fingers { cancel_touch(panel, id) }
-  }
-
-  stage.land(pointer)
-  notice(event)
-  if @is_palm_acting { event.stop_propagation() }
-}
-
-fn lift(event: browser.PointerEvent) {
-  notice(event)
-  stage.lift(pointer_of(event), is_canceled: event.type == "pointercancel")
-}
+// A touch event doesn't name its pointer, but it comes just after that pointer's own event.
+pub fn notice(is_palm: Bool) { @is_palm_acting = is_palm }
 
 // This stops the scrolling, or the tap's focus and click, that would follow the event.
 fn stop_if_palm(event: TouchEvent) {
@@ -61,11 +32,18 @@ task follow_touches {
   }
 }
 
-// This is what a browser sends when it takes a touch away.
-action cancel_touch(panel: Element, id: Int) {
+// extra/sortable follows a row's drag by itself, so this sends it what a browser does when it takes
+// a touch away.
+pub action drop_row(touch_id: Int) {
   overlap if running
 
+  panel = document.get_element_by_id("panel") else return
   _ = await panel.dispatch_event(
-    browser.PointerEvent("pointercancel", pointer_id: id, pointer_type: "touch", bubbles: true)
+    browser.PointerEvent(
+      "pointercancel",
+      pointer_id: touch_id,
+      pointer_type: "touch",
+      bubbles: true,
+    )
   )
 }

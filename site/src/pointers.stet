@@ -51,6 +51,16 @@ pub fn Pointers.give_canvas(edit self, pointer: Pointer) -> Bool {
   true
 }
 
+// Takes the canvas from a pointer that stays down, and returns false if it didn't have it.
+pub fn Pointers.free_canvas(edit self, pointer: Pointer) -> Bool {
+  claim result == (old @holder == pointer)
+  claim identical(self, if result { Pointers { ..old self, holder: none } } else { old self })
+
+  if @holder != pointer { return false }
+  @holder = none
+  true
+}
+
 // Returns true if the pointer had the canvas.
 pub fn Pointers.lift(edit self, pointer: Pointer) -> Bool {
   claim result == (old @holder == pointer)
@@ -60,9 +70,8 @@ pub fn Pointers.lift(edit self, pointer: Pointer) -> Bool {
     if @fingers.has(id) { (old @fingers).has(id) }
   }
 
+  had_canvas = @free_canvas(pointer)
   if pointer.kind == :pen { @is_pen_down = false }
   if pointer.kind == :touch { _ = @fingers.swap_remove(pointer.id) }
-  if @holder != pointer { return false }
-  @holder = none
-  true
+  had_canvas
 }

@@ -1,4 +1,4 @@
-// The canvas, with its pointer and its frames.
+// The canvas, with its camera and its frames.
 import browser
 import ./dancer
 import ./fan { extent_of }
@@ -7,92 +7,35 @@ import ./handle { paint_handle }
 import ./layout { Grip, lay_out }
 import ./paint { paint_stub }
 import ./point { Point }
-import ./pointers { Pointer, Pointers }
 import ./pose { Air }
+import ./presses
 import ./scene { Scene }
 import ./studio
-
-pub var pointers = Pointers()
-live is_held = @pointers.holder is not none
 
 var framing = Framing()
 var rearrangements_seen = 0
 live camera = @framing.camera
 
 // This poses every barb, so it's only worked out after a change, and not in each frame.
-live must_draw_back = not @is_held and @camera.misses_any(studio.shown)
+live must_draw_back = not presses.is_canvas_held and @camera.misses_any(studio.shown)
 
 live fan_extent = extent_of(studio.shown)
 
 // The panel lies over the canvas, since resizing that would move the view of the table.
 var covered = Point {}
 
-fn grip() -> Grip {
+pub fn grip() -> Grip {
   Grip(@camera, @fan_extent, dancer.whirl, dancer.gathered, covered: @covered)
 }
 
-fn point_of(event: PointerEvent) -> Point { @camera.to_table(Point { x: event.x, y: event.y }) }
+pub fn point_of(event: PointerEvent) -> Point { @camera.to_table(Point { x: event.x, y: event.y }) }
 
-pub fn pointer_of(event: PointerEvent) -> Pointer {
-  Pointer {
-    id: event.id,
-    kind: if event.pen { :pen } else if event.touch { :touch } else { :mouse },
-  }
-}
-
-// The page calls this for a press anywhere on it. A second call for one press does nothing more.
-pub fn land(pointer: Pointer) {
-  if not @pointers.land(pointer) { return }
-  dancer.let_go()
-  studio.cancel()
-}
-
-fn press(event: PointerEvent) {
-  if event.button != 0 { return }
-
-  // If this pointer still has a gesture, its release was never heard.
-  pointer = pointer_of(event)
-  lift(pointer)
-  land(pointer)
-  if not @pointers.give_canvas(pointer) { return }
-  match dancer.mode {
-    :feathers => studio.press(point_of(event), event.time_stamp, 1.0 / @camera.scale)
-    :fan => dancer.take_hold(point_of(event))
-  }
-}
-
-// A context menu or another window can take a release, and then only the next event tells of it.
-fn is_held_down(event: PointerEvent) -> Bool {
-  event.touch or browser.event_of(event.handle)?.as<browser.MouseEvent>()?.buttons != 0
-}
-
-fn move(event: PointerEvent) {
-  pointer = pointer_of(event)
-  if not is_held_down(event) { lift(pointer) }
-  if @pointers.is_palm(pointer) or (@pointers.holder is some(holder) and holder != pointer) {
-    return
-  }
-
-  match dancer.mode {
-    :feathers if not @is_held => studio.hover(point_of(event))
-    :feathers => studio.drag(point_of(event), event.time_stamp)
-    :fan => dancer.swing(point_of(event), grip())
-  }
-}
-
-// The page calls this for a release anywhere on it.
-pub fn lift(pointer: Pointer, is_canceled: Bool = false) {
-  if not @pointers.lift(pointer) { return }
-  dancer.let_go()
-  if is_canceled { studio.cancel() } else { studio.release() }
-
-  // A palm could land before the next frame, and keep the camera waiting.
-  reframe()
-}
+// How many units a pixel of the window covers.
+pub fn pixel() -> F64 { 1.0 / @camera.scale }
 
 // The camera only moves between gestures, so the table holds still while it's worked on.
-fn reframe() {
-  if @is_held { return }
+pub fn reframe() {
+  if presses.is_canvas_held { return }
   if @rearrangements_seen != studio.rearrangements { @framing.come_in(studio.shown) }
   @rearrangements_seen = studio.rearrangements
   if @must_draw_back { @framing.draw_back(studio.shown) }
@@ -171,8 +114,8 @@ pub view Stage() {
     role="img"
     tabindex="-1"
     aria-label={description()}
-    on.pointerdown={press(event)}
-    on.pointermove={move(event)}
+    on.pointerdown={presses.press(event)}
+    on.pointermove={presses.move(event)}
     on.mount={await animate(element)}
   ></canvas>
   <div id="room"></div>
