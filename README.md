@@ -109,7 +109,7 @@ It's all in site/src, with each file's tests beside it. A tool works through man
 
 | Part | Files |
 |-|-|
-| The rules | vane, strain, feather, shaft, stroke, preening, slip, design, arrangement, shopping, gesture, jobs, pointers |
+| The rules | vane, strain, feather, shaft, stroke, tremble, pace, preening, slip, design, arrangement, shopping, gesture, jobs, pointers |
 | Shape and movement | posture, pose, motion, fan, whirl, layout, camera, framing |
 | Painting | dye, paint, handle, sprite, scene, picture |
 | State | studio for the design, and dancer for the fan |

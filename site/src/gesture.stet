@@ -11,6 +11,7 @@ import ./preening { split_at }
 import ./shaft { Shaft }
 import ./slip { Slip }
 import ./stroke { Stroke }
+import ./tremble
 
 // A hand that shakes as it goes makes a long stroke, but little is left once it's smoothed.
 const shortest_shaft = 35.0
@@ -130,7 +131,7 @@ pub fn Gesture.extend(edit self, to: Point, time: F64) {
 // On a large screen a stride is many pixels, and mustn't hide where the hand rested or turned.
 fn Gesture.stride(self) -> F64 {
   match @tool {
-    :draw => min(@tool.stride, 2.0 * @pixel)
+    :draw => min(@tool.stride, tremble.longest_stride_pixels * @pixel)
     :preen => min(@tool.stride, 5.0 * @pixel)
     else => @tool.stride
   }
