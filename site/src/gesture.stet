@@ -8,17 +8,9 @@ import ./jobs {
 }
 import ./point { Point }
 import ./preening { split_at }
-import ./shaft { Shaft }
 import ./slip { Slip }
 import ./stroke { Stroke }
 import ./tremble
-
-// A hand that shakes as it goes makes a long stroke, but little is left once it's smoothed.
-const shortest_shaft = 35.0
-
-// A hand that gets no further than 32 pixels from its press is on the spot. The half is for
-// rounding.
-const spot_pixels = 32.5
 
 // A slip of 8 pixels ruffles nothing, and one of 20 does, though a stride may hide 5 at each end.
 const slip_pixels = 9.0
@@ -38,19 +30,19 @@ pub table Tool | label: Str | stride: F64 {
 // `subject` is the id of the feather that's being worked on, and `held` is the one that was under
 // the press, as it was then. `before` is the whole table as it was then. `pixel` is how many units
 // a pixel of the window covers, since a hand is as unsteady however far the view has drawn back.
+// Only Draw has a `stroke`.
 pub type Gesture {
   pub readonly design: Design,
   pub readonly subject: Int?,
   pub readonly tool: Tool,
   dye: Dye,
-  stroke: Stroke,
+  stroke: Stroke?,
   slips: List<Slip>,
   held: Frozen<Feather>?,
   start: Point,
   last: Point,
   before: Design,
   pixel: F64,
-  has_left_spot: Bool = false,
 }
   // However long a gesture goes on, its tool does nothing but its own job.
   claim match @tool {
@@ -65,10 +57,15 @@ pub type Gesture {
   // Only a feather that's drawn, copied or plucked alters an arrangement.
   claim @tool is :draw | :copy | :pluck or identical(@design.by_hand, @before.by_hand)
   // A drawing changes nothing while the hand has stayed on the spot, however long that goes on.
-  claim @tool != :draw or @has_left_spot or identical(@design, @before)
+  claim @tool != :draw or @has_left_spot() or identical(@design, @before)
+  claim if @stroke is some(stroke) {
+    identical(stroke.start, @start) and identical(stroke.pixel, @pixel)
+  }
   claim if @held is some(held) {
     any feather in @before.feathers { identical(feather, held) }
   }
+
+spec fn Gesture.has_left_spot(self) -> Bool { @stroke is some(stroke) and stroke.has_left_spot }
 
 pub fn Gesture.new(
   design: Design,
@@ -81,7 +78,8 @@ pub fn Gesture.new(
   proved require tool != :draw or not design.is_full()
   claim identical(result.before, design) and result.tool == tool
   claim identical(result.held, design.feather_at(at)) and result.dye == dye
-  claim identical(result.start, at) and identical(result.pixel, pixel) and not result.has_left_spot
+  claim identical(result.start, at) and identical(result.pixel, pixel)
+  claim not result.has_left_spot()
 
   held = design.feather_at(at)
   var subject = if tool == :draw { some(design.next_id()) } else { held?.id }
@@ -93,7 +91,7 @@ pub fn Gesture.new(
     subject,
     tool,
     dye,
-    stroke: Stroke(at, time, pixel),
+    stroke: if tool == :draw { Stroke(at, time, pixel) } else { none },
     slips: design.feathers.map(feather => Slip(feather.shaft, at, slip_pixels * pixel)),
     held,
     start: at,
@@ -109,12 +107,14 @@ pub fn Gesture.new(
 pub fn Gesture.extend(edit self, to: Point, time: F64) {
   claim identical(@before, old @before) and identical(@held, old @held) and @tool == old @tool
   claim @dye == old @dye and identical(@start, old @start) and identical(@pixel, old @pixel)
-  claim if @has_left_spot { old @has_left_spot or @start.distance_to(to) / @pixel > 32.0 }
+  claim if @has_left_spot() {
+    (old self).has_left_spot() or @start.distance_to(to) / @pixel > 32.0
+  }
 
   // A gap that opens in the middle of a drag stays open too.
   claim if @tool == :bend { has_bent(old @design, @design, @held?.id) }
 
-  if @start.distance_to(to) / @pixel > spot_pixels { @has_left_spot = true }
+  if edit @stroke is some(stroke) { stroke.notice(to) }
   if @last.distance_to(to) < @stride() { return }
   match @tool {
     :draw => @draw(to, time)
@@ -139,7 +139,8 @@ fn Gesture.stride(self) -> F64 {
 
 // The path of a drawing that's still too short to grow a feather.
 pub fn Gesture.stub(self) -> List<Point> {
-  if @tool == :draw and @subject is some(id) and not @design.has(id) { @stroke.path() } else { [] }
+  stroke = @stroke else return []
+  if @subject is some(id) and not @design.has(id) { stroke.path() } else { [] }
 }
 
 // The feather grows afresh at each move, since its length and its softness are still changing.
@@ -147,10 +148,11 @@ fn Gesture.draw(edit self, to: Point, time: F64) {
   proved require @tool == :draw
 
   id = @subject else panic("a drawing has an id from the start")
-  @stroke.extend(to, time)
-  if not (@has_left_spot and @stroke.is_long_enough()) { return }
-  feather = Feather.grow(id, Shaft.through(@stroke.path()), @stroke.softness(), dye: @dye)
-  if not (feather.shaft.length >= shortest_shaft and can_be_drawn(feather)) { return }
+  edit stroke = @stroke else panic("a drawing has a stroke from the start")
+  stroke.extend(to, time)
+  shaft = stroke.shaft() else return
+  feather = Feather.grow(id, shaft, stroke.softness(), dye: @dye)
+  if not can_be_drawn(feather) { return }
 
   // Its kind may have changed too, and a tier that it only passed through mustn't keep more ribs.
   @design = @before

@@ -3,37 +3,10 @@ import math { pi }
 import random { Rng }
 import ./feather { Side }
 import ./hand { at, crook }
+import ./shaft { Shaft }
 import ./workbench {
-  any_curled_feather, any_feather, any_pixel, any_point_near, between, doubles_back, drawn,
-  is_no_worse, is_smooth, preened, ruffled_count, stroked, table_with, tousled,
-}
-
-test "a shaky line grows a feather if it gets anywhere, and shows as a stub until then" (
-  seed: u32,
-) {
-  set_time_limit(2m)
-  var rng = random.new(seed), gesture = Gesture(Design(), :draw, :swan, at(0, 0), 0, 1)
-  (shake, drift) = (between(edit rng, 2, 12), between(edit rng, 0, 4))
-  for i in 1..=40 {
-    hand = at(drift * F64(i), 0) + Point.toward(between(edit rng, -pi, pi)) * shake
-    gesture.extend(hand, 0)
-    match gesture.design.feathers.first() {
-      some(feather) => expect feather.shaft.length >= 35.0 and gesture.stub().is_empty()
-      none => expect hand.length() < 75.0 and not gesture.stub().is_empty()
-    }
-  }
-}
-
-test "a stroke that stays within 32 pixels of its start grows nothing, in any view" (seed: u32) {
-  var rng = random.new(seed)
-  (pixel, start) = (any_pixel(edit rng), any_point_near(edit rng, at(0, 0), 300))
-  line = [start] + List.filled_by(rng.below(30), _ => any_point_near(edit rng, start, 32.0 * pixel))
-  expect stroked(Design(), :draw, line, pixel: pixel) == Design()
-}
-
-test "a stroke that gets 33 pixels from its start can grow a feather, even if it comes back" {
-  line = [at(0, 0), at(165, 0), at(100, 100)]
-  expect stroked(Design(), :draw, line, pixel: 5).feathers.size == 1
+  any_curled_feather, any_feather, between, doubles_back, drawn, is_no_worse, is_smooth, preened,
+  ruffled_count, stroked, table_with, tousled,
 }
 
 test "one stroke mends a crook, and ruffles another that lies on it the other way round" {

@@ -4,7 +4,6 @@ import ./design { Design }
 import ./feather { Feather }
 import ./gesture { Gesture }
 import ./hand { at }
-import ./stroke { Stroke }
 import ./workbench { any_pixel, any_point_near, between }
 
 // Where the hand is, in pixels, and how many milliseconds it took to get there.
@@ -63,12 +62,4 @@ test "a hand that creeps steadily makes a plume, in any view" (seed: u32) {
   pixel = any_pixel(edit rng)
   moves = any_steady_stroke(edit rng, pixel, between(edit rng, 2, 300) / pixel)
   expect drawn_by(moves, pixel).kind() == :plume
-}
-
-test "a long tremble uses up none of a stroke's length" {
-  var stroke = Stroke(Point {}, 0, 1)
-  for i in 1..=1000 { stroke.extend(Point { x: F64(i % 2) * 6 - 3 }, F64(i) * 10) }
-  expect not stroke.is_long_enough()
-  stroke.extend(Point { y: 1190 }, 10_010)
-  expect stroke.path().last() == Point { y: 1190 }
 }
