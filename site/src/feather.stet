@@ -19,6 +19,9 @@ pub table Side | turn: F64 {
   right        | 1.0
 }
 
+// Names one of a feather's barbs. Each side's are numbered from the base.
+pub data BarbId { side: Side, number: Int }
+
 // This is 0 for a stiff quill, and 1 for an ostrich plume.
 pub type Softness = F64 where 0.0 <= it <= 1.0
 

@@ -12,9 +12,6 @@ import ./slip { Slip }
 import ./stroke { Stroke }
 import ./tremble
 
-// A slip of 8 pixels ruffles nothing, and one of 20 does, though a stride may hide 5 at each end.
-const slip_pixels = 9.0
-
 // A tool acts each time that the hand has moved by its `stride`. So a tremor doesn't set a stroke's
 // direction, and the needle leaves clumps between its gaps.
 pub table Tool | label: Str | stride: F64 {
@@ -30,7 +27,7 @@ pub table Tool | label: Str | stride: F64 {
 // `subject` is the id of the feather that's being worked on, and `held` is the one that was under
 // the press, as it was then. `before` is the whole table as it was then. `pixel` is how many units
 // a pixel of the window covers, since a hand is as unsteady however far the view has drawn back.
-// Only Draw has a `stroke`.
+// Only Draw has a `stroke`, and only Preen has `slips`, one for each feather.
 pub type Gesture {
   pub readonly design: Design,
   pub readonly subject: Int?,
@@ -92,7 +89,7 @@ pub fn Gesture.new(
     tool,
     dye,
     stroke: if tool == :draw { Stroke(at, time, pixel) } else { none },
-    slips: design.feathers.map(feather => Slip(feather.shaft, at, slip_pixels * pixel)),
+    slips: if tool == :preen { design.feathers.map(it => Slip(it.shaft, at, pixel)) } else { [] },
     held,
     start: at,
     last: at,
@@ -132,7 +129,7 @@ pub fn Gesture.extend(edit self, to: Point, time: F64) {
 fn Gesture.stride(self) -> F64 {
   match @tool {
     :draw => min(@tool.stride, tremble.longest_stride_pixels * @pixel)
-    :preen => min(@tool.stride, 5.0 * @pixel)
+    :preen => min(@tool.stride, slip.longest_stride_pixels * @pixel)
     else => @tool.stride
   }
 }

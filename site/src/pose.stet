@@ -1,7 +1,7 @@
 // Where a feather's shaft and barbs are at one moment.
 import ./blend { mix, ramp, scatter }
 import ./bounds { Bounds }
-import ./feather { Feather, Side, on_shaft, place_of, seed_for }
+import ./feather { BarbId, Feather, Side, on_shaft, place_of, seed_for }
 import ./point { Point }
 import ./posture { Posture, postures_of }
 import ./shaft { Spine }
@@ -18,6 +18,9 @@ pub fn Curve.at(self, out: F64) -> Point {
 }
 
 pub data Barb { side: Side, number: Int, place: F64, looseness: F64, curve: Curve }
+
+pub fn Barb.id(self) -> BarbId { BarbId { side: @side, number: @number } }
+
 pub data Pose { spine: Spine, barbs: List<Barb> }
 
 pub fn Pose.bounds(self) -> Bounds {

@@ -1,5 +1,5 @@
 // What a fingertip and a needle do to the barbs that they touch.
-import ./feather { Feather, Side, on_shaft }
+import ./feather { BarbId, Feather, Side, on_shaft }
 import ./point { Point }
 import ./pose { Barb, Curve, resting_pose }
 import ./shaft { Spine, link_at }
@@ -27,17 +27,15 @@ pub fn preen(edit feather: Feather, edit slip: Slip, from: Point, to: Point) {
   claim feather.left.roots == old feather.left.roots
   claim feather.right.roots == old feather.right.roots
   claim is_preened_from(feather, old feather, old slip, from, to)
-  claim every barb, _ in slip.caught { is_reached(old feather, old slip, barb.0, barb.1, from, to) }
+  claim every barb, _ in slip.caught { is_reached(old feather, old slip, barb, from, to) }
 
   barbs = barbs_under(feather, from, to, finger_radius)
-  prove every barb in barbs { is_touched(old feather, barb.side, barb.number, from, to) }
+  prove every barb in barbs { is_touched(old feather, barb.id(), from, to) }
   spine = feather.shaft.spine()
   pieces: List<(Point, Point)> = if barbs.is_empty() { [(from, to)] } else { pieces_of(from, to) }
   for (start, end) in pieces {
     invariant is_preened_from(feather, old feather, old slip, from, to)
-    invariant every barb, _ in slip.caught {
-      is_reached(old feather, old slip, barb.0, barb.1, from, to)
-    }
+    invariant every barb, _ in slip.caught { is_reached(old feather, old slip, barb, from, to) }
 
     // On a curled feather, barbs reach over to stretches of shaft that run another way. So where a
     // barb grows only counts when the finger is out on the vane, with no shaft to follow.
@@ -48,13 +46,13 @@ pub fn preen(edit feather: Feather, edit slip: Slip, from: Point, to: Point) {
       along = on_shaft(barb.place)
       match grain else grain_of([feather.shaft.heading_at(along)], to - from) {
         :toward_tip => feather.vane(barb.side).mend(barb.number)
-        :backward => slip.catch_barb(barb.side, barb.number, link_at(along))
+        :backward => slip.catch_barb(barb.id(), link_at(along))
         :across => {}
       }
     }
 
     headings = feather.shaft.headings.map(own => followed.first() else own)
-    for (side, number) in slip.follow(end, headings) { feather.vane(side).ruffle(number) }
+    for barb in slip.follow(end, headings) { feather.vane(barb.side).ruffle(barb.number) }
   }
 }
 
@@ -70,33 +68,29 @@ pub spec fn is_preened_from(
   feather.has_only_vanes_changed(before) and every side: Side {
     (vane, was) = (feather.vane(side), before.vane(side))
     vane.has_barbs_of(was)
-      and every barb, is_ruffled in vane.is_ruffled {
-        is_ruffled == was.is_ruffled[barb] or is_reached(before, slip, side, barb, from, to)
+      and every number, is_ruffled in vane.is_ruffled {
+        is_ruffled == was.is_ruffled[number]
+          or is_reached(before, slip, BarbId { side, number }, from, to)
       }
       and every i, joint in vane.joints {
         joint == was.joints[i]
-          or is_reached(before, slip, side, i, from, to)
-          or is_reached(before, slip, side, i + 1, from, to)
+          or is_reached(before, slip, BarbId { side, number: i }, from, to)
+          or is_reached(before, slip, BarbId { side, number: i + 1 }, from, to)
       }
   }
 }
 
 // Whether this step touches a barb, or an earlier one has caught it.
-spec fn is_reached(
-  feather: Feather,
-  slip: Slip,
-  side: Side,
-  number: Int,
-  from: Point,
-  to: Point,
-) -> Bool {
-  slip.caught.has((side, number)) or is_touched(feather, side, number, from, to)
+spec fn is_reached(feather: Feather, slip: Slip, barb: BarbId, from: Point, to: Point) -> Bool {
+  slip.caught.has(barb) or is_touched(feather, barb, from, to)
 }
 
 // Whether a barb, as it lies at rest, comes within 26 of the finger's line.
-spec fn is_touched(feather: Feather, side: Side, number: Int, from: Point, to: Point) -> Bool {
-  any barb in resting_pose(feather).barbs {
-    barb.side == side and barb.number == number and distance_between(barb.curve, from, to) <= 26.0
+spec fn is_touched(feather: Feather, barb: BarbId, from: Point, to: Point) -> Bool {
+  any posed in resting_pose(feather).barbs {
+    posed.side == barb.side
+      and posed.number == barb.number
+      and distance_between(posed.curve, from, to) <= 26.0
   }
 }
 

@@ -6,7 +6,7 @@ import ./workbench {
   any_feather, between, drawn, eastward, is_smooth, preened, ruffled_count, tousled,
 }
 
-// One step of a finger that's forgiven no slip.
+// One step of a finger that's forgiven no slip, since its pixels have no size.
 fn rub(edit feather: Feather, from: Point, to: Point) {
   var slip = Slip(feather.shaft, from, 0)
   preen(edit feather, edit slip, from, to)
