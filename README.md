@@ -95,7 +95,7 @@ The claims are in [app.stet](site/src/app.stet), [vane.stet](site/src/vane.stet)
 
 A saved design is checked each time that it's read: for the order of its barbs, a place for a hook between each two, the limit of 24, distinct ids, sizes that can be drawn, and an arrangement that has each feather once and every setting in range.
 
-Stroking along a shaft toward its tip never harms that feather, and stroking backward along it never mends it. That's only tested, on generated curls and strokes in [gesture.tests](site/src/gesture.tests).
+Stroking along a shaft toward its tip never harms that feather, and stroking backward along it never mends it. That's only tested, on generated curls and strokes in [grain.tests](site/src/grain.tests).
 
 - A finger that follows a shaft toward the tip, within 10 units of it, ruffles no barb and opens no gap. One such stroke from base to tip leaves none of either. Backward, it ruffles once that's more than a slip, closes no gap and lays no barb flat.
 - A finger that touches the shaft, within 26, takes the way to the tip from the stretch that it's on, for every barb that it touches. So does one that has run off an end, until another stretch is nearer. Further out on the vane, each barb goes by the place where it grows, so a stroke midway between the arms of a wide hairpin mends one and ruffles the other. A stroke across the shaft does nothing.
@@ -109,7 +109,7 @@ It's all in site/src, with each file's tests beside it. A tool works through man
 
 | Part | Files |
 |-|-|
-| The rules | vane, strain, feather, shaft, stroke, tremble, pace, preening, slip, design, arrangement, shopping, gesture, jobs, pointers |
+| The rules | vane, strain, feather, shaft, stroke, tremble, pace, preening, grain, slip, design, arrangement, shopping, gesture, jobs, pointers |
 | Shape and movement | posture, pose, motion, fan, whirl, layout, camera, framing |
 | Painting | dye, paint, handle, sprite, scene, picture |
 | State | studio for the design, and dancer for the fan |

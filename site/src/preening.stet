@@ -1,23 +1,15 @@
 // What a fingertip and a needle do to the barbs that they touch.
 import ./feather { BarbId, Feather, Side, on_shaft }
+import ./grain { Course, finger_radius }
 import ./point { Point }
 import ./pose { Barb, Curve, resting_pose }
-import ./shaft { Spine, link_at }
+import ./shaft { link_at }
 import ./slip { Slip }
 
-const finger_radius = 26.0
 const needle_radius = 10.0
-
-// A stroke that runs less than this much with or against the shaft is across it, and does nothing.
-const least_alignment = 0.25
-
-// A finger strays and cuts corners, so it may be following any stretch of shaft that's this near.
-const leeway = 15.0
 
 // Pieces this short lose nothing if one is across, since its neighbors reach the same barbs.
 const longest_piece = 15.0
-
-type Grain = toward_tip | backward | across
 
 // Strokes the feather with a fingertip. Toward the tip mends it, and backward ruffles it, once
 // that's more than a slip.
@@ -32,27 +24,35 @@ pub fn preen(edit feather: Feather, edit slip: Slip, from: Point, to: Point) {
   barbs = barbs_under(feather, from, to, finger_radius)
   prove every barb in barbs { is_touched(old feather, barb.id(), from, to) }
   spine = feather.shaft.spine()
-  pieces: List<(Point, Point)> = if barbs.is_empty() { [(from, to)] } else { pieces_of(from, to) }
-  for (start, end) in pieces {
+  for (start, end) in pieces_of(from, to, is_touching: not barbs.is_empty()) {
     invariant is_preened_from(feather, old feather, old slip, from, to)
     invariant every barb, _ in slip.caught { is_reached(old feather, old slip, barb, from, to) }
 
-    // On a curled feather, barbs reach over to stretches of shaft that run another way. So where a
-    // barb grows only counts when the finger is out on the vane, with no shaft to follow.
-    followed = links_under(spine, (start + end) / 2).map(link => feather.shaft.headings[link])
-    grain = if followed.is_empty() { none } else { some(grain_of(followed, to - from)) }
+    course = Course(feather.shaft, spine, (start + end) / 2, to - from)
     for barb in barbs {
-      if distance_between(barb.curve, start, end) > finger_radius { continue }
-      along = on_shaft(barb.place)
-      match grain else grain_of([feather.shaft.heading_at(along)], to - from) {
-        :toward_tip => feather.vane(barb.side).mend(barb.number)
-        :backward => slip.catch_barb(barb.id(), link_at(along))
-        :across => {}
+      if distance_between(barb.curve, start, end) <= finger_radius {
+        rub_barb(edit feather, edit slip, barb, course)
       }
     }
 
-    headings = feather.shaft.headings.map(own => followed.first() else own)
-    for barb in slip.follow(end, headings) { feather.vane(barb.side).ruffle(barb.number) }
+    ruffle_caught(edit feather, edit slip, end, course)
+  }
+}
+
+// A barb that's rubbed backward is only caught, since the finger may be slipping.
+fn rub_barb(edit feather: Feather, edit slip: Slip, barb: Barb, course: Course) {
+  along = on_shaft(barb.place)
+  match course.grain_at(feather.shaft, along) {
+    :toward_tip => feather.vane(barb.side).mend(barb.number)
+    :backward => slip.catch_barb(barb.id(), link_at(along))
+    :across => {}
+  }
+}
+
+// Ruffles the barbs that are caught, once the finger has gone too far back for a slip.
+fn ruffle_caught(edit feather: Feather, edit slip: Slip, finger: Point, course: Course) {
+  for barb in slip.follow(finger, course.headings(feather.shaft)) {
+    feather.vane(barb.side).ruffle(barb.number)
   }
 }
 
@@ -95,33 +95,13 @@ spec fn is_touched(feather: Feather, barb: BarbId, from: Point, to: Point) -> Bo
 }
 
 // A quick hand can pass over several stretches of shaft in one step, so it's taken in short pieces.
-fn pieces_of(from: Point, to: Point) -> List<(Point, Point)> {
+// A step that touches no barb only moves the slip on, so it's taken whole. Cutting those up too
+// makes a long leap over a full table twice as slow.
+fn pieces_of(from: Point, to: Point, is_touching: Bool) -> List<(Point, Point)> {
+  if not is_touching { return [(from, to)] }
   count = 1 + (from.distance_to(to) / longest_piece).to_int_clamped()
   piece = (to - from) / F64(count)
   List.filled_by(count, i => (from + piece * F64(i), from + piece * F64(i + 1)))
-}
-
-// The links of shaft that a finger may be following, nearest first, or none if it's off to one
-// side. A stroke that runs on past an end is still following it.
-fn links_under(spine: Spine, finger: Point) -> List<Int> {
-  ends = spine.points
-  distances = List.filled_by(ends.size - 1, i => finger.distance_to_segment(ends[i], ends[i + 1]))
-  nearest = distances.min() else panic("a shaft has links")
-  is_past_an_end = distances.first() == nearest or distances.last() == nearest
-  if nearest > finger_radius and not is_past_an_end { return [] }
-  List
-    .filled_by(distances.size, link => link)
-    .filter(link => distances[link] <= max(nearest, leeway))
-    .sorted_by(link => distances[link].ordered_bits())
-}
-
-// A step that runs with one of these headings and against another counts as across.
-fn grain_of(headings: [F64], step: Point) -> Grain {
-  least = least_alignment * step.length()
-  forward = headings.map(heading => step.dot(Point.toward(heading)))
-  if forward.any(it => it > least) and forward.all(it => it >= 0.0) { return :toward_tip }
-  if forward.any(it => it < -least) and forward.all(it => it <= 0.0) { return :backward }
-  :across
 }
 
 // Opens a gap with a needle, unless there's one within a few barbs already.
