@@ -132,7 +132,7 @@ pub fn Feather.bend(edit self, take bent: Shaft) {
 
   // Each vane takes the strains of its own side of the new shaft.
   claim every side: Side {
-    @vane(side).is_bent_from((old self).vane(side), @strains(side))
+    @vane(side).is_strained_from((old self).vane(side), @strains(side))
   }
 
   claim every side: Side { @vane(side).is_unshredded_since((old self).vane(side)) }

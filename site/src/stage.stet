@@ -13,7 +13,7 @@ import ./scene { Scene }
 import ./studio
 
 var framing = Framing()
-var rearrangements_seen = 0
+var cues_seen = 0
 live camera = @framing.camera
 
 // This poses every barb, so it's only worked out after a change, and not in each frame.
@@ -36,8 +36,8 @@ pub fn pixel() -> F64 { 1.0 / @camera.scale }
 // The camera only moves between gestures, so the table holds still while it's worked on.
 pub fn reframe() {
   if presses.is_canvas_held { return }
-  if @rearrangements_seen != studio.rearrangements { @framing.come_in(studio.shown) }
-  @rearrangements_seen = studio.rearrangements
+  if @cues_seen != studio.cues_to_come_in { @framing.come_in(studio.shown) }
+  @cues_seen = studio.cues_to_come_in
   if @must_draw_back { @framing.draw_back(studio.shown) }
 }
 

@@ -17,7 +17,7 @@ var in_hand_id = 0
 pub var was_too_short = false
 
 // Counts each Undo, Redo, Clear, Move and Pluck, after which the view may come in.
-pub var rearrangements = 0
+pub var cues_to_come_in = 0
 
 live saved = storage.slot(
   "design",
@@ -88,13 +88,12 @@ pub fn drag(to: Point, time: F64) {
 pub fn release() {
   @was_too_short = not @stub.is_empty()
   ended = @gesture.take() else return
-  keep(ended.design, is_rearranged: ended.tool is :move | :pluck)
+  keep(ended.design, may_view_come_in: ended.tool is :move | :pluck)
 }
 
 pub fn cancel() { @gesture = none }
 
-// No feather moves on the table, so the view has no cause to come in.
-pub fn arrange(change: Change) { keep(@design.arranged(change), is_rearranged: false) }
+pub fn arrange(change: Change) { keep(@design.arranged(change)) }
 
 pub action ask_to_clear() {
   skip if running
@@ -114,19 +113,19 @@ pub action ask_to_clear() {
   if is_sure and @design == asked_about { clear() }
 }
 
-pub fn clear() { keep(Design(), is_rearranged: true) }
+pub fn clear() { keep(Design(), may_view_come_in: true) }
 
 // Makes a change one step of the history, unless nothing has changed.
-fn keep(changed: Design, is_rearranged: Bool) {
+fn keep(changed: Design, may_view_come_in: Bool = false) {
   if changed == @design { return }
   @history.record(@design)
-  show(changed, is_rearranged)
+  show(changed, may_view_come_in)
 }
 
 // A gesture that's under way began on the old design, so it can't go on.
-fn show(changed: Design, is_rearranged: Bool) {
+fn show(changed: Design, may_view_come_in: Bool) {
   @gesture = none
-  if is_rearranged { @rearrangements += 1 }
+  if may_view_come_in { @cues_to_come_in += 1 }
   @saved.set(changed)
 }
 
@@ -142,10 +141,10 @@ fn start_afresh() {
 pub fn step_back() {
   if @gesture.take() is not none { return }
   var earlier = copy @design
-  if @history.undo(edit earlier) { show(earlier, is_rearranged: true) }
+  if @history.undo(edit earlier) { show(earlier, may_view_come_in: true) }
 }
 
 pub fn step_forward() {
   var later = copy @design
-  if @history.redo(edit later) { show(later, is_rearranged: true) }
+  if @history.redo(edit later) { show(later, may_view_come_in: true) }
 }

@@ -171,7 +171,7 @@ pub fn Vane.bend(edit self, strains: [Int]) {
 // Whether the vane is what these strains make of `before`. A hook only opens if it can't bear its
 // strain. If it can't and still holds, then a gap that was already open has slackened it, or
 // there's an opening nearby where the strain is at least as great.
-pub spec fn Vane.is_bent_from(self, before: Vane, strains: [Int]) -> Bool {
+pub spec fn Vane.is_strained_from(self, before: Vane, strains: [Int]) -> Bool {
   @roots == before.roots and strains.size == @joints.size and every i, joint in @joints {
     was = before.joints[i]
     (joint == was or (was == :hooked and joint == :gap and strains[i] > grip))
