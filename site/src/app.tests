@@ -1,10 +1,45 @@
-import test_tabs { css, wait }
+import test_tabs { css, role, wait }
+import ./arranging { total }
 import ./hand {
-  at, clear_table, color_at, counts, draw_quill, is_painted, open_samples, open_studio, stroke,
-  totals,
+  at, clear_table, color_at, counts, draw_quill, in_even_moves, is_painted, open_samples,
+  open_studio, open_window, stroke, totals, use_tool,
 }
 
 with test_tabs
+
+test "README.md's example goes as it says" {
+  set_time_limit(3m)
+  tab = open_window()
+  line = in_even_moves(at(60, 620), at(60, 300), 8)
+  tab.click("Ember")
+  use_tool(tab, "Draw", line)
+  expect totals(tab).starts_with("6 feathers") and tab.texts(css("aside h2")) == ["Sleek quill"]
+  drawn = counts(tab)
+  use_tool(tab, "Preen", line.reversed())
+  expect counts(tab).barbs == drawn.barbs and counts(tab).gaps > 0
+  use_tool(tab, "Preen", line)
+  expect counts(tab) == drawn and drawn.gaps == 0
+
+  tab.click(role(:tab, "Fan"))
+  wait(1500ms)
+  beside_handle = at(-100, 230)
+  expect not is_painted(tab, beside_handle)
+  tab.click("Whirl")
+  wait(300ms)
+  expect is_painted(tab, beside_handle)
+  expect total(tab) == "Total: 33 feathers"
+  tab.click("Save the list")
+  expect tab.downloads().map(file => file.name) == ["plume-list.csv"]
+  expect tab.downloads()[0].text().lines() == [
+    "Count,Dye,Kind,Length (cm)",
+    "11,Flamingo,Ostrich plume,50",
+    "11,Swan,Soft feather,39",
+    "2,Blue jay,Sleek quill,30",
+    "3,Ember,Sleek quill,30",
+    "4,Peacock,Sleek quill,30",
+    "2,Pheasant,Sleek quill,30",
+  ]
+}
 
 test "a plume drifts, unless the device asks for less motion" {
   set_time_limit(2m)
